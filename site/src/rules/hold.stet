@@ -1,0 +1,73 @@
+// How something that's stuck moves with the tree, weighs it down, and works loose.
+import ./body { Body }
+import ./physics { Spring, step_seconds }
+import ./support { Perch }
+import ./tree { Spot, Tree }
+import ./vector { Vector, xy }
+
+const tie = Spring { stiffness: 30000.0, damping: 250.0 }
+
+// A branch that moves more slowly than this, as it does in the breeze, loosens nothing.
+const harmless_speed = 30.0
+
+// Shaking uses up a whole grip once the branch has traveled this far beyond that speed.
+const shaking_to_loosen = 260.0
+
+// A strap with a full grip is this far from the tip of its limb, as a share of the limb.
+const deepest_hook = 0.8
+
+// `grip` runs from 1, for stuck fast, down to 0. A strap creeps along its branch as that happens.
+pub data Hold { perch: Perch, grip: F64 }
+
+// The grip of a strap that has just caught at `spot`.
+pub fn hook_at(spot: Spot) -> Hold {
+  Hold { perch: :hook(spot.limb), grip: min((1.0 - spot.along) / deepest_hook, 1.0) }
+}
+
+// The point on the tree that takes the weight.
+pub fn Hold.spot(self) -> Spot {
+  match @perch {
+    :fork(limb) => Spot { limb, along: 1.0 }
+    :hook(limb) => Spot { limb, along: 1.0 - max(@grip, 0.0) * deepest_hook }
+  }
+}
+
+// Moves a body that's held on by one step.
+pub fn Hold.carry(edit self, edit body: Body, edit tree: Tree) {
+  spot = @spot()
+  shaking = max(tree.velocity(spot).length() - harmless_speed, 0.0)
+  @grip -= shaking * step_seconds / shaking_to_loosen
+
+  body.fall()
+  if @perch is :hook(_) and body.strap_end() is some(end) {
+    tie_to(edit body, end, edit tree, spot, tree.position(spot))
+    body.spin *= 1.0 - 3.0 * step_seconds
+    body.velocity *= 1.0 - 1.2 * step_seconds
+  } else {
+    tie_to(edit body, body.position, edit tree, spot, seat(tree, spot.limb, body.thing.radius))
+    body.spin *= 1.0 - 14.0 * step_seconds
+  }
+
+  body.drift()
+}
+
+// Where a circle sits in the fork at the tip of `limb`, touching both of its arms.
+pub fn seat(tree: Tree, limb: Int, radius: F64) -> Vector {
+  [left, right] = tree.limbs[limb].children else return tree.tip(limb)
+  (to_left, to_right) = (tree.direction(left), tree.direction(right))
+  opening = max(to_left.cross(to_right), 0.3)
+  from_left = radius + tree.limbs[left].width / 2.0
+  from_right = radius + tree.limbs[right].width / 2.0
+  tree.tip(limb) + (to_left * from_right + to_right * from_left) / opening
+}
+
+// Pulls `point`, which is on the body, toward `anchor`, and pulls the tree back just as hard.
+fn tie_to(edit body: Body, point: Vector, edit tree: Tree, spot: Spot, anchor: Vector) {
+  for axis in [body.up(), body.up().quarter_turned()] {
+    stretch = (point - anchor).dot(axis)
+    rate = (body.velocity_at(point) - tree.velocity(spot)).dot(axis)
+    pull = axis * tie.impulse(stretch, rate, body.lightness(point, axis) + tree.lightness(spot))
+    body.push(point, pull)
+    tree.push(spot, -pull)
+  }
+}

@@ -1,0 +1,32 @@
+// Helpers that put things in a tree by hand.
+import ./body { Body }
+import ./hold { Hold, hook_at, seat }
+import ./things { Thing }
+import ./tree { Spot, Tree }
+import ./vector { xy }
+
+// The fork at the top of the trunk.
+pub const first_fork = 1
+
+pub fn lodged(tree: Tree, thing: Thing) -> (Hold, Body) {
+  (
+    Hold { perch: :fork(first_fork), grip: 1.0 },
+    Body { thing, position: seat(tree, first_fork, thing.radius) },
+  )
+}
+
+// The twig that's nearest to level.
+pub fn level_twig(tree: Tree) -> Int {
+  var best = 0
+  for index, limb in tree.limbs {
+    is_flatter = tree.direction(index).y.abs() < tree.direction(best).y.abs()
+    if limb.children.is_empty() and is_flatter { best = index }
+  }
+
+  best
+}
+
+pub fn hung(tree: Tree, thing: Thing) -> (Hold, Body) {
+  spot = Spot { limb: level_twig(tree), along: 0.3 }
+  (hook_at(spot), Body { thing, position: tree.position(spot) + xy(0.0, thing.strap else 0.0) })
+}

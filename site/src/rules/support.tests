@@ -1,0 +1,45 @@
+import ./perches { first_fork, hung, level_twig, lodged }
+import ./things { Thing }
+import ./tree { Spot }
+import ./vector { xy }
+
+fn moved(body: Body, x: F64, y: F64) -> Body { Body { ..body, position: body.position + xy(x, y) } }
+
+test "a fork supports what sits in it, but not what's above, beside or under it" {
+  tree = Tree(each(1..=4))
+  (hold, body) = lodged(tree, each(Thing.all))
+  expect supports(tree, hold.perch, body)
+  expect not supports(tree, hold.perch, moved(body, 0.0, -25.0))
+  expect not supports(tree, hold.perch, moved(body, 12.0, 0.0))
+  expect not supports(tree, hold.perch, moved(body, -12.0, 0.0))
+  under = tree.tip(first_fork) + xy(0.0, 10.0)
+  expect not supports(tree, hold.perch, Body { ..body, position: under })
+}
+
+test "a twig supports anything with a strap over it, but not a ball" {
+  tree = Tree(each(1..=4))
+  thing = each(Thing.all)
+  (hold, body) = hung(tree, thing)
+  expect supports(tree, hold.perch, body) == (thing != :ball)
+  expect not supports(tree, hold.perch, moved(body, 0.0, 15.0))
+  expect not supports(tree, :fork(level_twig(tree)), body)
+}
+
+test "laces don't go round the trunk" {
+  tree = Tree(1)
+  body = Body { thing: :left_shoe, position: tree.tip(0) + xy(0.0, 44.0) }
+  expect not supports(tree, :hook(0), body)
+}
+
+test "a twig that's bent far down no longer supports a strap" {
+  var tree = Tree(1)
+  spot = Spot { limb: level_twig(tree), along: 1.0 }
+  for _ in 0..1000 {
+    tree.push(spot, xy(0.0, 60.0))
+    tree.sway(0.0)
+  }
+
+  body = Body { thing: :left_shoe, position: tree.position(spot) + xy(0.0, 44.0) }
+  expect tree.direction(spot.limb).y > 0.75
+  expect not supports(tree, :hook(spot.limb), body)
+}
