@@ -1,0 +1,159 @@
+// How something flies through the tree.
+//
+// A real tree has depth, so a thing can always slip past a branch in the end. Here each limb
+// resists only so much in one flight, and then lets the thing by. A twig gives way almost at once,
+// and a bough turns back a hard throw, but nothing can lie on either for long without being held.
+import ./body { Body }
+import ./events { Event }
+import ./hold { Hold, hook_at }
+import ./physics { yard_half_width }
+import ./support { supports }
+import ./things { Thing }
+import ./tree { Tree }
+import ./vector { Vector, xy }
+
+const toughness = 7.0
+const friction = 0.25
+
+// Anything that's moving faster than this past a fork or a branch isn't caught by it.
+const lodging_speed = 330.0
+const hooking_speed = 430.0
+
+// A strap can't catch on a branch that's steeper than this, which is the sine of its slope.
+const steepest_catch = 0.62
+
+// Something that has come loose falls for this many steps before it can be caught again.
+const steps_to_get_clear = 70
+
+// Anything that meets the ground more slowly than this stays down.
+const landing_speed = 170.0
+
+// A gentler touch than this makes no sound.
+const faintest_force = 25.0
+
+pub type Flight {
+  steps: Int = 0,
+
+  // How much impulse each limb has given so far.
+  resisted: Map<Int, F64> = Map(),
+
+  // One thing knocks another just once in a flight, so it can't come to rest on top of it.
+  has_knocked: Set<Thing> = Set(),
+}
+
+pub fn Flight.new() -> Flight { Flight {} }
+
+// The fall of something that `hold` has let go of. It's already past the wood that held it.
+pub fn falling_from(hold: Hold, tree: Tree) -> Flight {
+  var flight = Flight {}
+  limb = hold.spot().limb
+  for passed in tree.limbs[limb].children + [limb] { flight.resisted[passed] = F64.infinity() }
+  flight
+}
+
+// Moves a flying body on by one step.
+pub fn Flight.fly(edit self, edit body: Body, edit tree: Tree, edit events: List<Event>) {
+  @steps += 1
+  body.fall()
+  for limb in 0..tree.limbs.size {
+    if is_in_range(tree, limb, body) { @brush(limb, edit body, edit tree, edit events) }
+  }
+
+  body.drift()
+  bounce_off_walls(edit body, edit events)
+}
+
+fn is_in_range(tree: Tree, limb: Int, body: Body) -> Bool {
+  tree.gap(limb, body.position) <= body.thing.radius + body.thing.reach
+}
+
+fn Flight.brush(edit self, limb: Int, edit body: Body, edit tree: Tree, edit events: List<Event>) {
+  resisted = @resisted.get(limb) else 0.0
+  strength = toughness * tree.limbs[limb].width.pow(1.5) - resisted
+  spot = tree.nearest(limb, body.core_near(tree.position(tree.nearest(limb, body.position))))
+  core = body.core_near(tree.position(spot))
+  if strength <= 0.0 or tree.gap(limb, core) > body.thing.radius { return }
+
+  normal = (core - tree.position(spot)).unit()
+  contact = core - normal * body.thing.radius
+  slip = body.velocity_at(contact) - tree.velocity(spot)
+  if slip.dot(normal) >= 0.0 { return }
+
+  lightness = body.lightness(contact, normal) + tree.lightness(spot)
+  force = min(-slip.dot(normal) * (1.0 + body.thing.bounce) / lightness, strength)
+  side = normal.quarter_turned()
+  rub = -slip.dot(side) / (body.lightness(contact, side) + tree.lightness(spot))
+  impulse = normal * force + side * rub.clamp(-friction * force, friction * force)
+  body.push(contact, impulse)
+  tree.push(spot, -impulse)
+  @resisted[limb] = resisted + force
+  if force > faintest_force { events.push(:struck_branch(contact, force)) }
+}
+
+// Bounces a flying body off another if they've met, and returns the force between them.
+pub fn Flight.knock(edit self, edit body: Body, edit other: Body) -> F64? {
+  theirs = other.core_near(body.core_near(other.position))
+  ours = body.core_near(theirs)
+  is_apart = ours.distance_to(theirs) > body.thing.radius + other.thing.radius
+  if is_apart or @has_knocked.has(other.thing) { return none }
+
+  normal = (ours - theirs).unit()
+  closing = (other.velocity_at(theirs) - body.velocity_at(ours)).dot(normal)
+  if closing <= 0.0 { return none }
+
+  bounce = max(body.thing.bounce, other.thing.bounce)
+  force =
+    closing * (1.0 + bounce) / (body.lightness(ours, normal) + other.lightness(theirs, normal))
+  body.push(ours, normal * force)
+  other.push(theirs, -normal * force)
+  @has_knocked.add(other.thing)
+  force
+}
+
+// The hold that the tree takes on a flying body at this step, if any.
+pub fn Flight.caught_by(self, tree: Tree, body: Body) -> Hold? {
+  claim if result is some(hold) { supports(tree, hold.perch, body) }
+
+  if @steps < steps_to_get_clear { return none }
+  for limb in 0..tree.limbs.size {
+    if @resisted.get(limb) == F64.infinity() { continue }
+    hold = lodging(tree, limb, body) else hooking(tree, limb, body) else continue
+    if supports(tree, hold.perch, body) { return hold }
+  }
+
+  none
+}
+
+fn lodging(tree: Tree, limb: Int, body: Body) -> Hold? {
+  hold = Hold { perch: :fork(limb), grip: 1.0 }
+  speed = body.velocity.distance_to(tree.velocity(hold.spot()))
+  if speed < lodging_speed and supports(tree, hold.perch, body) { hold } else { none }
+}
+
+fn hooking(tree: Tree, limb: Int, body: Body) -> Hold? {
+  spot = tree.nearest(limb, try body.strap_end())
+  speed = body.velocity.distance_to(tree.velocity(spot))
+  is_level = tree.direction(limb).y.abs() <= steepest_catch
+  if speed < hooking_speed and is_level and 0.15 < spot.along < 0.85 { hook_at(spot) } else { none }
+}
+
+pub fn bounce_off_walls(edit body: Body, edit events: List<Event>) {
+  limit = yard_half_width - body.thing.radius - body.thing.reach * body.angle.sin().abs()
+  if body.position.x.abs() <= limit { return }
+  body.position.x = body.position.x.clamp(-limit, limit)
+  if body.position.x * body.velocity.x <= 0.0 { return }
+  events.push(:bounced(body.thing, body.position, body.velocity.x.abs() * body.thing.mass))
+  body.velocity.x *= -(body.thing.bounce + 0.2)
+}
+
+// Bounces a body that has reached the ground. Returns true once it has no bounce left.
+pub fn meet_ground(edit body: Body, edit events: List<Event>) -> Bool {
+  if body.position.y < -body.clearance() { return false }
+  body.position.y = -body.clearance()
+  speed = body.velocity.y
+  if speed < 0.0 { return false }
+  events.push(:bounced(body.thing, xy(body.position.x, 0.0), speed * body.thing.mass))
+  body.velocity = xy(body.velocity.x * 0.6, -speed * body.thing.bounce)
+  body.spin *= 0.5
+  speed * body.thing.bounce < landing_speed
+}

@@ -1,0 +1,73 @@
+// One belonging, and the place that it's in.
+import ./body { Body }
+import ./events { Event }
+import ./flight { Flight, bounce_off_walls, falling_from, meet_ground }
+import ./hold { Hold }
+import ./physics { step_seconds }
+import ./support { supports }
+import ./tree { Tree }
+
+// A knock with this much force uses up a whole grip.
+const force_to_loosen = 1300.0
+
+pub type Place = in_hand | in_flight(Flight) | in_tree(Hold) | on_ground
+
+pub data Item { place: Place, body: Body }
+
+pub fn Item.is_in_hand(self) -> Bool { @place is :in_hand }
+pub fn Item.is_in_flight(self) -> Bool { @place is :in_flight(_) }
+pub fn Item.is_in_tree(self) -> Bool { @place is :in_tree(_) }
+pub fn Item.is_on_ground(self) -> Bool { @place is :on_ground }
+
+// Moves it on by one step. Only something that's in flight changes its place here.
+pub fn Item.move(edit self, edit tree: Tree, edit events: List<Event>) {
+  match edit @place {
+    :in_hand => {}
+    :in_tree(hold) => hold.carry(edit @body, edit tree)
+    :on_ground => slide(edit @body, edit events)
+    :in_flight(flight) => {
+      flight.fly(edit @body, edit tree, edit events)
+      if meet_ground(edit @body, edit events) {
+        @place = :on_ground
+        events.push(:landed(@body.thing))
+      } else if flight.caught_by(tree, @body) is some(hold) {
+        @place = :in_tree(hold)
+        events.push(:stuck(@body.thing, hold.perch))
+      }
+    }
+  }
+}
+
+// A ball rolls to a stop. Anything else skids, and topples onto its side.
+fn slide(edit body: Body, edit events: List<Event>) {
+  body.velocity.y = 0.0
+  if body.thing == :ball {
+    body.velocity.x *= 1.0 - 2.5 * step_seconds
+    body.spin = body.velocity.x / body.thing.radius
+  } else {
+    body.velocity.x *= 1.0 - 9.0 * step_seconds
+    body.spin = (body.thing.resting_angle(body.angle) - body.angle) * 12.0
+  }
+
+  body.drift()
+  bounce_off_walls(edit body, edit events)
+  body.position.y = -body.clearance()
+}
+
+// If this is flying and has met something else that's off the ground, they knock each other.
+pub fn Item.knock(edit self, edit other: Item, edit events: List<Event>) {
+  if other.is_in_hand() or other.is_on_ground() { return }
+  if edit @place is :in_flight(flight) {
+    force = flight.knock(edit @body, edit other.body) else return
+    if edit other.place is :in_tree(hold) { hold.grip -= force / force_to_loosen }
+    events.push(:knocked(other.body.thing, @body.position.toward(other.body.position, 0.5), force))
+  }
+}
+
+// Starts it falling if it's in the tree, and has lost its grip or its support.
+pub fn Item.drop_unless_held(edit self, tree: Tree, edit events: List<Event>) {
+  :in_tree(hold) = @place else return
+  if hold.grip > 0.0 and supports(tree, hold.perch, @body) { return }
+  @place = :in_flight(falling_from(hold, tree))
+  events.push(:freed(@body.thing))
+}
