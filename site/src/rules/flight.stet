@@ -5,25 +5,29 @@
 // and a bough turns back a hard throw, but nothing can lie on either for long without being held.
 import ./body { Body }
 import ./events { Event }
-import ./hold { Hold, hook_at }
+import ./hold { Hold, hook_at, lodge_in, seat }
 import ./physics { yard_half_width }
 import ./support { supports }
 import ./things { Thing }
 import ./tree { Tree }
 import ./vector { Vector, xy }
 
-const toughness = 7.0
+const toughness = 3.0
 const friction = 0.25
 
 // Anything that's moving faster than this past a fork or a branch isn't caught by it.
-const lodging_speed = 330.0
-const hooking_speed = 430.0
+const lodging_speed = 620.0
+const hooking_speed = 680.0
+
+// A fork funnels in what comes this near to its seat, and a strap snags from this near.
+const lodging_reach = 21.0
+const hooking_reach = 14.0
 
 // A strap can't catch on a branch that's steeper than this, which is the sine of its slope.
-const steepest_catch = 0.62
+const steepest_catch = 0.68
 
 // Something that has come loose falls for this many steps before it can be caught again.
-const steps_to_get_clear = 70
+const steps_to_get_clear = 200
 
 // Anything that meets the ground more slowly than this stays down.
 const landing_speed = 170.0
@@ -32,7 +36,7 @@ const landing_speed = 170.0
 const faintest_force = 25.0
 
 pub type Flight {
-  steps: Int = 0,
+  clearing_steps: Int = 0,
 
   // How much impulse each limb has given so far.
   resisted: Map<Int, F64> = Map(),
@@ -45,7 +49,7 @@ pub fn Flight.new() -> Flight { Flight {} }
 
 // The fall of something that `hold` has let go of. It's already past the wood that held it.
 pub fn falling_from(hold: Hold, tree: Tree) -> Flight {
-  var flight = Flight {}
+  var flight = Flight { clearing_steps: steps_to_get_clear }
   limb = hold.spot().limb
   for passed in tree.limbs[limb].children + [limb] { flight.resisted[passed] = F64.infinity() }
   flight
@@ -53,7 +57,7 @@ pub fn falling_from(hold: Hold, tree: Tree) -> Flight {
 
 // Moves a flying body on by one step.
 pub fn Flight.fly(edit self, edit body: Body, edit tree: Tree, edit events: List<Event>) {
-  @steps += 1
+  @clearing_steps = max(@clearing_steps - 1, 0)
   body.fall()
   for limb in 0..tree.limbs.size {
     if is_in_range(tree, limb, body) { @brush(limb, edit body, edit tree, edit events) }
@@ -80,7 +84,7 @@ fn Flight.brush(edit self, limb: Int, edit body: Body, edit tree: Tree, edit eve
   if slip.dot(normal) >= 0.0 { return }
 
   lightness = body.lightness(contact, normal) + tree.lightness(spot)
-  force = min(-slip.dot(normal) * (1.0 + body.thing.bounce) / lightness, strength)
+  force = min(-slip.dot(normal) * (1.0 + body.thing.bounce * 0.4) / lightness, strength)
   side = normal.quarter_turned()
   rub = -slip.dot(side) / (body.lightness(contact, side) + tree.lightness(spot))
   impulse = normal * force + side * rub.clamp(-friction * force, friction * force)
@@ -110,31 +114,36 @@ pub fn Flight.knock(edit self, edit body: Body, edit other: Body) -> F64? {
   force
 }
 
-// The hold that the tree takes on a flying body at this step, if any.
-pub fn Flight.caught_by(self, tree: Tree, body: Body) -> Hold? {
-  claim if result is some(hold) { supports(tree, hold.perch, body) }
-
-  if @steps < steps_to_get_clear { return none }
+// The hold that the tree takes on a flying body at this step, if any, and the body as it's held.
+pub fn Flight.caught_by(self, tree: Tree, body: Body) -> (Hold, Body)? {
+  if @clearing_steps > 0 { return none }
   for limb in 0..tree.limbs.size {
     if @resisted.get(limb) == F64.infinity() { continue }
-    hold = lodging(tree, limb, body) else hooking(tree, limb, body) else continue
-    if supports(tree, hold.perch, body) { return hold }
+    (hold, shift) = lodging(tree, limb, body) else hooking(tree, limb, body) else continue
+    held = Body { ..body, position: body.position + shift }
+    if supports(tree, hold.perch, held) { return (hold, held) }
   }
 
   none
 }
 
-fn lodging(tree: Tree, limb: Int, body: Body) -> Hold? {
-  hold = Hold { perch: :fork(limb), grip: 1.0 }
+// Each of these returns a hold that's within reach, and how far the body must shift to take it.
+fn lodging(tree: Tree, limb: Int, body: Body) -> (Hold, Vector)? {
+  shift = seat(tree, limb, body.thing.radius) - body.position
+  if tree.limbs[limb].children.size < 2 or shift.length() > lodging_reach { return none }
+  hold = lodge_in(tree, limb)
   speed = body.velocity.distance_to(tree.velocity(hold.spot()))
-  if speed < lodging_speed and supports(tree, hold.perch, body) { hold } else { none }
+  if speed < lodging_speed { (hold, shift) } else { none }
 }
 
-fn hooking(tree: Tree, limb: Int, body: Body) -> Hold? {
-  spot = tree.nearest(limb, try body.strap_end())
+fn hooking(tree: Tree, limb: Int, body: Body) -> (Hold, Vector)? {
+  end = try body.strap_end()
+  spot = tree.nearest(limb, end)
+  shift = tree.position(spot) - end
+  if shift.length() > hooking_reach or not (0.2 <= spot.along <= 0.75) { return none }
   speed = body.velocity.distance_to(tree.velocity(spot))
   is_level = tree.direction(limb).y.abs() <= steepest_catch
-  if speed < hooking_speed and is_level and 0.15 < spot.along < 0.85 { hook_at(spot) } else { none }
+  if speed < hooking_speed and is_level { (hook_at(spot), shift) } else { none }
 }
 
 pub fn bounce_off_walls(edit body: Body, edit events: List<Event>) {

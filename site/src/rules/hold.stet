@@ -11,15 +11,27 @@ const tie = Spring { stiffness: 30000.0, damping: 250.0 }
 const harmless_speed = 30.0
 
 // Shaking uses up a whole grip once the branch has traveled this far beyond that speed.
-const shaking_to_loosen = 260.0
+const shaking_to_loosen = 300.0
+
+// A knock with this much force does the same.
+const force_to_loosen = 950.0
+
+// A thing's own arrival shakes its branch, and for this many steps that only beds it in.
+const settling_steps = 260
 
 // A strap with a full grip is this far from the tip of its limb, as a share of the limb.
 const deepest_hook = 0.8
 
 // `grip` runs from 1, for stuck fast, down to 0. A strap creeps along its branch as that happens.
-pub data Hold { perch: Perch, grip: F64 }
+// The more stubborn a hold is, the more it takes to wear it.
+pub data Hold { perch: Perch, grip: F64 = 1.0, stubbornness: F64 = 1.0, steps: Int = 0 }
 
-// The grip of a strap that has just caught at `spot`.
+// A fork of thin wood pinches what's in it, but one between boughs is only a shelf.
+pub fn lodge_in(tree: Tree, limb: Int) -> Hold {
+  Hold { perch: :fork(limb), stubbornness: min((11.0 / tree.limbs[limb].width).pow(0.8), 1.0) }
+}
+
+// The hold of a strap that has just caught at `spot`.
 pub fn hook_at(spot: Spot) -> Hold {
   Hold { perch: :hook(spot.limb), grip: min((1.0 - spot.along) / deepest_hook, 1.0) }
 }
@@ -32,11 +44,20 @@ pub fn Hold.spot(self) -> Spot {
   }
 }
 
+// How much faster the branch is moving than is harmless.
+fn Hold.shaking(self, tree: Tree) -> F64 {
+  max(tree.velocity(@spot()).length() - harmless_speed, 0.0)
+}
+
+pub fn Hold.take_knock(edit self, force: F64) { @wear(force / force_to_loosen) }
+
+fn Hold.wear(edit self, amount: F64) { @grip -= amount / @stubbornness }
+
 // Moves a body that's held on by one step.
 pub fn Hold.carry(edit self, edit body: Body, edit tree: Tree) {
   spot = @spot()
-  shaking = max(tree.velocity(spot).length() - harmless_speed, 0.0)
-  @grip -= shaking * step_seconds / shaking_to_loosen
+  @steps += 1
+  if @steps > settling_steps { @wear(@shaking(tree) * step_seconds / shaking_to_loosen) }
 
   body.fall()
   if @perch is :hook(_) and body.strap_end() is some(end) {

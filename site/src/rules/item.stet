@@ -7,9 +7,6 @@ import ./physics { step_seconds }
 import ./support { supports }
 import ./tree { Tree }
 
-// A knock with this much force uses up a whole grip.
-const force_to_loosen = 1300.0
-
 pub type Place = in_hand | in_flight(Flight) | in_tree(Hold) | on_ground
 
 pub data Item { place: Place, body: Body }
@@ -19,8 +16,31 @@ pub fn Item.is_in_flight(self) -> Bool { @place is :in_flight(_) }
 pub fn Item.is_in_tree(self) -> Bool { @place is :in_tree(_) }
 pub fn Item.is_on_ground(self) -> Bool { @place is :on_ground }
 
-// Moves it on by one step. Only something that's in flight changes its place here.
+pub fn Item.is_supported_if_up(self, tree: Tree) -> Bool {
+  :in_tree(hold) = @place else return true
+  supports(tree, hold.perch, @body)
+}
+
+// Whether this is the same thing as `before`, in a place that it could have got to by itself.
+pub spec fn Item.follows(self, before: Item) -> Bool {
+  @body.thing == before.body.thing and match before.place {
+    :in_hand => @is_in_hand()
+    :on_ground => @is_on_ground()
+    :in_tree(_) => @is_in_tree() or @is_in_flight()
+    :in_flight(_) => not @is_in_hand()
+  }
+}
+
+pub spec fn Item.stays_as(self, before: Item) -> Bool {
+  @follows(before)
+    and @is_in_tree() == before.is_in_tree()
+    and @is_in_flight() == before.is_in_flight()
+}
+
+// Moves it on by one step.
 pub fn Item.move(edit self, edit tree: Tree, edit events: List<Event>) {
+  claim @follows(old self) and (@is_in_tree() or not old @is_in_tree())
+
   match edit @place {
     :in_hand => {}
     :in_tree(hold) => hold.carry(edit @body, edit tree)
@@ -30,7 +50,8 @@ pub fn Item.move(edit self, edit tree: Tree, edit events: List<Event>) {
       if meet_ground(edit @body, edit events) {
         @place = :on_ground
         events.push(:landed(@body.thing))
-      } else if flight.caught_by(tree, @body) is some(hold) {
+      } else if flight.caught_by(tree, @body) is some((hold, held)) {
+        @body = held
         @place = :in_tree(hold)
         events.push(:stuck(@body.thing, hold.perch))
       }
@@ -56,16 +77,21 @@ fn slide(edit body: Body, edit events: List<Event>) {
 
 // If this is flying and has met something else that's off the ground, they knock each other.
 pub fn Item.knock(edit self, edit other: Item, edit events: List<Event>) {
+  claim @stays_as(old self) and other.stays_as(old other)
+
   if other.is_in_hand() or other.is_on_ground() { return }
   if edit @place is :in_flight(flight) {
     force = flight.knock(edit @body, edit other.body) else return
-    if edit other.place is :in_tree(hold) { hold.grip -= force / force_to_loosen }
+    if edit other.place is :in_tree(hold) { hold.take_knock(force) }
     events.push(:knocked(other.body.thing, @body.position.toward(other.body.position, 0.5), force))
   }
 }
 
 // Starts it falling if it's in the tree, and has lost its grip or its support.
 pub fn Item.drop_unless_held(edit self, tree: Tree, edit events: List<Event>) {
+  claim @is_supported_if_up(tree)
+  claim @follows(old self) and not (old @is_in_flight() and not @is_in_flight())
+
   :in_tree(hold) = @place else return
   if hold.grip > 0.0 and supports(tree, hold.perch, @body) { return }
   @place = :in_flight(falling_from(hold, tree))

@@ -24,8 +24,8 @@ pub fn supports(tree: Tree, perch: Perch, body: Body) -> Bool {
   }
 
   match perch {
-    :fork(limb) => cradles(tree, limb, body)
-    :hook(limb) => suspends(tree, limb, body)
+    :fork(limb) => tree.has(limb) and cradles(tree, limb, body)
+    :hook(limb) => tree.has(limb) and suspends(tree, limb, body)
   }
 }
 
@@ -33,7 +33,9 @@ pub fn supports(tree: Tree, perch: Perch, body: Body) -> Bool {
 fn cradles(tree: Tree, limb: Int, body: Body) -> Bool {
   [left, right] = tree.limbs[limb].children else return false
   offset = body.position - tree.tip(limb)
-  touches(tree, left, body)
+  tree.has(left)
+    and tree.has(right)
+    and touches(tree, left, body)
     and touches(tree, right, body)
     and tree.direction(left).cross(offset) > 0.0
     and tree.direction(right).cross(offset) < 0.0

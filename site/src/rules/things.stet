@@ -6,7 +6,7 @@ import math { pi }
 pub table Thing | noun: Str    | mass: F64 | radius: F64 | reach: F64 | strap: F64? | bounce: F64 {
   left_shoe     | "left shoe"  | 1.0       | 20.0        | 0.0        | 44.0        | 0.25
   right_shoe    | "right shoe" | 1.0       | 20.0        | 0.0        | 44.0        | 0.25
-  ball          | "ball"       | 0.7       | 23.0        | 0.0        | none        | 0.6
+  ball          | "ball"       | 0.55      | 23.0        | 0.0        | none        | 0.6
   rake          | "rake"       | 1.6       | 11.0        | 62.0       | 66.0        | 0.2
   lunchbox      | "lunchbox"   | 2.1       | 23.0        | 0.0        | 33.0        | 0.15
 }

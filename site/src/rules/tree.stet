@@ -38,6 +38,10 @@ pub data Limb {
 pub data Spot { limb: Int, along: F64 }
 
 pub type Tree { pub readonly limbs: List<Limb> = [], joints: List<Joint> }
+  claim @joints.size == @limbs.size + fixed_joints
+  claim every limb in @limbs {
+    0 <= limb.base < @joints.size and 0 <= limb.tip < @joints.size
+  }
 
 pub fn Tree.new(number: TreeNumber) -> Tree {
   species = species_of(number)
@@ -94,6 +98,8 @@ fn Tree.add(edit self, shoot: Shoot, stiffness: F64) {
 
   @joints.push(Joint { position: shoot.end, lightness: 1.0 / mass_of(shoot) })
 }
+
+pub fn Tree.has(self, limb: Int) -> Bool { 0 <= limb < @limbs.size }
 
 pub fn Tree.base(self, limb: Int) -> Vector { @joints[@limbs[limb].base].position }
 pub fn Tree.tip(self, limb: Int) -> Vector { @joints[@limbs[limb].tip].position }

@@ -1,0 +1,57 @@
+// Helpers that play rounds.
+import random { Rng }
+
+import ./aim { Aim, Lean, Power }
+import ./events { Event }
+import ./physics { steps_per_second }
+import ./round { Round }
+import ./things { Thing }
+import ./vector { Vector }
+
+pub fn run_for(seconds: Int, edit round: Round) -> List<Event> {
+  var events = List<Event>()
+  for _ in 0..seconds * steps_per_second { round.step(edit events) }
+  events
+}
+
+// Throws the chosen thing, and waits until nothing has been in the air for a second.
+pub fn throw_and_watch(aim: Aim, edit round: Round) -> List<Event> {
+  var events = List<Event>()
+  round.throw(aim, edit events)
+  while round.items.any(item => item.is_in_flight()) {
+    while round.items.any(item => item.is_in_flight()) { round.step(edit events) }
+    events.append(run_for(1, edit round))
+  }
+
+  events
+}
+
+// The aim at this power that would pass nearest to `target` on its way up, with no tree in the way.
+pub fn aim_at(target: Vector, from: Vector, power: Power) -> Aim {
+  var best = Aim { lean: 0, power }, nearest = F64.infinity()
+  for degrees in -80..=80 {
+    aim = Aim { lean: Lean(degrees), power }
+    for tick in 0..40 {
+      miss = (from + aim.travel(F64(tick) * 0.025)).distance_to(target)
+      if miss < nearest { (best, nearest) = (aim, miss) }
+    }
+  }
+
+  best
+}
+
+// Takes a turn as a fair player might: picks anything, stands anywhere, and aims roughly at
+// something that's stuck.
+pub fn take_turn(edit round: Round, edit rng: Rng) -> List<Event> {
+  stuck = round.items.filter(item => item.is_in_tree()).map(item => item.body.position)
+  spare = round.items.filter(item => not item.is_in_tree()).map(item => item.body.thing)
+  (some(target), some(thing)) =
+    (rng.choice(stuck), rng.choice(spare)) else return run_for(2, edit round)
+  round.choose(thing)
+  var events = run_for(2, edit round)
+  round.walk_to(target.x + F64(rng.between(-320, 320)))
+  events.append(run_for(2, edit round))
+  aim = aim_at(target, round.kid.hand(), Power(rng.between(70, 100)))
+  lean = Lean((aim.lean + rng.between(-3, 3)).clamp(-80, 80))
+  events + throw_and_watch(Aim { ..aim, lean }, edit round)
+}

@@ -1,0 +1,196 @@
+// One round: a tree, a kid and her five belongings. The game's rules are the claims in this file.
+import ./aim { Aim }
+import ./body { Body }
+import ./events { Event }
+import ./flight { Flight }
+import ./item { Item }
+import ./kid { Kid }
+import ./opening { hang_first_shoe }
+import ./physics { step_seconds, steps_per_second }
+import ./species { TreeNumber }
+import ./things { Thing, thing_count }
+import ./tree { Tree }
+
+// Once everything is stuck, the tree has this many steps in which to shake something loose.
+const steps_to_give_up = 4 * steps_per_second
+
+pub type Outcome = recovered | decorated
+
+pub type Round {
+  pub readonly number: TreeNumber,
+  pub readonly tree: Tree,
+  pub readonly items: List<Item>,
+  pub readonly kid: Kid = Kid { x: -330.0 },
+
+  // What she's about to throw, or is fetching to throw.
+  pub readonly chosen: Thing = :right_shoe,
+  pub readonly throws: Int = 0,
+  steps: Int = 0,
+  hopeless_steps: Int = 0,
+}
+  // Each thing has exactly one item, and so is in exactly one place.
+  claim @items.size == thing_count
+  claim every index, item in @items { Int(item.body.thing) == index }
+  // A thing is in the tree only while branches support it.
+  claim every item in @items { item.is_supported_if_up(@tree) }
+  // The countdown to losing runs only while everything is in the tree.
+  claim if @hopeless_steps > 0 {
+    every item in @items { item.is_in_tree() }
+  }
+
+pub fn Round.new(number: TreeNumber) -> Round {
+  var tree = Tree(number), events = List<Event>()
+  var shoe = hang_first_shoe(number, edit tree)
+  shoe.drop_unless_held(tree, edit events)
+  items = [shoe, in_hand(:right_shoe), in_hand(:ball), in_hand(:rake), in_hand(:lunchbox)]
+  Round { number, tree, items }
+}
+
+fn in_hand(thing: Thing) -> Item { Item { place: :in_hand, body: Body { thing } } }
+
+pub fn Round.item(self, thing: Thing) -> read Item { @items[Int(thing)] }
+
+pub fn Round.seconds(self) -> F64 { F64(@steps) * step_seconds }
+
+pub fn Round.outcome(self) -> Outcome? {
+  // It's won exactly when everything is in hand.
+  claim (result == :recovered) == every thing: Thing { @item(thing).place is :in_hand }
+
+  // It's lost only if there's nothing to throw, to pick up or to wait for.
+  claim if result == :decorated {
+    every thing: Thing { @item(thing).place is :in_tree(_) }
+  }
+
+  if @hopeless_steps >= steps_to_give_up { return :decorated }
+  if @items.all(item => item.is_in_hand()) { :recovered } else { none }
+}
+
+pub fn Round.can_throw(self) -> Bool { @outcome() is none and @item(@chosen).is_in_hand() }
+
+// Throws the chosen thing, if she has it.
+pub fn Round.throw(edit self, aim: Aim, edit events: List<Event>) {
+  spec thrown = old @chosen
+  spec is_allowed = old @item(thrown).place is :in_hand and old @outcome() is none
+  claim if not is_allowed { identical(self, old self) }
+  claim if is_allowed {
+    @item(thrown).place is :in_flight(_) and @throws == old @throws + 1
+  }
+
+  claim every other: Thing {
+    if other != thrown { identical(@item(other), old @item(other)) }
+  }
+
+  if not @can_throw() { return }
+  thing = @chosen
+  spin = F64(aim.power) * if aim.lean < 0 { -0.11 } else { 0.11 }
+  body = Body { thing, position: @kid.hand(), velocity: aim.velocity(), spin }
+  @items[Int(thing)] = Item { place: :in_flight(Flight()), body }
+  @throws += 1
+  @choose_from_hand()
+  events.push(:thrown(thing))
+}
+
+// Readies something that she's holding, or sends her to fetch it from the ground.
+pub fn Round.choose(edit self, thing: Thing) {
+  claim identical(@items, old @items)
+  claim if @item(thing).place is :in_hand | :on_ground { @chosen == thing }
+
+  match @item(thing).place {
+    :in_hand => if @kid.errand is :fetch(_) { @kid.errand = :stand }
+    :on_ground => @kid.errand = :fetch(thing)
+    :in_flight(_) | :in_tree(_) => return
+  }
+
+  @chosen = thing
+}
+
+pub fn Round.walk_to(edit self, x: F64) {
+  claim identical(@items, old @items)
+
+  @kid.errand = :walk(x)
+  @choose_from_hand()
+}
+
+fn Round.choose_from_hand(edit self) {
+  if @item(@chosen).is_in_hand() or @kid.errand == :fetch(@chosen) { return }
+  if @items.first_where(item => item.is_in_hand()) is some(item) { @chosen = item.body.thing }
+}
+
+// Moves everything on by one step.
+pub fn Round.step(edit self, edit events: List<Event>) {
+  claim if old @outcome() is not none { identical(self, old self) }
+
+  // Nothing leaves her hands unless she throws it, and nothing gets to them but from the ground.
+  claim every thing: Thing {
+    match old @item(thing).place {
+      :in_hand => @item(thing).place is :in_hand
+      :on_ground => @item(thing).place is :on_ground | :in_hand
+      :in_tree(_) => @item(thing).place is :in_tree(_) | :in_flight(_)
+      :in_flight(_) => @item(thing).place is not :in_hand
+    }
+  }
+
+  if @outcome() is not none { return }
+  @steps += 1
+  @run_errand()
+  @pick_up(edit events)
+  @choose_from_hand()
+
+  wind = breeze(@seconds())
+  move_all(edit @items, edit @tree, wind, edit events)
+  is_hopeless = @items.all(item => item.is_in_tree())
+  @hopeless_steps = if is_hopeless { @hopeless_steps + 1 } else { 0 }
+}
+
+fn breeze(seconds: F64) -> F64 { 100.0 * (seconds * 0.9).sin() + 30.0 * (seconds * 2.3).sin() }
+
+fn move_all(edit items: [Item], edit tree: Tree, wind: F64, edit events: List<Event>) {
+  claim every index, item in items { item.follows((old items)[index]) }
+  claim every item in items { item.is_supported_if_up(tree) }
+
+  tree.sway(wind)
+  knock_together(edit items, edit events)
+  for edit item in items { item.move(edit tree, edit events) }
+
+  // This comes last, so that it sees the tree as it will be drawn.
+  for edit item in items { item.drop_unless_held(tree, edit events) }
+}
+
+fn knock_together(edit items: [Item], edit events: List<Event>) {
+  claim every index, item in items { item.stays_as((old items)[index]) }
+
+  for later in 0..items.size {
+    for earlier in 0..later {
+      items[later].knock(edit items[..later][earlier], edit events)
+      items[..later][earlier].knock(edit items[later], edit events)
+    }
+  }
+}
+
+fn Round.run_errand(edit self) {
+  if @kid.errand == :stand and @worth_fetching() is some(thing) { @kid.errand = :fetch(thing) }
+  goal = match @kid.errand {
+    :walk(x) => x
+    :fetch(thing) if @item(thing).is_on_ground() => @item(thing).body.position.x
+    else => @kid.x
+  }
+
+  @kid.run_toward(goal)
+  if not @kid.is_running() { @kid.errand = :stand }
+}
+
+// She fetches the nearest thing without being told if her hands are empty, or the tree is.
+fn Round.worth_fetching(self) -> Thing? {
+  if @items.any(item => item.is_in_hand()) and @items.any(item => item.is_in_tree()) { return none }
+  fallen = @items.filter(item => item.is_on_ground()).map(item => item.body)
+  fallen.min_by(body => (body.position.x - @kid.x).abs().ordered_bits())?.thing
+}
+
+fn Round.pick_up(edit self, edit events: List<Event>) {
+  for edit item in @items {
+    if item.is_on_ground() and @kid.can_reach(item.body.position.x) {
+      item.place = :in_hand
+      events.push(:picked_up(item.body.thing))
+    }
+  }
+}

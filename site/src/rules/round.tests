@@ -1,0 +1,108 @@
+import random
+
+import ./players { run_for, take_turn, throw_and_watch }
+import ./species { last_tree }
+
+// From where she starts, this goes away from the tree, and lands by the left house.
+const lob_aside = Aim { lean: -15, power: 10 }
+
+fn places(round: Round) -> Text {
+  names = round.items.map(item => match item.place {
+    :in_hand => "hand"
+    :in_flight(_) => "air"
+    :in_tree(_) => "tree"
+    :on_ground => "ground"
+  })
+
+  names.join(" ")
+}
+
+test "a round starts with the left shoe high in the tree, and the rest in hand" (
+  number: TreeNumber,
+) {
+  round = Round(number)
+  expect places(round) == "tree hand hand hand hand" and round.outcome() is none
+  expect -720.0 < round.item(:left_shoe).body.position.y < -300.0
+}
+
+test "the breeze alone never loosens the shoe" {
+  var round = Round(each(1, 2, 3, 4, last_tree))
+  expect run_for(20, edit round) == []
+  expect round.item(:left_shoe).place is :in_tree(hold) and hold.grip == 1.0
+}
+
+test "what falls stays on the ground until it's fetched, and can then be thrown again" {
+  var round = Round(1)
+  _ = throw_and_watch(lob_aside, edit round)
+  _ = run_for(2, edit round)
+  expect places(round) == "tree ground hand hand hand" and round.chosen == :ball
+
+  round.choose(:right_shoe)
+  expect not round.can_throw()
+  expect run_for(2, edit round) == [:picked_up(:right_shoe)]
+  expect throw_and_watch(lob_aside, edit round).has(:thrown(:right_shoe)) and round.throws == 2
+}
+
+test "she can't choose what's in the tree" {
+  var round = Round(1)
+  round.choose(:left_shoe)
+  expect round.chosen == :right_shoe and round.can_throw()
+}
+
+test "choosing something in hand, or walking off, calls off a fetch" {
+  var round = Round(1)
+  _ = throw_and_watch(lob_aside, edit round)
+  round.choose(:right_shoe)
+  if each(true, false) { round.choose(:ball) } else { round.walk_to(0.0) }
+  _ = run_for(2, edit round)
+  expect places(round) == "tree ground hand hand hand" and round.chosen == :ball
+}
+
+test "empty hands don't lose the round, and she goes to fetch something" {
+  var round = Round(1), events = List<Event>()
+  for _ in 0..5 { round.throw(lob_aside, edit events) }
+  expect places(round) == "tree air air air air" and round.throws == 4 and round.outcome() is none
+  _ = run_for(5, edit round)
+  expect round.can_throw()
+}
+
+test "she stops short of the houses" {
+  var round = Round(1)
+  round.walk_to(9000.0)
+  _ = run_for(3, edit round)
+  expect round.kid.x.is_near(500.0, 0.01) and round.kid.errand == :stand
+}
+
+// This doesn't ask `supports`. It measures from the thing's middle to the nearest bark.
+fn is_near_wood(item: Item, tree: Tree) -> Bool {
+  reach = item.body.thing.strap else item.body.thing.radius
+  var is_near = false
+  for limb in 0..tree.limbs.size {
+    if tree.gap(limb, item.body.position) <= reach + 6.0 { is_near = true }
+  }
+
+  is_near
+}
+
+test "a fair player wins some rounds and loses some, and nothing hovers on the way" {
+  set_time_limit(3m)
+  var outcomes = List<Outcome>()
+  for number in 1..=12 {
+    var round = Round(number), rng = random.new(number + 1000)
+    while round.outcome() is none and round.throws < 25 {
+      _ = take_turn(edit round, edit rng)
+      for item in round.items {
+        if item.is_in_tree() { expect is_near_wood(item, round.tree) }
+        if item.is_on_ground() { expect item.body.position.y == -item.body.clearance() }
+      }
+    }
+
+    outcome = round.outcome() else continue
+    outcomes.push(outcome)
+    ending = if outcome == :recovered { "hand" } else { "tree" }
+    expect places(round) == List.filled(5, ending).join(" ")
+  }
+
+  expect outcomes.count(outcome => outcome == :recovered) >= 3
+  expect outcomes.count(outcome => outcome == :decorated) >= 2
+}
