@@ -5,7 +5,6 @@ import ./aim { Aim, Lean, Power }
 import ./events { Event }
 import ./physics { steps_per_second }
 import ./round { Round }
-import ./things { Thing }
 import ./vector { Vector }
 
 pub fn run_for(seconds: Int, edit round: Round) -> List<Event> {

@@ -8,7 +8,7 @@ pub table Species | title: Str | half_width: F64 | half_height: F64 | middle: F6
     | firmness: F64 {
   apple | "The Apple Tree"   | 350.0 | 220.0 | 480.0 | 0.58 | 1.0
   oak   | "The Old Oak"      | 390.0 | 245.0 | 505.0 | 0.62 | 1.15
-  maple | "The Red Maple"    | 340.0 | 250.0 | 505.0 | 0.55 | 1.0
+  maple | "The Golden Maple" | 340.0 | 250.0 | 505.0 | 0.55 | 1.0
   birch | "The Winter Birch" | 310.0 | 255.0 | 505.0 | 0.5  | 0.85
 }
 

@@ -1,0 +1,40 @@
+// The canvas that the game is played on.
+import browser
+
+import ./game
+import ./paint/camera { Camera }
+import ./paint/pen { Pen }
+import ./paint/scene { paint_scene }
+import ./rules/vector { Vector, xy }
+
+// A hidden tab gets no frames, so a longer gap than this counts as this long.
+const longest_frame_ms = 100.0
+
+pub view Yard() {
+  <canvas id="yard" role="img" aria-label="The yard" on.mount={await animate(element)}></canvas>
+}
+
+fn animate(canvas: HTMLCanvasElement) {
+  pen = Pen { context: canvas.get_context("2d") else return }
+  var last_frame = await Window.next_frame()
+  loop {
+    paint(pen, canvas)
+    now = await Window.next_frame()
+    game.advance(min(now - last_frame, longest_frame_ms) / 1000.0)
+    last_frame = now
+  }
+}
+
+fn paint(pen: Pen, canvas: HTMLCanvasElement) {
+  size = xy(F64(canvas.client_width), F64(canvas.client_height))
+  sharpness = min(window.device_pixel_ratio, 2.0)
+  width = (size.x * sharpness).round().to_int_clamped(1, 8192)
+  height = (size.y * sharpness).round().to_int_clamped(1, 8192)
+  if canvas.width != width or canvas.height != height {
+    canvas.width = width
+    canvas.height = height
+  }
+
+  camera = Camera(size, game.round.kid.x)
+  pen.at(Vector {}, scale: sharpness, () => paint_scene(pen, camera, game.round, game.seconds))
+}
