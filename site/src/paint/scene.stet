@@ -1,7 +1,10 @@
 // Puts the whole picture together, from back to front.
 import ../rules/round { Round }
 import ../rules/species { species_of }
+import ../rules/vector { xy }
+import ./belongings { paint_item }
 import ./camera { Camera }
+import ./figure { paint_kid }
 import ./foliage { paint_tree }
 import ./pen { Pen }
 import ./scenery { paint_scenery }
@@ -12,5 +15,26 @@ pub fn paint_scene(pen: Pen, camera: Camera, round: Round, seconds: F64) {
   pen.at(camera.origin, scale: camera.scale, () => {
     paint_scenery(pen, camera, season, seconds)
     paint_tree(pen, round.tree, season, seconds)
+    paint_shadows(pen, round)
+    paint_kid(pen, round, seconds)
+    for item in round.items {
+      if not item.is_in_hand() { paint_item(pen, item) }
+    }
+  })
+}
+
+// A shadow shrinks as its thing rises, which shows where the thing will come down.
+fn paint_shadows(pen: Pen, round: Round) {
+  pen.fill("rgb(40 50 40 / 0.2)", () => {
+    pen.trace_oval(xy(round.kid.x, 1.0), 34.0, 6.0)
+    for item in round.items {
+      if item.is_in_hand() or item.is_in_tree() { continue }
+      size = 1.0 / (1.0 + item.body.position.y.abs() / 400.0)
+      pen.trace_oval(
+        xy(item.body.position.x, 1.0),
+        (30.0 + item.body.thing.reach * 0.6) * size,
+        5.0 * size,
+      )
+    }
   })
 }

@@ -4,7 +4,7 @@ import ./vector { Vector, xy }
 
 const running_speed = 520.0
 const arms_reach = 42.0
-const throwing_height = 150.0
+const throwing_height = 165.0
 
 // She stops this far short of the houses, and can still reach whatever lies against one.
 const furthest = yard_half_width - 40.0
