@@ -1,8 +1,20 @@
+import ./game
+import ./rules/species { species_of }
+import ./tray { Tray }
 import ./yard { Yard }
 
 view Page() {
-  <main>
-    <header class="masthead"><h1>"Now Both Shoes Are Stuck"</h1></header>
+  <main class="light">
+    <header class="masthead">
+      <hgroup class="sign">
+        <h1>"Now Both Shoes Are Stuck"</h1>
+        <p>
+          "{species_of(game.round.number).title} · "
+          <span id="throws">{game.round.throws.with_noun("throw", "throws")}</span>
+        </p>
+      </hgroup>
+    </header>
     <Yard/>
+    <footer class="dock"><Tray/></footer>
   </main>
 }

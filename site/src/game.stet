@@ -1,7 +1,9 @@
 // The round that's being played, and the passing of time.
+import ./rules/aim { Aim }
 import ./rules/events { Event }
 import ./rules/physics { step_seconds }
 import ./rules/round { Round }
+import ./rules/things { Thing }
 
 pub var round = Round(1)
 
@@ -20,3 +22,11 @@ pub fn advance(elapsed: F64) {
     @spare_seconds -= step_seconds
   }
 }
+
+pub fn throw(aim: Aim) {
+  var events = List<Event>()
+  @round.throw(aim, edit events)
+}
+
+pub fn choose(thing: Thing) { @round.choose(thing) }
+pub fn walk_to(x: F64) { @round.walk_to(x) }

@@ -24,3 +24,39 @@ pub fn color_in_yard(tab: BrowserTab, point: Vector) -> (Int, Int, Int) {
   color = tab.color_at(css("#yard"), pixel.x, pixel.y)
   (color.r, color.g, color.b)
 }
+
+pub fn point_in_yard(tab: BrowserTab, point: Vector) {
+  pixel = pixel_of(tab, point)
+  tab.point_at(css("#yard"), pixel.x, pixel.y)
+}
+
+pub fn tap_yard(tab: BrowserTab, point: Vector) {
+  point_in_yard(tab, point)
+  tab.pointer_down()
+  tab.pointer_up()
+}
+
+// Presses in the middle of the yard, and drags this many pixels without letting go.
+pub fn pull(tab: BrowserTab, x: F64, y: F64) {
+  tab.point_at(css("#yard"), 600.0, 300.0)
+  tab.pointer_down()
+  tab.point_at(css("#yard"), 600.0 + x, 300.0 + y)
+}
+
+// A feeble throw that goes away from the tree, and lands by the left house.
+pub fn lob_aside(tab: BrowserTab) {
+  pull(tab, 6.0, 20.0)
+  tab.pointer_up()
+}
+
+// Where the tray says that the left shoe, right shoe, ball, rake and lunchbox are.
+pub fn places(tab: BrowserTab) -> Text { tab.texts(css(".place")).join(", ") }
+
+pub fn chosen(tab: BrowserTab) -> List<Text> { tab.texts(css(".slot[aria-pressed=true] strong")) }
+
+pub fn throws(tab: BrowserTab) -> Text { tab.texts(css("#throws")).join("") }
+
+// Whether her yellow raincoat is at this distance from the trunk.
+pub fn is_kid_at(tab: BrowserTab, x: F64) -> Bool {
+  color_in_yard(tab, xy(x, -82.0)) == (255, 201, 51)
+}

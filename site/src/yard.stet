@@ -1,7 +1,9 @@
 // The canvas that the game is played on.
 import browser
 
+import ./controls
 import ./game
+import ./paint/aiming { paint_aim, paint_drag }
 import ./paint/camera { Camera }
 import ./paint/pen { Pen }
 import ./paint/scene { paint_scene }
@@ -11,7 +13,17 @@ import ./rules/vector { Vector, xy }
 const longest_frame_ms = 100.0
 
 pub view Yard() {
-  <canvas id="yard" role="img" aria-label="The yard" on.mount={await animate(element)}></canvas>
+  <canvas
+    id="yard"
+    role="img"
+    aria-label="The yard"
+    class.dragging={controls.drag is not none}
+    on.mount={await animate(element)}
+    on.pointerdown={controls.press(event)}
+    on.pointermove={controls.move(event)}
+    on.pointerup={controls.release(event)}
+    on.pointercancel={controls.abandon(event)}
+  ></canvas>
 }
 
 fn animate(canvas: HTMLCanvasElement) {
@@ -36,5 +48,9 @@ fn paint(pen: Pen, canvas: HTMLCanvasElement) {
   }
 
   camera = Camera(size, game.round.kid.x)
-  pen.at(Vector {}, scale: sharpness, () => paint_scene(pen, camera, game.round, game.seconds))
+  pen.at(Vector {}, scale: sharpness, () => {
+    paint_scene(pen, camera, game.round, game.seconds)
+    if controls.shown_aim is some(aim) { paint_aim(pen, camera, game.round.kid.hand(), aim) }
+    if controls.drag is some(drag) and drag.is_long() { paint_drag(pen, drag.from, drag.to) }
+  })
 }

@@ -20,3 +20,19 @@ pub fn Aim.velocity(self) -> Vector {
 pub fn Aim.travel(self, seconds: F64) -> Vector {
   @velocity() * seconds + xy(0.0, gravity * seconds * seconds / 2.0)
 }
+
+// The aim that a drag stands for, where a drag of length 1 is the hardest throw. A throw always
+// goes up, so a drag downward pulls back like a slingshot, and a drag upward points the way.
+pub fn aim_of_drag(drag: Vector) -> Aim {
+  way = if drag.y > 0.0 { -drag } else { drag }
+  Aim {
+    lean: way.lean().to_degrees().round().to_int_clamped(-widest_lean, widest_lean),
+    power: (drag.length() * 100.0).round().to_int_clamped(least_power, 100),
+  }
+}
+
+expect aim_of_drag(xy(-0.3, 0.4)) == Aim { lean: 37, power: 50 }
+expect aim_of_drag(xy(0.3, -0.4)) == Aim { lean: 37, power: 50 }
+expect aim_of_drag(xy(0.6, 0.6)) == Aim { lean: -45, power: 85 }
+expect aim_of_drag(xy(-5.0, 0.0)) == Aim { lean: -80, power: 100 }
+expect Aim { lean: 0, power: 50 }.travel(0.8).y.is_near(-400.0, 0.001)

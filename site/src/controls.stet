@@ -1,0 +1,76 @@
+// Turns drags and taps on the yard into throws and errands.
+import ./game
+import ./paint/camera { Camera }
+import ./rules/aim { Aim, aim_of_drag }
+import ./rules/vector { Vector, xy }
+
+// A press that moves fewer pixels than this is a tap.
+const shortest_drag = 14.0
+
+// A tap this near to something on the ground means that thing.
+const tap_reach = 60.0
+
+// A tap higher up than this isn't on the lawn.
+const lawn_height = 200.0
+
+// A drag in pixels. `full_length` is how long it has to be for the hardest throw.
+pub data Drag { pointer: Int, from: Vector, to: Vector, full_length: F64, was_long: Bool = false }
+
+pub fn Drag.is_long(self) -> Bool { @from.distance_to(@to) >= shortest_drag }
+
+fn Drag.aim(self) -> Aim? {
+  if @is_long() { aim_of_drag((@to - @from) / @full_length) } else { none }
+}
+
+pub var drag: Drag? = none
+
+pub live shown_aim = if game.round.can_throw() and @drag is some(drag) { drag.aim() } else { none }
+
+pub fn press(event: PointerEvent) {
+  if event.button != 0 or (@drag is some(drag) and drag.pointer != event.id) { return }
+  at = xy(event.x, event.y)
+  full_length = (min(event.width, event.height) * 0.3).clamp(110.0, 200.0)
+  @drag = Drag { pointer: event.id, from: at, to: at, full_length }
+}
+
+pub fn move(event: PointerEvent) {
+  if edit @drag is some(drag) and drag.pointer == event.id {
+    drag.to = xy(event.x, event.y)
+    drag.was_long = drag.was_long or drag.is_long()
+  }
+}
+
+// A drag that has come back to where it began is neither a throw nor a tap.
+pub fn release(event: PointerEvent) {
+  move(event)
+  ended = @drag else return
+  if ended.pointer != event.id { return }
+  @drag = none
+  if ended.aim() is some(aim) {
+    game.throw(aim)
+  } else if not ended.was_long {
+    tap(Camera(xy(event.width, event.height), game.round.kid.x).to_yard(ended.to))
+  }
+}
+
+pub fn abandon(event: PointerEvent) {
+  if @drag?.pointer == event.id { @drag = none }
+}
+
+// A button that's let go in another window is never reported.
+task abandon_on_blur {
+  loop {
+    await Window.wait_for(["blur"])
+    @drag = none
+  }
+}
+
+fn tap(point: Vector) {
+  fallen = game.round.items.filter(item => item.is_on_ground()).map(item => item.body)
+  nearest = fallen.min_by(body => body.position.distance_to(point).ordered_bits())
+  if nearest is some(body) and body.position.distance_to(point) <= tap_reach {
+    game.choose(body.thing)
+  } else if point.y > -lawn_height {
+    game.walk_to(point.x)
+  }
+}

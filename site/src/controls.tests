@@ -1,0 +1,85 @@
+import test_tabs { css, open_blank_tab, wait }
+
+import ./looking {
+  chosen, color_in_yard, is_kid_at, lob_aside, open_game, places, pull, tap_yard, throws,
+}
+
+with test_tabs
+
+const untouched = "in the tree, in hand, in hand, in hand, in hand"
+
+test "a drag throws the chosen thing, which lands and can be fetched and thrown again" {
+  tab = open_game()
+  expect places(tab) == untouched and chosen(tab) == ["Right shoe"] and throws(tab) == "0 throws"
+  tab.click(css("#lunchbox"))
+  lob_aside(tab)
+  expect places(tab) == "in the tree, in hand, in hand, in hand, in flight"
+  expect chosen(tab) == ["Right shoe"] and throws(tab) == "1 throw"
+  wait(3s)
+  expect places(tab) == "in the tree, in hand, in hand, in hand, on the ground"
+
+  tab.click(css("#lunchbox"))
+  wait(1s)
+  expect places(tab) == untouched and chosen(tab) == ["Lunchbox"]
+  lob_aside(tab)
+  expect throws(tab) == "2 throws"
+}
+
+test "the dots show the way that a pull will throw" {
+  tab = open_game()
+
+  // Half power straight up is 1000 units a second. After 0.096 seconds that has risen 90 units.
+  dot = xy(-330.0, -165.0 - 90.0)
+  expect color_in_yard(tab, dot) != (255, 250, 240)
+  pull(tab, 0.0, 100.0)
+  wait(200ms)
+  expect color_in_yard(tab, dot) == (255, 250, 240)
+}
+
+test "a drag that comes back to its start does nothing" {
+  tab = open_game()
+  pull(tab, -60.0, 90.0)
+  tab.point_at(css("#yard"), 602.0, 301.0)
+  tab.pointer_up()
+  wait(1s)
+  expect places(tab) == untouched and is_kid_at(tab, -330.0)
+}
+
+test "a tap on the lawn sends her there, and a tap on the tree doesn't" {
+  tab = open_game()
+  tap_yard(tab, xy(200.0, -500.0))
+  wait(2s)
+  expect is_kid_at(tab, -330.0)
+  tap_yard(tab, xy(200.0, 10.0))
+  wait(2s)
+  expect is_kid_at(tab, 200.0) and not is_kid_at(tab, -330.0) and throws(tab) == "0 throws"
+}
+
+test "a tap on something that has fallen fetches it" {
+  tab = open_game()
+  lob_aside(tab)
+  wait(3s)
+  expect chosen(tab) == ["Ball"]
+  tap_yard(tab, xy(-505.0, -20.0))
+  wait(1s)
+  expect places(tab) == untouched and chosen(tab) == ["Right shoe"]
+}
+
+test "a second finger doesn't take over a drag, and a canceled touch throws nothing" {
+  tab = open_blank_tab()
+  tab.add_touch_screen()
+  tab.visit("/")
+  tab.finger_down(css("#yard"), 300.0, 200.0)
+  tab.finger_move(css("#yard"), 250.0, 300.0)
+  tab.finger_down(css("#yard"), 500.0, 200.0, finger: 2)
+  tab.finger_move(css("#yard"), 500.0, 300.0, finger: 2)
+  tab.finger_up(finger: 2)
+  expect throws(tab) == "0 throws"
+  tab.cancel_touch()
+  expect throws(tab) == "0 throws"
+
+  tab.finger_down(css("#yard"), 300.0, 200.0)
+  tab.finger_move(css("#yard"), 250.0, 300.0)
+  tab.finger_up()
+  expect throws(tab) == "1 throw"
+}
