@@ -58,3 +58,14 @@ main {
   background: var(--ink);
   color: var(--paper);
 }
+
+.remark {
+  margin: 0;
+  font: italic 1.1rem/1.3 var(--font-heading);
+  text-align: center;
+}
+
+@media (max-width: 820px) {
+  /* There's always room for two lines, so that the yard doesn't jump. */
+  .remark { display: grid; place-items: center; height: 2.6em; font-size: 1rem }
+}

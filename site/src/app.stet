@@ -15,6 +15,9 @@ view Page() {
       </hgroup>
     </header>
     <Yard/>
-    <footer class="dock"><Tray/></footer>
+    <footer class="dock">
+      <p class="remark" role="status">{game.remark}</p>
+      <Tray/>
+    </footer>
   </main>
 }

@@ -72,5 +72,7 @@ fn tap(point: Vector) {
     game.choose(body.thing)
   } else if point.y > -lawn_height {
     game.walk_to(point.x)
+  } else {
+    game.explain_throwing()
   }
 }

@@ -1,7 +1,7 @@
 import test_tabs { css, open_blank_tab, wait }
 
 import ./looking {
-  chosen, color_in_yard, is_kid_at, lob_aside, open_game, places, pull, tap_yard, throws,
+  chosen, color_in_yard, is_kid_at, lob_aside, open_game, places, pull, remark, tap_yard, throws,
 }
 
 with test_tabs
@@ -17,6 +17,7 @@ test "a drag throws the chosen thing, which lands and can be fetched and thrown 
   expect chosen(tab) == ["Right shoe"] and throws(tab) == "1 throw"
   wait(3s)
   expect places(tab) == "in the tree, in hand, in hand, in hand, on the ground"
+  expect remark(tab) == "The lunchbox is on the ground. Pick it to fetch it."
 
   tab.click(css("#lunchbox"))
   wait(1s)
@@ -50,6 +51,7 @@ test "a tap on the lawn sends her there, and a tap on the tree doesn't" {
   tap_yard(tab, xy(200.0, -500.0))
   wait(2s)
   expect is_kid_at(tab, -330.0)
+  expect remark(tab) == "To throw, press anywhere, drag back, and let go."
   tap_yard(tab, xy(200.0, 10.0))
   wait(2s)
   expect is_kid_at(tab, 200.0) and not is_kid_at(tab, -330.0) and throws(tab) == "0 throws"

@@ -1,4 +1,6 @@
 // The round that's being played, and the passing of time.
+import ./commentary { outburst_at, remark_on }
+import ./paint/effects { Effects }
 import ./rules/aim { Aim }
 import ./rules/events { Event }
 import ./rules/physics { step_seconds }
@@ -6,6 +8,8 @@ import ./rules/round { Round }
 import ./rules/things { Thing }
 
 pub var round = Round(1)
+pub var effects = Effects()
+pub var remark: Text = commentary.opening
 
 // How long the page has been running, for things that move only for show.
 pub var seconds = 0.0
@@ -16,16 +20,30 @@ var spare_seconds = 0.0
 pub fn advance(elapsed: F64) {
   @seconds += elapsed
   @spare_seconds += elapsed
-  var events = List<Event>()
   while @spare_seconds >= step_seconds {
+    var events = List<Event>()
     @round.step(edit events)
+    react_to(events)
     @spare_seconds -= step_seconds
   }
+
+  @effects.advance(elapsed, @round)
 }
+
+fn react_to(events: [Event]) {
+  for event in events {
+    @effects.show(event)
+    if remark_on(event, @round) is some(words) { @remark = words }
+    if outburst_at(event, @round) is some(words) { @effects.say(words) }
+  }
+}
+
+pub fn explain_throwing() { @remark = commentary.how_to_throw }
 
 pub fn throw(aim: Aim) {
   var events = List<Event>()
   @round.throw(aim, edit events)
+  react_to(events)
 }
 
 pub fn choose(thing: Thing) { @round.choose(thing) }

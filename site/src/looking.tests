@@ -60,3 +60,5 @@ pub fn throws(tab: BrowserTab) -> Text { tab.texts(css("#throws")).join("") }
 pub fn is_kid_at(tab: BrowserTab, x: F64) -> Bool {
   color_in_yard(tab, xy(x, -82.0)) == (255, 201, 51)
 }
+
+pub fn remark(tab: BrowserTab) -> Text { tab.texts(css(".remark")).join("") }

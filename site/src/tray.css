@@ -9,6 +9,7 @@
   position: relative;
   display: flex;
   align-items: center;
+  justify-content: start;
   gap: 6px;
   height: 60px;
   padding: 0 8px;

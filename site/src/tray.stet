@@ -50,7 +50,7 @@ view Slot(thing: Thing) {
 
 fn paint_icon(canvas: HTMLCanvasElement, thing: Thing) {
   pen = Pen { context: canvas.get_context("2d") else return }
-  (angle, scale) = if thing == :rake { (0.78, 0.8) } else { (0.0, 1.55) }
+  (angle, scale) = if thing == :rake { (0.78, 0.74) } else { (0.0, 1.55) }
   middle = xy(56.0, if thing == :lunchbox { 69.0 } else { 56.0 })
   pen.at(middle, angle: angle, scale: scale, () => paint_thing(pen, thing, false))
 }

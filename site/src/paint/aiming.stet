@@ -5,7 +5,7 @@ import ./camera { Camera }
 import ./pen { Pen, ink, paper }
 
 // Only the start of the arc is shown, so the rest is left to judgment.
-const dots = 11
+const dots = 9
 const seconds_between_dots = 0.032
 
 pub fn paint_aim(pen: Pen, camera: Camera, hand: Vector, aim: Aim) {

@@ -4,22 +4,26 @@ import ../rules/species { species_of }
 import ../rules/vector { xy }
 import ./belongings { paint_item }
 import ./camera { Camera }
+import ./effects { Effects }
 import ./figure { paint_kid }
 import ./foliage { paint_tree }
 import ./pen { Pen }
 import ./scenery { paint_scenery }
 import ./seasons { season_of }
 
-pub fn paint_scene(pen: Pen, camera: Camera, round: Round, seconds: F64) {
+pub fn paint_scene(pen: Pen, camera: Camera, round: Round, effects: Effects, seconds: F64) {
   season = season_of(species_of(round.number))
   pen.at(camera.origin, scale: camera.scale, () => {
     paint_scenery(pen, camera, season, seconds)
     paint_tree(pen, round.tree, season, seconds)
+    effects.paint_behind(pen, season)
     paint_shadows(pen, round)
     paint_kid(pen, round, seconds)
     for item in round.items {
       if not item.is_in_hand() { paint_item(pen, item) }
     }
+
+    effects.paint_in_front(pen, camera, round)
   })
 }
 

@@ -7,7 +7,7 @@ import ./camera { Camera }
 import ./pen { Pen, paper, scatter }
 import ./seasons { Season }
 
-const house_width = 330.0
+const house_width = 480.0
 const house_height = 700.0
 
 // The lawn starts a little above the line that things stand on, which gives it some depth.
@@ -67,7 +67,7 @@ fn paint_fence(pen: Pen, camera: Camera) {
 pub fn windows_of(side: F64) -> List<Vector> {
   var corners = List<Vector>()
   for floor in 0..3 {
-    for column in 0..2 {
+    for column in 0..3 {
       middle = side * (yard_half_width + 90.0 + 150.0 * F64(column))
       corners.push(xy(middle - window_size.x / 2.0, -200.0 - 215.0 * F64(floor)))
     }

@@ -1,0 +1,64 @@
+// What's said about each event, given how the round stands just after it.
+import ./rules/events { Event }
+import ./rules/round { Round }
+import ./rules/support { Perch }
+import ./rules/things { Thing }
+
+pub const opening = "One shoe is up the tree. Drag back and let go to throw something at it."
+pub const how_to_throw = "To throw, press anywhere, drag back, and let go."
+const the_title = "Now both shoes are stuck."
+
+// The narrator sticks to the facts.
+pub fn remark_on(event: Event, round: Round) -> Text? {
+  match event {
+    :thrown(thing) => "Up goes the {thing.noun}."
+    :stuck(_, _) if round.items.all(item => item.is_in_tree()) =>
+      "That was the last thing. Unless something drops…"
+    :stuck(thing, _) if completes_the_pair(thing, round) => the_title
+    :stuck(thing, perch) => "The {thing.noun} is {perch_phrase(thing, perch)}."
+    :knocked(thing, _, _) if round.item(thing).place is :in_tree(hold) =>
+      "A hit! The {thing.noun} is {grip_phrase(hold.grip)}."
+    :freed(thing) => "The {thing.noun} has come loose!"
+    :landed(_) if round.items.all(item => item.is_in_hand() or item.is_on_ground()) =>
+      "The tree is empty. Quick, gather everything up."
+    :landed(thing) => "The {thing.noun} is on the ground. Pick it to fetch it."
+    :picked_up(thing) => "You have the {thing.noun} back."
+    else => none
+  }
+}
+
+// The kid takes it more personally.
+pub fn outburst_at(event: Event, round: Round) -> Text? {
+  match event {
+    :stuck(thing, _) if completes_the_pair(thing, round) => the_title
+    :stuck(:ball, _) => "Oh, come on."
+    :stuck(:rake, _) => "That’s Dad’s rake."
+    :stuck(:lunchbox, _) => "My sandwich!"
+    :stuck(_, _) => "Not again."
+    :landed(:left_shoe) => "My shoe!"
+    else => none
+  }
+}
+
+fn completes_the_pair(thing: Thing, round: Round) -> Bool {
+  thing is :left_shoe | :right_shoe
+    and round.item(:left_shoe).is_in_tree()
+    and round.item(:right_shoe).is_in_tree()
+}
+
+pub table perch_phrase(thing: Thing, perch: Perch) -> Str {
+  _         | :fork(_) => "wedged in a fork"
+  :rake     | _        => "hanging by its tines"
+  :lunchbox | _        => "hanging by its handle"
+  _         | _        => "hanging by its laces"
+}
+
+fn grip_phrase(grip: F64) -> Str {
+  if grip > 0.66 {
+    "still stuck fast"
+  } else if grip > 0.33 {
+    "working loose"
+  } else {
+    "barely holding on"
+  }
+}
