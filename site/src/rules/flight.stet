@@ -12,12 +12,12 @@ import ./things { Thing }
 import ./tree { Tree }
 import ./vector { Vector, xy }
 
-const toughness = 3.0
+const toughness = 2.2
 const friction = 0.25
 
 // Anything that's moving faster than this past a fork or a branch isn't caught by it.
-const lodging_speed = 620.0
-const hooking_speed = 680.0
+const lodging_speed = 560.0
+const hooking_speed = 640.0
 
 // A fork funnels in what comes this near to its seat, and a strap snags from this near.
 const lodging_reach = 21.0

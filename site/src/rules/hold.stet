@@ -11,10 +11,10 @@ const tie = Spring { stiffness: 30000.0, damping: 250.0 }
 const harmless_speed = 30.0
 
 // Shaking uses up a whole grip once the branch has traveled this far beyond that speed.
-const shaking_to_loosen = 300.0
+const shaking_to_loosen = 170.0
 
 // A knock with this much force does the same.
-const force_to_loosen = 950.0
+const force_to_loosen = 800.0
 
 // A thing's own arrival shakes its branch, and for this many steps that only beds it in.
 const settling_steps = 260

@@ -5,7 +5,7 @@ import ./body { Body }
 import ./hold { Hold, hook_at }
 import ./item { Item }
 import ./physics { steps_per_second }
-import ./species { TreeNumber }
+import ./species { Species, TreeNumber, species_of }
 import ./tree { Spot, Tree }
 import ./vector { Vector, xy }
 
@@ -13,15 +13,13 @@ const widest_twig = 10.0
 const lowest_twig = 430.0
 
 // Its laces are wound round far more stubbornly than a throw could manage.
-const double_knot = 2.0
+const double_knot = 2.8
 
 // Hangs the left shoe well up in the tree, and lets the branch settle under it.
 pub fn hang_first_shoe(number: TreeNumber, edit tree: Tree) -> Item {
   claim result.body.thing == :left_shoe
 
-  var rng = random.stream(number, 1)
-  wanted = xy(F64(rng.between(-170, 230)), -F64(rng.between(500, 620)))
-  spot = Spot { limb: best_twig_near(wanted, tree), along: 0.2 }
+  spot = Spot { limb: best_twig_near(wanted_place(number), tree), along: 0.2 }
   var hold = Hold { ..hook_at(spot), stubbornness: double_knot }, body = Body { thing: :left_shoe }
   body.position = tree.position(spot) + xy(0.0, body.thing.strap else 0.0)
   for _ in 0..3 * steps_per_second {
@@ -31,6 +29,15 @@ pub fn hang_first_shoe(number: TreeNumber, edit tree: Tree) -> Item {
   }
 
   Item { place: :in_tree(hold), body }
+}
+
+// A shoe is far harder to get at near the middle of the crown. So it moves inward through the year,
+// and the first year's shoes are all on the kid's side of the trunk.
+fn wanted_place(number: TreeNumber) -> Vector {
+  var rng = random.stream(number, 1)
+  side = if number <= Species.all.size or rng.chance(0.5) { -1.0 } else { 1.0 }
+  from_trunk = 250 - 45 * Int(species_of(number)) + rng.between(-30, 30)
+  xy(side * F64(from_trunk), -F64(rng.between(480, 600)))
 }
 
 // The more level a twig is, the better it shows off a shoe.
