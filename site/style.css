@@ -59,13 +59,20 @@ main {
   color: var(--paper);
 }
 
-.remark {
-  margin: 0;
+.narration {
+  display: flex;
+  align-items: center;
+  justify-content: center;
+  gap: 12px;
+  height: 1.3em;
   font: italic 1.1rem/1.3 var(--font-heading);
   text-align: center;
 }
 
+.narration p { margin: 0 }
+.narration button { flex: none; color: #ffc933; font: inherit }
+
 @media (max-width: 820px) {
   /* There's always room for two lines, so that the yard doesn't jump. */
-  .remark { display: grid; place-items: center; height: 2.6em; font-size: 1rem }
+  .narration { height: 2.6em; font-size: 1rem }
 }

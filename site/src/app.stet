@@ -1,3 +1,4 @@
+import ./ending { Ending }
 import ./game
 import ./rules/species { species_of }
 import ./tray { Tray }
@@ -16,8 +17,14 @@ view Page() {
     </header>
     <Yard/>
     <footer class="dock">
-      <p class="remark" role="status">{game.remark}</p>
+      <div class="narration">
+        <p class="remark" role="status">{game.remark}</p>
+        if game.has_seen_portrait {
+          <button class="link" on.click={game.show_portrait(true)}>"See the portrait"</button>
+        }
+      </div>
       <Tray/>
     </footer>
+    if game.is_showing_portrait and game.outcome is some(outcome) { <Ending outcome={outcome}/> }
   </main>
 }

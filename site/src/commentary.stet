@@ -1,6 +1,6 @@
 // What's said about each event, given how the round stands just after it.
 import ./rules/events { Event }
-import ./rules/round { Round }
+import ./rules/round { Outcome, Round }
 import ./rules/support { Perch }
 import ./rules/things { Thing }
 
@@ -25,6 +25,11 @@ pub fn remark_on(event: Event, round: Round) -> Text? {
     :picked_up(thing) => "You have the {thing.noun} back."
     else => none
   }
+}
+
+pub table last_word(outcome: Outcome) -> Str {
+  :recovered => "Everything is back, and both shoes are on."
+  :decorated => "There’s nothing left to throw. It does look festive."
 }
 
 // The kid takes it more personally.

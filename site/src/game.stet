@@ -7,9 +7,21 @@ import ./rules/physics { step_seconds }
 import ./rules/round { Round }
 import ./rules/things { Thing }
 
+const dusk_seconds = 1.6
+
+// The ending plays out in the yard for this long before the portrait covers it.
+const curtain_call = 2500ms
+
 pub var round = Round(1)
 pub var effects = Effects()
 pub var remark: Text = commentary.opening
+
+pub live outcome = @round.outcome()
+pub var is_showing_portrait = false
+pub var has_seen_portrait = false
+
+// How far evening has fallen on a lost round, from 0 to 1.
+pub var dusk = 0.0
 
 // How long the page has been running, for things that move only for show.
 pub var seconds = 0.0
@@ -28,6 +40,7 @@ pub fn advance(elapsed: F64) {
   }
 
   @effects.advance(elapsed, @round)
+  if @outcome == :decorated { @dusk = min(@dusk + elapsed / dusk_seconds, 1.0) }
 }
 
 fn react_to(events: [Event]) {
@@ -48,3 +61,23 @@ pub fn throw(aim: Aim) {
 
 pub fn choose(thing: Thing) { @round.choose(thing) }
 pub fn walk_to(x: F64) { @round.walk_to(x) }
+
+task finish {
+  run while @outcome is not none
+
+  @remark = commentary.last_word(@outcome else return)
+  await sleep(curtain_call)
+  @has_seen_portrait = true
+  @is_showing_portrait = true
+}
+
+pub fn show_portrait(is_showing: Bool) { @is_showing_portrait = is_showing }
+
+pub fn restart() {
+  @round = Round(@round.number)
+  @effects = Effects()
+  @remark = commentary.opening
+  @is_showing_portrait = false
+  @has_seen_portrait = false
+  @dusk = 0.0
+}

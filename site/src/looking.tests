@@ -2,7 +2,7 @@
 import test_tabs { BrowserTab, css, open_tab, wait }
 
 import ./paint/camera { Camera }
-import ./rules/vector { Vector, xy }
+import ./rules/vector { Vector, leaning, xy }
 
 // Ten frames a second keeps a long test quick, and the game still runs at its full speed.
 pub fn open_game(address: Str = "/") -> BrowserTab {
@@ -62,3 +62,23 @@ pub fn is_kid_at(tab: BrowserTab, x: F64) -> Bool {
 }
 
 pub fn remark(tab: BrowserTab) -> Text { tab.texts(css(".remark")).join("") }
+
+// Throws by a drag, at `lean` degrees from straight up and a percentage of full `power`.
+pub fn throw(tab: BrowserTab, lean: F64, power: F64) {
+  drag = leaning(lean.to_radians()) * power * -2.0
+  pull(tab, drag.x, drag.y)
+  tab.pointer_up()
+}
+
+// These two were found by a search, and only work at the start of the first tree.
+pub fn win_first_tree(tab: BrowserTab) {
+  tab.click(css("#lunchbox"))
+  throw(tab, 15.0, 88.0)
+}
+
+pub fn lose_first_tree(tab: BrowserTab) {
+  for lean in [44.0, 44.0, 38.0, 23.0] {
+    throw(tab, lean, 80.0)
+    wait(3s)
+  }
+}

@@ -49,7 +49,7 @@ fn paint(pen: Pen, canvas: HTMLCanvasElement) {
 
   camera = Camera(size, game.round.kid.x)
   pen.at(Vector {}, scale: sharpness, () => {
-    paint_scene(pen, camera, game.round, game.effects, game.seconds)
+    paint_scene(pen, camera, game.round, game.effects, game.seconds, dusk: game.dusk)
     if controls.shown_aim is some(aim) { paint_aim(pen, camera, game.round.kid.hand(), aim) }
     if controls.drag is some(drag) and drag.is_long() { paint_drag(pen, drag.from, drag.to) }
   })

@@ -4,6 +4,7 @@ import ../rules/species { species_of }
 import ../rules/vector { xy }
 import ./belongings { paint_item }
 import ./camera { Camera }
+import ./dusk { paint_evening, paint_lights }
 import ./effects { Effects }
 import ./figure { paint_kid }
 import ./foliage { paint_tree }
@@ -11,12 +12,25 @@ import ./pen { Pen }
 import ./scenery { paint_scenery }
 import ./seasons { season_of }
 
-pub fn paint_scene(pen: Pen, camera: Camera, round: Round, effects: Effects, seconds: F64) {
+// `dusk` runs from 0 for daylight to 1 for evening.
+pub fn paint_scene(
+  pen: Pen,
+  camera: Camera,
+  round: Round,
+  effects: Effects,
+  seconds: F64,
+  dusk: F64 = 0.0,
+) {
   season = season_of(species_of(round.number))
   pen.at(camera.origin, scale: camera.scale, () => {
     paint_scenery(pen, camera, season, seconds)
+    if dusk > 0.0 { pen.faded(dusk, () => paint_evening(pen, camera)) }
     paint_tree(pen, round.tree, season, seconds)
     effects.paint_behind(pen, season)
+    if dusk > 0.0 {
+      pen.faded(dusk, () => paint_lights(pen, camera, round, seconds))
+    }
+
     paint_shadows(pen, round)
     paint_kid(pen, round, seconds)
     for item in round.items {

@@ -1,0 +1,59 @@
+import test_tabs { BrowserTab, becomes_true, css, role, wait }
+
+import ./looking {
+  color_in_yard, lob_aside, lose_first_tree, open_game, places, remark, throw, throws,
+  win_first_tree,
+}
+import ./rules/vector { xy }
+
+with test_tabs
+
+fn portrait(tab: BrowserTab) -> Text? { tab.attribute(css("#portrait"), "aria-label") }
+fn has_portrait(tab: BrowserTab) -> Bool { tab.count(css("#portrait")) == 1 }
+
+test "the page says its own name when the second shoe sticks" {
+  tab = open_game()
+  throw(tab, 44.0, 80.0)
+  wait(2s)
+  expect places(tab) == "in the tree, in the tree, in hand, in hand, in hand"
+  expect remark(tab) == "Now both shoes are stuck."
+}
+
+test "knocking the shoe down and gathering everything wins" {
+  set_time_limit(2m)
+  tab = open_game()
+  win_first_tree(tab)
+  expect becomes_true(15s, () => has_portrait(tab))
+  expect places(tab) == "in hand, in hand, in hand, in hand, in hand"
+  expect portrait(tab) == "Everything Recovered. Child with both shoes on. Tree no. 1, in 1 throw."
+
+  // The round is over, so she keeps hold of it all.
+  tab.press("escape")
+  lob_aside(tab)
+  expect throws(tab) == "1 throw" and remark(tab) == "Everything is back, and both shoes are on."
+  tab.click("See the portrait")
+  expect has_portrait(tab)
+}
+
+test "getting everything stuck ends in a portrait, which can be saved, and a fresh start" {
+  set_time_limit(2m)
+  tab = open_game()
+  lawn = color_in_yard(tab, xy(400.0, -18.0))
+  lose_first_tree(tab)
+  expect places(tab) == "in the tree, in the tree, in the tree, in the tree, in the tree"
+  expect remark(tab) == "That was the last thing. Unless something drops…" and not has_portrait(tab)
+
+  expect becomes_true(8s, () => has_portrait(tab))
+  expect portrait(tab)
+    == "The Apple Tree, Fully Decorated. Shoes, ball, rake and lunchbox on wood. Tree no. 1, in 4 throws."
+  tab.click("Save")
+  expect becomes_true(5s, () => tab.downloads().size == 1)
+  expect tab.downloads()[0].name == "tree-1.png" and tab.downloads()[0].body[1..4] == "PNG".bytes
+
+  tab.click("Try again")
+  wait(200ms)
+  expect places(tab) == "in the tree, in hand, in hand, in hand, in hand"
+    and throws(tab) == "0 throws"
+  expect not has_portrait(tab) and not tab.is_visible("See the portrait")
+  expect color_in_yard(tab, xy(400.0, -18.0)) == lawn
+}
