@@ -27,30 +27,6 @@ main {
 
 #yard.dragging { cursor: grabbing }
 
-/* The masthead lies over the top of the yard, and lets drags through. */
-.masthead {
-  grid-area: 1 / 1;
-  z-index: 1;
-  display: flex;
-  align-items: start;
-  justify-content: space-between;
-  gap: 8px;
-  align-self: start;
-  padding: 14px;
-  pointer-events: none;
-}
-
-.sign {
-  padding: 10px 16px;
-  border: 2px solid var(--ink);
-  border-radius: var(--radius);
-  background: var(--paper);
-  rotate: -1.5deg;
-}
-
-.sign h1 { max-width: 8.5em; font-size: 1.45rem; line-height: 1.05 }
-.sign p { margin: 4px 0 0; color: var(--ink); font-size: 0.85rem }
-
 .dock {
   display: grid;
   gap: 10px;

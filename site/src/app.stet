@@ -1,20 +1,12 @@
 import ./ending { Ending }
 import ./game
-import ./rules/species { species_of }
+import ./masthead { Masthead }
 import ./tray { Tray }
 import ./yard { Yard }
 
 view Page() {
   <main class="light">
-    <header class="masthead">
-      <hgroup class="sign">
-        <h1>"Now Both Shoes Are Stuck"</h1>
-        <p>
-          "{species_of(game.round.number).title} · "
-          <span id="throws">{game.round.throws.with_noun("throw", "throws")}</span>
-        </p>
-      </hgroup>
-    </header>
+    <Masthead/>
     <Yard/>
     <footer class="dock">
       <div class="narration">

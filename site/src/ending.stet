@@ -7,10 +7,12 @@ import ./game
 import ./paint/pen { Pen }
 import ./paint/portrait { paint_portrait, portrait_size }
 import ./rules/round { Outcome }
+import ./rules/species { tree_after }
 import ./words { portrait_label, portrait_title }
 
 pub view Ending(outcome: Outcome) {
   live title = portrait_title(game.round.number, outcome)
+  live has_won = outcome == :recovered
   live label = portrait_label(game.round)
 
   <dialog.Dialog class="ending" aria-label={@title} on.close={game.show_portrait(false)}>
@@ -24,7 +26,17 @@ pub view Ending(outcome: Outcome) {
     ></canvas>
     <footer>
       <button on.click={save_portrait()}><Icon name={icons.download}/>"Save"</button>
-      <button class="primary" autofocus on.click={game.restart()}>"Try again"</button>
+      <button class.primary={not @has_won} autofocus={not @has_won} on.click={game.restart()}>
+        "Try again"
+      </button>
+      <a
+        class="button"
+        class.primary={@has_won}
+        autofocus={@has_won}
+        href="?tree={tree_after(game.round.number)}"
+      >
+        "Next tree"
+      </a>
     </footer>
   </dialog.Dialog>
 }

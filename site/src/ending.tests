@@ -32,7 +32,14 @@ test "knocking the shoe down and gathering everything wins" {
   lob_aside(tab)
   expect throws(tab) == "1 throw" and remark(tab) == "Everything is back, and both shoes are on."
   tab.click("See the portrait")
-  expect has_portrait(tab)
+  expect has_portrait(tab) and tab.texts(css("#best")) == ["· best 1"]
+
+  // The record belongs to that tree, and outlasts a reload.
+  tab.click("Next tree")
+  expect not has_portrait(tab) and throws(tab) == "0 throws" and tab.count(css("#best")) == 0
+  tab.back()
+  tab.reload()
+  expect tab.texts(css("#best")) == ["· best 1"]
 }
 
 test "getting everything stuck ends in a portrait, which can be saved, and a fresh start" {
@@ -46,6 +53,7 @@ test "getting everything stuck ends in a portrait, which can be saved, and a fre
   expect becomes_true(8s, () => has_portrait(tab))
   expect portrait(tab)
     == "The Apple Tree, Fully Decorated. Shoes, ball, rake and lunchbox on wood. Tree no. 1, in 4 throws."
+  expect tab.count(css("#best")) == 0
   tab.click("Save")
   expect becomes_true(5s, () => tab.downloads().size == 1)
   expect tab.downloads()[0].name == "tree-1.png" and tab.downloads()[0].body[1..4] == "PNG".bytes

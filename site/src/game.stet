@@ -1,10 +1,15 @@
 // The round that's being played, and the passing of time.
+import router
+import storage
+
 import ./commentary { outburst_at, remark_on }
 import ./paint/effects { Effects }
 import ./rules/aim { Aim }
 import ./rules/events { Event }
 import ./rules/physics { step_seconds }
+import ./rules/records { Records }
 import ./rules/round { Round }
+import ./rules/species { tree_named }
 import ./rules/things { Thing }
 
 const dusk_seconds = 1.6
@@ -12,7 +17,12 @@ const dusk_seconds = 1.6
 // The ending plays out in the yard for this long before the portrait covers it.
 const curtain_call = 2500ms
 
-pub var round = Round(1)
+// The address says which tree is being played, so a link, a reload and Back all work.
+live wanted_tree = tree_named(router.query("tree"))
+live records = storage.slot("records", Records {})
+pub live best = @records.value.best(@round.number)
+
+pub var round = Round(@wanted_tree)
 pub var effects = Effects()
 pub var remark: Text = commentary.opening
 
@@ -66,15 +76,23 @@ task finish {
   run while @outcome is not none
 
   @remark = commentary.last_word(@outcome else return)
+  (tree, throws) = (@round.number, @round.throws)
+  if @outcome == :recovered { @records.change(it => it.note_win(tree, throws)) }
   await sleep(curtain_call)
   @has_seen_portrait = true
   @is_showing_portrait = true
 }
 
+task follow_address {
+  restart on @wanted_tree
+
+  if @wanted_tree != @round.number { restart() }
+}
+
 pub fn show_portrait(is_showing: Bool) { @is_showing_portrait = is_showing }
 
 pub fn restart() {
-  @round = Round(@round.number)
+  @round = Round(@wanted_tree)
   @effects = Effects()
   @remark = commentary.opening
   @is_showing_portrait = false

@@ -16,3 +16,12 @@ pub table Species | title: Str | half_width: F64 | half_height: F64 | middle: F6
 pub fn species_of(number: TreeNumber) -> Species { Species.all[(number - 1) % Species.all.size] }
 
 expect species_of(1) == :apple and species_of(4) == :birch and species_of(6) == :oak
+
+// The tree that an address asks for. Anything that isn't a tree's number gets the first.
+pub fn tree_named(text: Str?) -> TreeNumber { TreeNumber.of((text else "").to_int() else 1) else 1 }
+
+pub fn tree_after(number: TreeNumber) -> TreeNumber { TreeNumber.of(number + 1) else 1 }
+
+expect tree_named("12") == 12 and tree_named("1000") == 1 and tree_named("-3") == 1
+expect tree_named("oak") == 1 and tree_named(none) == 1
+expect tree_after(1) == 2 and tree_after(last_tree) == 1

@@ -1,0 +1,46 @@
+/* The header lets drags through to the yard beneath it. */
+header {
+  grid-area: 1 / 1;
+  z-index: 1;
+  display: flex;
+  align-items: start;
+  justify-content: space-between;
+  gap: 8px;
+  align-self: start;
+  padding: 14px;
+  pointer-events: none;
+  user-select: none;
+}
+
+hgroup {
+  padding: 10px 16px;
+  border: 2px solid var(--ink);
+  border-radius: var(--radius);
+  background: var(--paper);
+  rotate: -1.5deg;
+}
+
+h1 { max-width: 7.6em; margin-bottom: 6px; font-size: 1.45rem; line-height: 1.05 }
+p { margin: 0; color: var(--ink); font-size: 0.85rem; line-height: 1.35 }
+
+.tools { display: flex; flex-wrap: wrap; justify-content: end; gap: 6px }
+
+.tools > * {
+  width: 40px;
+  height: 40px;
+  border: 2px solid var(--ink);
+  border-radius: 50%;
+  background: var(--paper);
+  color: var(--ink);
+  pointer-events: auto;
+}
+
+.tools > :hover { background: #ffc933 }
+
+@media (max-width: 820px), (max-height: 560px) {
+  header { padding: 8px }
+  hgroup { flex: none; padding: 6px 10px }
+  h1 { margin-bottom: 2px; font-size: 1.1rem }
+  p { font-size: 0.75rem }
+  .tools { max-width: 132px }
+}

@@ -1,0 +1,51 @@
+import test_tabs { BrowserTab, css, wait }
+
+import ./looking { color_in_yard, lob_aside, open_game, places, pull, throws }
+import ./rules/vector { xy }
+
+with test_tabs
+
+const untouched = "in the tree, in hand, in hand, in hand, in hand"
+
+fn tree(tab: BrowserTab) -> Text { tab.texts(css("#tree")).join("") }
+
+test "the address names the tree, and the arrows and Back move between trees" {
+  tab = open_game(address: "/?tree=3")
+  expect tree(tab) == "No. 3, The Golden Maple"
+  lob_aside(tab)
+  tab.click("Skip to the next tree")
+  wait(200ms)
+  expect tree(tab) == "No. 4, The Winter Birch" and tab.address() == "/?tree=4"
+  expect places(tab) == untouched and throws(tab) == "0 throws"
+
+  // There's snow on the lawn.
+  expect color_in_yard(tab, xy(400.0, -18.0)) == (243, 246, 251)
+  tab.back()
+  tab.click("Previous tree")
+  expect tree(tab) == "No. 2, The Old Oak"
+}
+
+test "an address that names no tree gets the first, which has none before it" {
+  tab = open_game(address: "/?tree=banana")
+  expect tree(tab) == "No. 1, The Apple Tree" and not tab.is_visible("Previous tree")
+}
+
+test "starting over in the middle of a throw puts everything back" {
+  tab = open_game(address: "/?tree=2")
+  lob_aside(tab)
+  tab.click("Start over")
+  wait(2s)
+  expect places(tab) == untouched
+    and throws(tab) == "0 throws"
+    and tree(tab) == "No. 2, The Old Oak"
+}
+
+test "records that can't be read are no obstacle" {
+  tab = open_game()
+  tab.store(:local, "records", `{"fewest":[[1,6]]}`)
+  tab.reload()
+  expect tab.texts(css("#best")) == ["· best 6"]
+  tab.store(:local, "records", "nonsense")
+  tab.reload()
+  expect tab.count(css("#best")) == 0 and places(tab) == untouched
+}
