@@ -20,6 +20,7 @@ main {
   grid-area: 1 / 1;
   width: 100%;
   height: 100%;
+  outline: none;
   cursor: grab;
   touch-action: none;
   user-select: none;

@@ -1,14 +1,21 @@
 import ./ending { Ending }
 import ./game
+import ./help { Help }
+import ./keys
 import ./masthead { Masthead }
 import ./tray { Tray }
 import ./yard { Yard }
 
 view Page() {
-  <main class="light">
-    <Masthead/>
+  var is_helping = false
+
+  <main
+    class="light"
+    on.keydown={if event.key == "?" { @is_helping = true } else { keys.press(event) }}
+  >
+    <Masthead on.help={@is_helping = true}/>
     <Yard/>
-    <footer class="dock">
+    <footer class="dock" on.keydown={keys.keep_space(event)}>
       <div class="narration">
         <p class="remark" role="status">{game.remark}</p>
         if game.has_seen_portrait {
@@ -18,5 +25,6 @@ view Page() {
       <Tray/>
     </footer>
     if game.is_showing_portrait and game.outcome is some(outcome) { <Ending outcome={outcome}/> }
+    if @is_helping { <Help on.close={@is_helping = false}/> }
   </main>
 }

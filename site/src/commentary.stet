@@ -1,4 +1,5 @@
 // What's said about each event, given how the round stands just after it.
+import ./rules/aim { Aim }
 import ./rules/events { Event }
 import ./rules/round { Outcome, Round }
 import ./rules/support { Perch }
@@ -25,6 +26,12 @@ pub fn remark_on(event: Event, round: Round) -> Text? {
     :picked_up(thing) => "You have the {thing.noun} back."
     else => none
   }
+}
+
+pub fn describe_aim(aim: Aim) -> Text {
+  side = if aim.lean < 0 { "left" } else { "right" }
+  way = if aim.lean == 0 { "straight up" } else { "{aim.lean.abs()}° {side}" }
+  "Aiming {way}, at {aim.power}% power. Space throws."
 }
 
 pub table last_word(outcome: Outcome) -> Str {

@@ -1,4 +1,5 @@
-// Turns drags and taps on the yard into throws and errands.
+// Lines up throws, by a drag or by keys, and turns taps on the yard into errands.
+import ./commentary { describe_aim, how_to_throw }
 import ./game
 import ./paint/camera { Camera }
 import ./rules/aim { Aim, aim_of_drag }
@@ -24,12 +25,42 @@ fn Drag.aim(self) -> Aim? {
 
 pub var drag: Drag? = none
 
-pub live shown_aim = if game.round.can_throw() and @drag is some(drag) { drag.aim() } else { none }
+// The keys keep their aim from one throw to the next, so that it can be corrected.
+var keyed_aim = Aim { lean: 20, power: 70 }
+var is_aiming_by_keys = false
+
+live aim = if @drag is some(drag) {
+  drag.aim()
+} else if @is_aiming_by_keys {
+  @keyed_aim
+} else {
+  none
+}
+
+pub live shown_aim = if game.round.can_throw() { @aim } else { none }
+
+pub fn nudge(lean: Int = 0, power: Int = 0) {
+  @keyed_aim = @keyed_aim.nudged(lean: lean, power: power)
+  @is_aiming_by_keys = true
+  game.advise(describe_aim(@keyed_aim))
+}
+
+// Nothing is thrown by an aim that hasn't been shown.
+pub fn throw_by_key() {
+  if @drag is not none { return }
+  if @is_aiming_by_keys { game.throw(@keyed_aim) } else { nudge() }
+}
+
+pub fn stop_aiming() {
+  @drag = none
+  @is_aiming_by_keys = false
+}
 
 pub fn press(event: PointerEvent) {
   if event.button != 0 or (@drag is some(drag) and drag.pointer != event.id) { return }
   at = xy(event.x, event.y)
   full_length = (min(event.width, event.height) * 0.3).clamp(110.0, 200.0)
+  @is_aiming_by_keys = false
   @drag = Drag { pointer: event.id, from: at, to: at, full_length }
 }
 
@@ -73,6 +104,6 @@ fn tap(point: Vector) {
   } else if point.y > -lawn_height {
     game.walk_to(point.x)
   } else {
-    game.explain_throwing()
+    game.advise(how_to_throw)
   }
 }

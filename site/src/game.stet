@@ -61,7 +61,10 @@ fn react_to(events: [Event]) {
   }
 }
 
-pub fn explain_throwing() { @remark = commentary.how_to_throw }
+// Once the round is over, the narrator has had the last word.
+pub fn advise(advice: Str) {
+  if @outcome is none { @remark = advice }
+}
 
 pub fn throw(aim: Aim) {
   var events = List<Event>()

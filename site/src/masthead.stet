@@ -2,9 +2,10 @@
 import icons { Icon }
 
 import ./game
+import ./keys
 import ./rules/species { species_of, tree_after }
 
-pub view Masthead() {
+pub view Masthead(on.help) {
   live number = game.round.number
 
   <header>
@@ -16,7 +17,7 @@ pub view Masthead() {
         if game.best is some(best) { <span id="best">" · best {best}"</span> }
       </p>
     </hgroup>
-    <div class="tools">
+    <div class="tools" on.keydown={keys.keep_space(event)}>
       if @number > 1 {
         <a
           class="button icon"
@@ -37,6 +38,9 @@ pub view Masthead() {
       </a>
       <button class="icon" aria-label="Start over" title="Start over" on.click={game.restart()}>
         <Icon name={icons.rotate_ccw}/>
+      </button>
+      <button class="icon" aria-label="How to play" title="How to play" on.click={on.help()}>
+        <Icon name={icons.circle_question_mark}/>
       </button>
     </div>
   </header>

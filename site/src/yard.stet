@@ -15,6 +15,7 @@ const longest_frame_ms = 100.0
 pub view Yard() {
   <canvas
     id="yard"
+    tabindex="-1"
     role="img"
     aria-label="The yard"
     class.dragging={controls.drag is not none}

@@ -1,0 +1,9 @@
+.help { width: min(94vw, 36rem); border: 2px solid var(--ink); background: var(--paper) }
+h2 { outline: none; font: 700 1.6rem var(--font-heading) }
+p, ul { margin-block: 0.7rem }
+li { margin-block: 0.25rem }
+.keys { display: block; columns: 3; font-size: 0.85rem }
+
+@media (max-width: 600px) {
+  .keys { display: none }
+}

@@ -1,0 +1,28 @@
+import widgets/dialog
+import widgets/shortcuts
+
+import ./keys
+
+pub view Help(on.close) {
+  <dialog.Dialog class="help" aria-labelledby="help-title" on.close={on.close()}>
+    <h2 id="help-title" tabindex="-1" autofocus>"How to play"</h2>
+    <p>"Get everything back out of the tree, in as few throws as you can."</p>
+    <ul>
+      <li><strong>"Throw"</strong> " by dragging back from anywhere and letting go."</li>
+      <li>
+        <strong>"Walk"</strong>
+        " by tapping the lawn. Thick boughs get in the way, so look for a gap."
+      </li>
+      <li>
+        <strong>"Pick"</strong> " something from the tray. If it’s on the ground, you’ll fetch it."
+      </li>
+      <li>
+        <strong>"Loosen"</strong>
+        " what’s stuck by hitting it or shaking its branch. Its bar in the tray shows how firmly it’s held."
+      </li>
+    </ul>
+    <p>"Heavy things hit harder. The ball is feeble, but it has nothing to hang by."</p>
+    <shortcuts.Sheet commands={keys.commands()} class="keys"/>
+    <footer><button class="primary" on.click={on.close()}>"Back to the tree"</button></footer>
+  </dialog.Dialog>
+}

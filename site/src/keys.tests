@@ -1,0 +1,65 @@
+import test_tabs { wait }
+
+import ./looking { chosen, is_kid_at, open_game, places, pull, remark, throws }
+
+with test_tabs
+
+test "the arrows aim, even while they're held, and Space throws" {
+  tab = open_game()
+  tab.press("3")
+  tab.key_down("left")
+  for _ in 0..11 { tab.key_repeat("left") }
+  tab.key_up("left")
+  tab.press("down")
+  expect remark(tab) == "Aiming 4° left, at 68% power. Space throws." and chosen(tab) == ["Ball"]
+  tab.press("space")
+  expect places(tab) == "in the tree, in hand, in flight, in hand, in hand"
+}
+
+test "the first Space only shows the aim, and holding Space throws just once" {
+  tab = open_game()
+  tab.press("space")
+  expect throws(tab) == "0 throws"
+    and remark(tab) == "Aiming 20° right, at 70% power. Space throws."
+  tab.key_down("space")
+  for _ in 0..4 { tab.key_repeat("space") }
+  tab.key_up("space")
+  expect throws(tab) == "1 throw"
+}
+
+test "Space presses a button that has the focus, but not once the keys have aimed" {
+  tab = open_game()
+  tab.click("Start over")
+  tab.press("up")
+  tab.press("space")
+  expect throws(tab) == "1 throw"
+  tab.press_in("Start over", "space")
+  expect throws(tab) == "0 throws"
+}
+
+test "Escape calls off a drag" {
+  tab = open_game()
+  pull(tab, -40.0, 120.0)
+  tab.press("escape")
+  tab.pointer_up()
+  expect throws(tab) == "0 throws"
+}
+
+test "D and A walk, and the shoe in the tree can't be picked" {
+  tab = open_game()
+  for key in ["d", "d", "d", "a", "1"] {
+    tab.press(key)
+    wait(300ms)
+  }
+
+  expect is_kid_at(tab, -230.0) and chosen(tab) == ["Right shoe"]
+}
+
+test "keys don't reach the game through the help" {
+  tab = open_game()
+  tab.press("?")
+  expect tab.is_visible("Aim left")
+  tab.press("4")
+  tab.click("Back to the tree")
+  expect not tab.is_visible("Aim left") and chosen(tab) == ["Right shoe"]
+}
