@@ -11,6 +11,7 @@ import ./rules/records { Records }
 import ./rules/round { Round }
 import ./rules/species { tree_named }
 import ./rules/things { Thing }
+import ./sounds
 
 const dusk_seconds = 1.6
 
@@ -56,6 +57,7 @@ pub fn advance(elapsed: F64) {
 fn react_to(events: [Event]) {
   for event in events {
     @effects.show(event)
+    sounds.play(event)
     if remark_on(event, @round) is some(words) { @remark = words }
     if outburst_at(event, @round) is some(words) { @effects.say(words) }
   }
@@ -67,6 +69,7 @@ pub fn advise(advice: Str) {
 }
 
 pub fn throw(aim: Aim) {
+  sounds.wake()
   var events = List<Event>()
   @round.throw(aim, edit events)
   react_to(events)
@@ -78,9 +81,11 @@ pub fn walk_to(x: F64) { @round.walk_to(x) }
 task finish {
   run while @outcome is not none
 
-  @remark = commentary.last_word(@outcome else return)
+  ending = @outcome else return
+  @remark = commentary.last_word(ending)
+  sounds.play_ending(ending)
   (tree, throws) = (@round.number, @round.throws)
-  if @outcome == :recovered { @records.change(it => it.note_win(tree, throws)) }
+  if ending == :recovered { @records.change(it => it.note_win(tree, throws)) }
   await sleep(curtain_call)
   @has_seen_portrait = true
   @is_showing_portrait = true

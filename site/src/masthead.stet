@@ -4,6 +4,7 @@ import icons { Icon }
 import ./game
 import ./keys
 import ./rules/species { species_of, tree_after }
+import ./sounds
 
 pub view Masthead(on.help) {
   live number = game.round.number
@@ -38,6 +39,15 @@ pub view Masthead(on.help) {
       </a>
       <button class="icon" aria-label="Start over" title="Start over" on.click={game.restart()}>
         <Icon name={icons.rotate_ccw}/>
+      </button>
+      <button
+        class="icon"
+        aria-label="Mute"
+        title="Mute"
+        aria-pressed={sounds.is_muted}
+        on.click={sounds.toggle()}
+      >
+        <Icon name={if sounds.is_muted { icons.volume_x } else { icons.volume_2 }}/>
       </button>
       <button class="icon" aria-label="How to play" title="How to play" on.click={on.help()}>
         <Icon name={icons.circle_question_mark}/>

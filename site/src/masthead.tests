@@ -49,3 +49,11 @@ test "records that can't be read are no obstacle" {
   tab.reload()
   expect tab.count(css("#best")) == 0 and places(tab) == untouched
 }
+
+test "muting is remembered" {
+  tab = open_game()
+  expect tab.attribute("Mute", "aria-pressed") == "false"
+  tab.click("Mute")
+  tab.reload()
+  expect tab.attribute("Mute", "aria-pressed") == "true"
+}
