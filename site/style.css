@@ -53,3 +53,10 @@ main {
   /* There's always room for two lines, so that the yard doesn't jump. */
   .narration { height: 2.6em; font-size: 1rem }
 }
+
+/* A phone on its side has no height to spare, so the dock stands beside the yard. */
+@media (max-height: 520px) and (orientation: landscape) {
+  main { grid-template: minmax(0, 1fr) / minmax(0, 1fr) 180px }
+  .dock { grid-template-rows: auto minmax(0, 1fr); gap: 4px; padding: 6px 8px }
+  .narration { flex-direction: column; gap: 0; height: 5.2em; font-size: 0.85rem }
+}

@@ -1,4 +1,4 @@
-import test_tabs { open_tab, wait }
+import test_tabs { css, wait }
 
 import ./looking { color_in_yard, open_game }
 import ./rules/round { Round }
@@ -16,4 +16,24 @@ test "the stuck shoe is drawn where the rules say that it hangs" {
   tab = open_game()
   shoe = Round(1).item(:left_shoe).body.position
   expect color_in_yard(tab, shoe + xy(4.0, 2.0)) == (224, 57, 47)
+}
+
+test "the whole tray is on the screen of a phone, held either way" {
+  tab = open_game()
+  for (width, height) in [(360, 640), (740, 340)] {
+    tab.resize(width, height)
+    wait(200ms)
+    expect not tab.overflows_horizontally(css("html"))
+    yard = tab.bounding_box(css("#yard"))
+    expect yard.width >= 340.0 and yard.height >= 340.0
+    for slot in tab.bounding_boxes(css(".slot")) {
+      expect slot.x + slot.width <= F64(width) and slot.y + slot.height <= F64(height)
+      expect not slot.overlaps(yard)
+    }
+  }
+}
+
+test "clicking and typing at random doesn't break the page" {
+  set_time_limit(2m)
+  open_game().run_random_steps(40)
 }

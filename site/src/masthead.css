@@ -44,3 +44,10 @@ p { margin: 0; color: var(--ink); font-size: 0.85rem; line-height: 1.35 }
   p { font-size: 0.75rem }
   .tools { max-width: 132px }
 }
+
+@media (max-height: 520px) and (orientation: landscape) {
+  hgroup { max-width: 112px; padding: 5px 8px }
+  h1 { font-size: 0.85rem }
+  p { font-size: 0.68rem }
+  .tools { max-width: 40px }
+}

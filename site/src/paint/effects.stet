@@ -41,6 +41,7 @@ pub fn Effects.show(edit self, event: Event) {
       @flashes.push(Flash { position: at })
       @shed(at, 6)
     }
+    :freed(_) => @speech = none
     else => {}
   }
 }
