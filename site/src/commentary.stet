@@ -7,6 +7,7 @@ import ./rules/things { Thing }
 
 pub const opening = "One shoe is up the tree. Drag back and let go to throw something at it."
 pub const how_to_throw = "To throw, press anywhere, drag back, and let go."
+pub const empty_handed = "You have nothing ready to throw just yet."
 const the_title = "Now both shoes are stuck."
 
 // The narrator sticks to the facts.
@@ -21,7 +22,7 @@ pub fn remark_on(event: Event, round: Round) -> Text? {
       "A hit! The {thing.noun} is {grip_phrase(hold.grip)}."
     :freed(thing) => "The {thing.noun} has come loose!"
     :landed(_) if round.items.all(item => item.is_in_hand() or item.is_on_ground()) =>
-      "The tree is empty. Quick, gather everything up."
+      "The tree is empty. Time to gather everything up."
     :landed(thing) => "The {thing.noun} is on the ground. Pick it to fetch it."
     :picked_up(thing) => "You have the {thing.noun} back."
     else => none

@@ -85,3 +85,10 @@ test "a second finger doesn't take over a drag, and a canceled touch throws noth
   tab.finger_up()
   expect throws(tab) == "1 throw"
 }
+
+test "a throw with everything in the air says why nothing happened" {
+  tab = open_game()
+  for _ in 0..5 { lob_aside(tab) }
+  expect places(tab) == "in the tree, in flight, in flight, in flight, in flight"
+  expect throws(tab) == "4 throws" and remark(tab) == "You have nothing ready to throw just yet."
+}

@@ -70,6 +70,7 @@ pub fn advise(advice: Str) {
 
 pub fn throw(aim: Aim) {
   sounds.wake()
+  if not @round.can_throw() { advise(commentary.empty_handed) }
   var events = List<Event>()
   @round.throw(aim, edit events)
   react_to(events)
