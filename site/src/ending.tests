@@ -54,6 +54,10 @@ test "getting everything stuck ends in a portrait, which can be saved, and a fre
   expect portrait(tab)
     == "The Apple Tree, Fully Decorated. Shoes, ball, rake and lunchbox on wood. Tree no. 1, in 4 throws."
   expect tab.count(css("#best")) == 0
+
+  // It's night in the portrait, so the sky that was pale blue is dark.
+  box = tab.bounding_box(css("#portrait"))
+  expect tab.color_at(css("#portrait"), box.width * 0.15, box.height * 0.5).g < 100
   tab.click("Save")
   expect becomes_true(5s, () => tab.downloads().size == 1)
   expect tab.downloads()[0].name == "tree-1.png" and tab.downloads()[0].body[1..4] == "PNG".bytes
@@ -64,4 +68,15 @@ test "getting everything stuck ends in a portrait, which can be saved, and a fre
     and throws(tab) == "0 throws"
   expect not has_portrait(tab) and not tab.is_visible("See the portrait")
   expect color_in_yard(tab, xy(400.0, -18.0)) == lawn
+}
+
+test "starting over just after a win keeps the record, and shows no portrait" {
+  set_time_limit(2m)
+  tab = open_game()
+  win_first_tree(tab)
+  expect becomes_true(15s, () => remark(tab) == "Everything is back, and both shoes are on.")
+  tab.click("Start over")
+  wait(3s)
+  expect not has_portrait(tab) and not tab.is_visible("See the portrait")
+  expect tab.texts(css("#best")) == ["· best 1"]
 }

@@ -17,12 +17,13 @@ fn places(round: Round) -> Text {
   names.join(" ")
 }
 
-test "a round starts with the left shoe high in the tree, and the rest in hand" (
-  number: TreeNumber,
-) {
-  round = Round(number)
-  expect places(round) == "tree hand hand hand hand" and round.outcome() is none
-  expect -720.0 < round.item(:left_shoe).body.position.y < -300.0
+test "every tree starts with the left shoe high up, and the rest in hand" {
+  set_time_limit(5m)
+  for number in 1..=last_tree {
+    round = Round(number)
+    expect places(round) == "tree hand hand hand hand" and round.outcome() is none
+    expect -720.0 < round.item(:left_shoe).body.position.y < -300.0
+  }
 }
 
 test "the breeze alone never loosens the shoe" {
@@ -105,4 +106,31 @@ test "a fair player wins some rounds and loses some, and nothing hovers on the w
 
   expect outcomes.count(outcome => outcome == :recovered) >= 3
   expect outcomes.count(outcome => outcome == :decorated) >= 2
+}
+
+type Stand = Int where -600 <= it <= 600
+type Move = throw(Aim) | choose(Thing) | walk(Stand)
+
+test "however hurriedly it's played, nothing hovers, sinks or leaves the yard" (
+  number: TreeNumber,
+  moves: [(Move, u8); 8],
+) {
+  set_time_limit(3m)
+  var round = Round(number), events = List<Event>()
+  for (move, pause) in moves {
+    match move {
+      :throw(aim) => round.throw(aim, edit events)
+      :choose(thing) => round.choose(thing)
+      :walk(x) => round.walk_to(F64(x))
+    }
+
+    for _ in 0..Int(pause) {
+      round.step(edit events)
+      for item in round.items {
+        at = item.body.position
+        expect item.is_in_hand() or (at.x.abs() < 540.0 and at.y < 0.0)
+        if item.is_in_tree() { expect is_near_wood(item, round.tree) }
+      }
+    }
+  }
 }
