@@ -92,7 +92,7 @@ pub fn Round.throw(edit self, aim: Aim, edit events: List<Event>) {
 
 // Readies something that she's holding, or sends her to fetch it from the ground.
 pub fn Round.choose(edit self, thing: Thing) {
-  claim identical(@items, old @items)
+  claim identical(@items, old @items) and @outcome() == old @outcome()
   claim if @item(thing).place is :in_hand | :on_ground { @chosen == thing }
 
   match @item(thing).place {
@@ -105,7 +105,7 @@ pub fn Round.choose(edit self, thing: Thing) {
 }
 
 pub fn Round.walk_to(edit self, x: F64) {
-  claim identical(@items, old @items)
+  claim identical(@items, old @items) and @outcome() == old @outcome()
 
   @kid.errand = :walk(x)
   @choose_from_hand()
