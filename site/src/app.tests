@@ -1,6 +1,8 @@
 import test_tabs { css, wait }
 
-import ./looking { color_in_yard, open_game }
+import ./looking { color_in_yard, lob_aside, open_game, throw }
+import ./rules/aim { Aim }
+import ./rules/players { run_for, throw_and_watch }
 import ./rules/round { Round }
 import ./rules/vector { xy }
 
@@ -16,6 +18,33 @@ test "the stuck shoe is drawn where the rules say that it hangs" {
   tab = open_game()
   shoe = Round(1).item(:left_shoe).body.position
   expect color_in_yard(tab, shoe + xy(4.0, 2.0)) == (224, 57, 47)
+}
+
+test "a fallen rake is drawn where the rules put it, with its head at the right end" {
+  var round = Round(1)
+  round.choose(:rake)
+  _ = throw_and_watch(Aim { lean: -17, power: 10 }, edit round)
+  _ = run_for(2, edit round)
+  rake = round.item(:rake).body
+
+  tab = open_game()
+  tab.click(css("#rake"))
+  lob_aside(tab)
+  wait(4s)
+  expect color_in_yard(tab, rake.position + rake.up() * 56.0) == (165, 107, 224)
+  expect color_in_yard(tab, rake.position) == (226, 178, 107)
+}
+
+test "she speaks up when the second shoe sticks, and starting over hushes her" {
+  tab = open_game()
+  bubble = xy(-200.0, -165.0)
+  paper = (255, 250, 240)
+  throw(tab, 44.0, 80.0)
+  wait(1500ms)
+  expect color_in_yard(tab, bubble) == paper
+  tab.click("Start over")
+  wait(200ms)
+  expect color_in_yard(tab, bubble) != paper
 }
 
 test "the whole tray is on the screen of a phone, held either way" {

@@ -12,6 +12,7 @@ import ./things { Thing }
 import ./tree { Tree }
 import ./vector { Vector, xy }
 
+// How much impulse a limb of unit width resists before it lets a thing by.
 const toughness = 2.2
 const friction = 0.25
 
@@ -36,6 +37,7 @@ const landing_speed = 170.0
 const faintest_force = 25.0
 
 pub type Flight {
+  // Nothing can catch it until this has counted down.
   clearing_steps: Int = 0,
 
   // How much impulse each limb has given so far.

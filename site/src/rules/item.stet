@@ -31,6 +31,7 @@ pub spec fn Item.follows(self, before: Item) -> Bool {
   }
 }
 
+// Whether this is the same thing as `before`, in the same place.
 pub spec fn Item.stays_as(self, before: Item) -> Bool {
   @follows(before)
     and @is_in_tree() == before.is_in_tree()

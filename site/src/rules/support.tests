@@ -1,3 +1,4 @@
+import ./hold { seat }
 import ./perches { first_fork, hung, level_twig, lodged }
 import ./things { Thing }
 import ./tree { Spot }
@@ -42,4 +43,22 @@ test "a twig that's bent far down no longer supports a strap" {
   body = Body { thing: :left_shoe, position: tree.position(spot) + xy(0.0, 44.0) }
   expect tree.direction(spot.limb).y > 0.75
   expect not supports(tree, :hook(spot.limb), body)
+}
+
+test "a fork supports a ball only if both of its arms slope upward" {
+  var tipped_left = 0, tipped_right = 0
+  for number in 1..=12 {
+    tree = Tree(number)
+    for index, limb in tree.limbs {
+      [left, right] = limb.children else continue
+      is_left_down = tree.tip(left).y > tree.tip(index).y
+      is_right_down = tree.tip(right).y > tree.tip(index).y
+      if is_left_down { tipped_left += 1 }
+      if is_right_down { tipped_right += 1 }
+      ball = Body { thing: :ball, position: seat(tree, index, 23.0) }
+      if is_left_down or is_right_down { expect not supports(tree, :fork(index), ball) }
+    }
+  }
+
+  expect tipped_left > 0 and tipped_right > 0
 }
