@@ -5,6 +5,8 @@ import ./aim { Aim, Lean, Power }
 import ./events { Event }
 import ./physics { steps_per_second }
 import ./round { Round }
+import ./species { TreeNumber }
+import ./things { Thing }
 import ./vector { Vector }
 
 pub fn run_for(seconds: Int, edit round: Round) -> List<Event> {
@@ -23,6 +25,19 @@ pub fn throw_and_watch(aim: Aim, edit round: Round) -> List<Event> {
   }
 
   events
+}
+
+// Starts a fifth of a second into a round, and throws each thing the same way, four seconds apart.
+pub fn throw_alike(number: TreeNumber, things: [Thing], aim: Aim) -> Round {
+  var round = Round(number), events = List<Event>()
+  for _ in 0..steps_per_second / 5 { round.step(edit events) }
+  for thing in things {
+    round.choose(thing)
+    round.throw(aim, edit events)
+    _ = run_for(4, edit round)
+  }
+
+  round
 }
 
 // The aim at this power that would pass nearest to `target` on its way up, with no tree in the way.
