@@ -4,7 +4,7 @@ import ./events { Event }
 import ./flight { Flight, bounce_off_walls, falling_from, meet_ground }
 import ./hold { Hold }
 import ./physics { step_seconds }
-import ./support { supports }
+import ./support { Perch, supports }
 import ./tree { Tree }
 
 pub type Place = in_hand | in_flight(Flight) | in_tree(Hold) | on_ground
@@ -15,6 +15,10 @@ pub fn Item.is_in_hand(self) -> Bool { @place is :in_hand }
 pub fn Item.is_in_flight(self) -> Bool { @place is :in_flight(_) }
 pub fn Item.is_in_tree(self) -> Bool { @place is :in_tree(_) }
 pub fn Item.is_on_ground(self) -> Bool { @place is :on_ground }
+
+pub fn Item.perch(self) -> Perch? {
+  if @place is :in_tree(hold) { hold.perch } else { none }
+}
 
 pub fn Item.is_supported_if_up(self, tree: Tree) -> Bool {
   :in_tree(hold) = @place else return true

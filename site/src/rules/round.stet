@@ -33,10 +33,20 @@ pub type Round {
   claim every index, item in @items { Int(item.body.thing) == index }
   // A thing is in the tree only while branches support it.
   claim every item in @items { item.is_supported_if_up(@tree) }
+  // No fork holds two things.
+  claim has_one_to_a_fork(@items)
   // The countdown to losing runs only while everything is in the tree.
   claim if @hopeless_steps > 0 {
     every item in @items { item.is_in_tree() }
   }
+
+spec fn has_one_to_a_fork(items: [Item]) -> Bool {
+  every index, item in items {
+    every other_index, other in items {
+      if item.perch() is some(:fork(_)) and other.perch() == item.perch() { other_index == index }
+    }
+  }
+}
 
 pub fn Round.new(number: TreeNumber) -> Round {
   var tree = Tree(number), events = List<Event>()
