@@ -42,6 +42,8 @@ that return, and don't rule out a panic.
   branch that isn't drooping steeply. Touching means within 6 units, where the ball is 46 across. The
   rule is checked on every step, and whatever fails it falls. What's proved is that no round can be
   left with something that fails it. That the check's geometry is right is only tested.
+- **No fork ever holds two things,** and that goes for the rake too. Nothing gets from one perch to
+  another but by flying there.
 - **The round is lost only when all five things are in the tree,** so never while one is in hand, in
   the air or on the ground. It's won exactly when all five are in hand. Once it's over, nothing more
   can be thrown or can fall.

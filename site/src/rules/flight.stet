@@ -7,7 +7,7 @@ import ./body { Body }
 import ./events { Event }
 import ./hold { Hold, hook_at, lodge_in, seat }
 import ./physics { yard_half_width }
-import ./support { supports }
+import ./support { Perch, supports }
 import ./things { Thing }
 import ./tree { Tree }
 import ./vector { Vector, xy }
@@ -117,11 +117,15 @@ pub fn Flight.knock(edit self, edit body: Body, edit other: Body) -> F64? {
 }
 
 // The hold that the tree takes on a flying body at this step, if any, and the body as it's held.
-pub fn Flight.caught_by(self, tree: Tree, body: Body) -> (Hold, Body)? {
+// `taken` has the perches that are in use. A branch can be shared, but a fork can't.
+pub fn Flight.caught_by(self, tree: Tree, taken: [Perch], body: Body) -> (Hold, Body)? {
+  claim if result is some((hold, _)) and hold.perch is :fork(_) { not taken.has(hold.perch) }
+
   if @clearing_steps > 0 { return none }
   for limb in 0..tree.limbs.size {
     if @resisted.get(limb) == F64.infinity() { continue }
     (hold, shift) = lodging(tree, limb, body) else hooking(tree, limb, body) else continue
+    if hold.perch is :fork(_) and taken.has(hold.perch) { continue }
     held = Body { ..body, position: body.position + shift }
     if supports(tree, hold.perch, held) { return (hold, held) }
   }

@@ -30,7 +30,7 @@ pub spec fn Item.follows(self, before: Item) -> Bool {
   @body.thing == before.body.thing and match before.place {
     :in_hand => @is_in_hand()
     :on_ground => @is_on_ground()
-    :in_tree(_) => @is_in_tree() or @is_in_flight()
+    :in_tree(_) => @perch() == before.perch() or @is_in_flight()
     :in_flight(_) => not @is_in_hand()
   }
 }
@@ -42,9 +42,10 @@ pub spec fn Item.stays_as(self, before: Item) -> Bool {
     and @is_in_flight() == before.is_in_flight()
 }
 
-// Moves it on by one step.
-pub fn Item.move(edit self, edit tree: Tree, edit events: List<Event>) {
+// Moves it on by one step. `taken` has the perches that are in use.
+pub fn Item.move(edit self, edit tree: Tree, taken: [Perch], edit events: List<Event>) {
   claim @follows(old self) and (@is_in_tree() or not old @is_in_tree())
+  claim if old @is_in_flight() and @perch() is some(:fork(limb)) { not taken.has(:fork(limb)) }
 
   match edit @place {
     :in_hand => {}
@@ -55,7 +56,7 @@ pub fn Item.move(edit self, edit tree: Tree, edit events: List<Event>) {
       if meet_ground(edit @body, edit events) {
         @place = :on_ground
         events.push(:landed(@body.thing))
-      } else if flight.caught_by(tree, @body) is some((hold, held)) {
+      } else if flight.caught_by(tree, taken, @body) is some((hold, held)) {
         @body = held
         @place = :in_tree(hold)
         events.push(:stuck(@body.thing, hold.perch))

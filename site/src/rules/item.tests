@@ -13,7 +13,7 @@ fn follow(edit item: Item, edit tree: Tree) -> Int {
   var steps = 0, events = List<Event>()
   while item.is_in_flight() and steps < 60 * steps_per_second {
     tree.sway(0.0)
-    item.move(edit tree, edit events)
+    item.move(edit tree, [], edit events)
     expect item.body.position.x.abs() < yard_half_width and item.body.position.y < 0.0
     steps += 1
   }

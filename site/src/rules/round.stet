@@ -140,6 +140,13 @@ pub fn Round.step(edit self, edit events: List<Event>) {
     }
   }
 
+  // Nothing gets from one perch to another but by flying there.
+  claim every thing: Thing {
+    if old @item(thing).is_in_tree() and @item(thing).is_in_tree() {
+      @item(thing).perch() == old @item(thing).perch()
+    }
+  }
+
   if @outcome() is not none { return }
   @steps += 1
   @run_errand()
@@ -157,10 +164,15 @@ fn breeze(seconds: F64) -> F64 { 100.0 * (seconds * 0.9).sin() + 30.0 * (seconds
 fn move_all(edit items: [Item], edit tree: Tree, wind: F64, edit events: List<Event>) {
   claim every index, item in items { item.follows((old items)[index]) }
   claim every item in items { item.is_supported_if_up(tree) }
+  claim if has_one_to_a_fork(old items) { has_one_to_a_fork(items) }
 
   tree.sway(wind)
   knock_together(edit items, edit events)
-  for edit item in items { item.move(edit tree, edit events) }
+  for index in 0..items.size {
+    // This is asked afresh for each thing, since two can reach one fork in the same step.
+    taken = items.filter_map(item => item.perch())
+    items[index].move(edit tree, taken, edit events)
+  }
 
   // This comes last, so that it sees the tree as it will be drawn.
   for edit item in items { item.drop_unless_held(tree, edit events) }
