@@ -1,5 +1,5 @@
 import ./aim { Aim }
-import ./players { throw_alike }
+import ./players { alike, crowded_loss, each_pile_up, run_for, throw_in_turn }
 import ./round { Round }
 import ./species { TreeNumber }
 import ./support { Perch }
@@ -14,26 +14,40 @@ fn has_shared_fork(round: Round) -> Bool {
   Set.of(forks).size < forks.size
 }
 
-// In each of these, the second thing arrives just where the first has stuck.
-fn after_pile_up() -> Round {
-  match each(1..=3) {
-    1 => throw_alike(2, [:right_shoe, :lunchbox], Aim { lean: 20, power: 52 })
-    2 => throw_alike(1, [:right_shoe, :lunchbox], Aim { lean: 22, power: 60 })
-    else => throw_alike(1, [:ball, :right_shoe], Aim { lean: 32, power: 96 })
+// The least distance between two things in the tree, leaving out the rake.
+fn tightest_gap(round: Round) -> F64 {
+  stuck = round.items.filter(item => item.is_in_tree() and item.body.thing != :rake)
+  var gap = F64.infinity()
+  for index, item in stuck {
+    for other in stuck[..index] {
+      gap = min(gap, item.body.position.distance_to(other.body.position))
+    }
   }
+
+  gap
 }
 
-test "a thing that's thrown after another doesn't join it in its fork" {
-  expect not has_shared_fork(after_pile_up())
+test "a thing that's thrown after another neither joins it in its fork nor hides it" {
+  (number, throws) = each_pile_up()
+  round = throw_in_turn(number, throws)
+  expect not has_shared_fork(round)
+  expect tightest_gap(round) >= 30.0
 }
 
 test "the rake neither joins another thing in its fork, nor is joined" {
   things: List<Thing> = each([:rake, :right_shoe], [:right_shoe, :rake])
-  expect not has_shared_fork(throw_alike(1, things, Aim { lean: 44, power: 88 }))
+  expect not has_shared_fork(throw_in_turn(1, alike(things, Aim { lean: 44, power: 88 })))
+}
+
+test "a lost round ends with everything spread out" {
+  var round = throw_in_turn(1, crowded_loss)
+  _ = run_for(4, edit round)
+  expect round.outcome() == :decorated and not has_shared_fork(round)
+  expect tightest_gap(round) >= 30.0
 }
 
 fn sticks_at(number: TreeNumber, thing: Thing, aim: Aim, perch: Perch, x: F64, y: F64) -> Bool {
-  round = throw_alike(number, [thing], aim)
+  round = throw_in_turn(number, [(thing, aim)])
   item = round.item(thing)
   item.place is :in_tree(hold)
     and hold.perch == perch

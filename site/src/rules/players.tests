@@ -27,11 +27,11 @@ pub fn throw_and_watch(aim: Aim, edit round: Round) -> List<Event> {
   events
 }
 
-// Starts a fifth of a second into a round, and throws each thing the same way, four seconds apart.
-pub fn throw_alike(number: TreeNumber, things: [Thing], aim: Aim) -> Round {
+// Starts a fifth of a second into a round, and waits four seconds after each throw.
+pub fn throw_in_turn(number: TreeNumber, throws: [(Thing, Aim)]) -> Round {
   var round = Round(number), events = List<Event>()
   for _ in 0..steps_per_second / 5 { round.step(edit events) }
-  for thing in things {
+  for (thing, aim) in throws {
     round.choose(thing)
     round.throw(aim, edit events)
     _ = run_for(4, edit round)
@@ -39,6 +39,26 @@ pub fn throw_alike(number: TreeNumber, things: [Thing], aim: Aim) -> Round {
 
   round
 }
+
+pub fn alike(things: [Thing], aim: Aim) -> List<(Thing, Aim)> { things.map(thing => (thing, aim)) }
+
+// A tree, and two throws of which the second arrives just where the first has stuck.
+pub fn each_pile_up() -> (TreeNumber, List<(Thing, Aim)>) {
+  match each(1..=4) {
+    1 => (2, alike([:right_shoe, :lunchbox], Aim { lean: 20, power: 52 }))
+    2 => (1, alike([:right_shoe, :lunchbox], Aim { lean: 22, power: 60 }))
+    3 => (1, alike([:ball, :right_shoe], Aim { lean: 32, power: 96 }))
+    else => (1, alike([:right_shoe, :lunchbox], Aim { lean: 36, power: 56 }))
+  }
+}
+
+// These lose the first tree, and the last two catch on one low branch.
+pub const crowded_loss: List<(Thing, Aim)> = [
+  (:ball, Aim { lean: 32, power: 96 }),
+  (:rake, Aim { lean: 44, power: 88 }),
+  (:right_shoe, Aim { lean: 38, power: 49 }),
+  (:lunchbox, Aim { lean: 38, power: 49 }),
+]
 
 // The aim at this power that would pass nearest to `target` on its way up, with no tree in the way.
 pub fn aim_at(target: Vector, from: Vector, power: Power) -> Aim {

@@ -1,0 +1,83 @@
+// Whether each thing that's in the tree can be made out, in the yard and in the portrait.
+import test_tabs { BrowserTab, becomes_true, css, wait }
+
+import ../looking { color_in_yard, open_game, places, throw }
+import ../rules/aim { Aim }
+import ../rules/body { Body }
+import ../rules/players { crowded_loss, each_pile_up, run_for, throw_in_turn }
+import ../rules/species { TreeNumber }
+import ../rules/things { Thing }
+import ../rules/vector { Vector }
+import ../words { place_name }
+
+with test_tabs
+
+type Color = (Int, Int, Int)
+
+table main_color(thing: Thing) -> Color {
+  :left_shoe or :right_shoe => (224, 57, 47)
+  :ball                     => (47, 116, 208)
+  :rake                     => (226, 178, 107)
+  :lunchbox                 => (23, 163, 152)
+}
+
+// Points along the rake's handle, or within 18 units of the middle of anything else.
+fn points_on(body: Body) -> List<Vector> {
+  if body.thing == :rake {
+    return List.filled_by(20, index => body.position + body.up() * F64(4 * index - 40))
+  }
+
+  grid = List.filled_by(81, index => xy(F64(index % 9 - 4), F64(index / 9 - 4)) * 4.0)
+  grid.filter(offset => offset.length() <= 18.0).map(offset => body.position + offset)
+}
+
+// Much of a thing is trim and outline, so it's in sight if a fifth of it shows its main color.
+// That's twice what the red apple on the lunchbox could add to a hidden shoe.
+fn is_in_sight(body: Body, color_at: fn(Vector) -> Color) -> Bool {
+  points = points_on(body)
+  5 * points.count(point => color_at(point) == main_color(body.thing)) >= points.size
+}
+
+fn play(number: TreeNumber, throws: [(Thing, Aim)]) -> BrowserTab {
+  tab = open_game("/?tree={number}")
+  for (thing, aim) in throws {
+    tab.click(css("#{thing.name}"))
+    throw(tab, F64(aim.lean), F64(aim.power))
+    wait(4s)
+  }
+
+  tab
+}
+
+test "everything in the tree is in sight after two throws at one spot" {
+  set_time_limit(3m)
+  (number, throws) = each_pile_up()
+  round = throw_in_turn(number, throws)
+  tab = play(number, throws)
+  expect places(tab) == round.items.map(item => "{place_name(item.place)}").join(", ")
+  for item in round.items {
+    if item.is_in_tree() {
+      expect is_in_sight(item.body, point => color_in_yard(tab, point))
+    }
+  }
+}
+
+// The picture is 1412 by 1062, inside a margin of 44, on a canvas that's scaled from 1500 across.
+fn color_in_portrait(tab: BrowserTab, point: Vector) -> Color {
+  scale = tab.bounding_box(css("#portrait")).width / 1500.0
+  pixel = (Camera(xy(1412.0, 1062.0), 0.0).to_pixel(point) + xy(44.0, 44.0)) * scale
+  color = tab.color_at(css("#portrait"), pixel.x, pixel.y)
+  (color.r, color.g, color.b)
+}
+
+test "the portrait of a lost round has all five things in sight" {
+  set_time_limit(3m)
+  var round = throw_in_turn(1, crowded_loss)
+  _ = run_for(4, edit round)
+  tab = play(1, crowded_loss)
+  expect becomes_true(8s, () => tab.count(css("#portrait")) == 1)
+  wait(1s)
+  for item in round.items {
+    expect is_in_sight(item.body, point => color_in_portrait(tab, point))
+  }
+}
