@@ -1,4 +1,8 @@
+import random
+
 import ./aim { Aim }
+import ./events { Event }
+import ./physics { steps_per_second }
 import ./players { alike, crowded_loss, each_pile_up, run_for, throw_in_turn }
 import ./round { Round }
 import ./species { TreeNumber }
@@ -60,4 +64,31 @@ test "a throw that comes near nothing else sticks just where it always has" {
   expect sticks_at(1, :ball, Aim { lean: 32, power: 96 }, :fork(10), -138.925, -491.414)
   expect sticks_at(3, :rake, Aim { lean: 30, power: 70 }, :fork(5), -99.340, -414.052)
   expect sticks_at(4, :lunchbox, Aim { lean: 40, power: 85 }, :fork(5), 7.457, -469.325)
+}
+
+type TreeWard = Int where 10 <= it <= 45
+type Hard = Int where 45 <= it <= 100
+
+test "whatever is thrown at one spot, the tree settles with room for each thing" (
+  number: TreeNumber,
+  lean: TreeWard,
+  power: Hard,
+  seed: u8,
+) {
+  set_time_limit(3m)
+  var round = Round(number), events = List<Event>(), calm_steps = 0
+  var things: List<Thing> = [:right_shoe, :ball, :rake, :lunchbox], rng = random.new(seed)
+  rng.shuffle(edit things)
+  for thing in things {
+    round.choose(thing)
+    round.throw(Aim { lean, power }, edit events)
+
+    // Some throws come while the last is still in the air, and some after the tree has settled.
+    for _ in 0..if thing == things[3] { 1500 } else { rng.below(1200) } {
+      round.step(edit events)
+      calm_steps = if round.items.any(item => item.is_in_flight()) { 0 } else { calm_steps + 1 }
+      expect not has_shared_fork(round)
+      if calm_steps >= 2 * steps_per_second { expect tightest_gap(round) >= 30.0 }
+    }
+  }
 }

@@ -26,6 +26,9 @@ pub type Round {
   pub readonly chosen: Thing = :right_shoe,
   pub readonly throws: Int = 0,
   steps: Int = 0,
+
+  // How long it is since anything was in the air.
+  calm_steps: Int = 0,
   hopeless_steps: Int = 0,
 }
   // Each thing has exactly one item, and so is in exactly one place.
@@ -35,6 +38,9 @@ pub type Round {
   claim every item in @items { item.is_supported_if_up(@tree) }
   // No fork holds two things.
   claim has_one_to_a_fork(@items)
+  // Once nothing has been in the air for two seconds, no thing in the tree hides another.
+  claim if @calm_steps >= 2 * steps_per_second { is_spread_out(@items) }
+  claim 0 <= @hopeless_steps <= @calm_steps
   // The countdown to losing runs only while everything is in the tree.
   claim if @hopeless_steps > 0 {
     every item in @items { item.is_in_tree() }
@@ -44,6 +50,20 @@ spec fn has_one_to_a_fork(items: [Item]) -> Bool {
   every index, item in items {
     every other_index, other in items {
       if item.perch() is some(:fork(_)) and other.perch() == item.perch() { other_index == index }
+    }
+  }
+}
+
+// The middles of any two things in the tree are at least 30 units apart, unless one is the rake.
+spec fn is_spread_out(items: [Item]) -> Bool {
+  every later in 0..items.size {
+    every earlier in 0..later {
+      (one, other) = (items[earlier], items[later])
+      if one.is_in_tree() and other.is_in_tree() {
+        one.body.thing == :rake
+          or other.body.thing == :rake
+          or one.body.position.distance_to(other.body.position) >= 30.0
+      }
     }
   }
 }
@@ -71,6 +91,9 @@ pub fn Round.outcome(self) -> Outcome? {
     every thing: Thing { @item(thing).place is :in_tree(_) }
   }
 
+  // None of them hides another in the portrait.
+  claim if result == :decorated { is_spread_out(@items) }
+
   if @hopeless_steps >= steps_to_give_up { return :decorated }
   if @items.all(item => item.is_in_hand()) { :recovered } else { none }
 }
@@ -96,6 +119,7 @@ pub fn Round.throw(edit self, aim: Aim, edit events: List<Event>) {
   body = Body { thing, position: @kid.hand(), velocity: aim.velocity(), spin }
   @items[Int(thing)] = Item { place: :in_flight(Flight()), body }
   @throws += 1
+  @calm_steps = 0
   @choose_from_hand()
   events.push(:thrown(thing))
 }
@@ -103,6 +127,7 @@ pub fn Round.throw(edit self, aim: Aim, edit events: List<Event>) {
 // Readies something that she's holding, or sends her to fetch it from the ground.
 pub fn Round.choose(edit self, thing: Thing) {
   claim identical(@items, old @items) and @outcome() == old @outcome()
+  claim @calm_steps == old @calm_steps
   claim if @item(thing).place is :in_hand | :on_ground { @chosen == thing }
 
   match @item(thing).place {
@@ -116,6 +141,7 @@ pub fn Round.choose(edit self, thing: Thing) {
 
 pub fn Round.walk_to(edit self, x: F64) {
   claim identical(@items, old @items) and @outcome() == old @outcome()
+  claim @calm_steps == old @calm_steps
 
   @kid.errand = :walk(x)
   @choose_from_hand()
@@ -147,6 +173,11 @@ pub fn Round.step(edit self, edit events: List<Event>) {
     }
   }
 
+  // Every step that ends with nothing in the air counts toward the tree's settling.
+  claim if old @outcome() is none and not @items.any(item => item.is_in_flight()) {
+    @calm_steps == old @calm_steps + 1
+  }
+
   if @outcome() is not none { return }
   @steps += 1
   @run_errand()
@@ -155,6 +186,7 @@ pub fn Round.step(edit self, edit events: List<Event>) {
 
   wind = breeze(@seconds())
   move_all(edit @items, edit @tree, wind, edit events)
+  @calm_steps = if @items.any(item => item.is_in_flight()) { 0 } else { @calm_steps + 1 }
   is_hopeless = @items.all(item => item.is_in_tree())
   @hopeless_steps = if is_hopeless { @hopeless_steps + 1 } else { 0 }
 }
