@@ -2,12 +2,14 @@ import random
 
 import ./aim { Aim }
 import ./events { Event }
+import ./perches { hung }
 import ./physics { steps_per_second }
 import ./players { alike, crowded_loss, each_pile_up, run_for, throw_in_turn }
 import ./round { Round }
 import ./species { TreeNumber }
 import ./support { Perch }
 import ./things { Thing }
+import ./tree { Tree }
 import ./vector { xy }
 
 fn has_shared_fork(round: Round) -> Bool {
@@ -48,6 +50,53 @@ test "a lost round ends with everything spread out" {
   _ = run_for(4, edit round)
   expect round.outcome() == :decorated and not has_shared_fork(round)
   expect tightest_gap(round) >= 30.0
+}
+
+test "a shoe and the lunchbox can hang side by side from one branch" {
+  round = throw_in_turn(1, alike([:right_shoe, :lunchbox], Aim { lean: 36, power: 56 }))
+  for thing in [Thing.right_shoe, :lunchbox] {
+    expect round.item(thing).perch() == some(:hook(8)) and round.item(thing).body.up().y < -0.5
+  }
+}
+
+// Something that hangs from a twig of the first tree, with its middle moved to `x` and `y`.
+fn hanging_at(thing: Thing, x: F64, y: F64) -> Item {
+  (hold, body) = hung(Tree(1), thing)
+  Item { place: :in_tree(hold), body: Body { ..body, position: xy(x, y) } }
+}
+
+// How fast a shoe at the origin is moving after a nudge from `other`.
+fn nudge_from(take other: Item) -> F64 {
+  var shoe = hanging_at(:left_shoe, 0.0, 0.0)
+  nudge_apart(edit shoe, edit other)
+  expect (shoe.body.velocity.x + other.body.velocity.x * other.body.thing.mass).abs() < 0.001
+  shoe.body.velocity.x
+}
+
+test "things that overlap push each other away, even from the very same point" {
+  expect nudge_from(hanging_at(:lunchbox, 42.0, 0.0)) < 0.0
+  expect nudge_from(hanging_at(:lunchbox, -5.0, 35.0)) > 0.0
+  expect nudge_from(hanging_at(:right_shoe, 0.0, 0.0)) != 0.0
+}
+
+test "there's no nudge from the rake, from across a gap, or for what's tipped over its strap" {
+  expect nudge_from(hanging_at(:rake, 5.0, 0.0)) == 0.0
+  expect nudge_from(hanging_at(:lunchbox, 44.0, 0.0)) == 0.0
+  var tipped = hanging_at(:lunchbox, 20.0, 0.0)
+  tipped.body.angle = 2.0
+  expect nudge_from(tipped) == 0.0
+}
+
+test "a hard swing carries one thing past another" {
+  var shoe = hanging_at(:left_shoe, -45.0, 0.0), lunchbox = hanging_at(:lunchbox, 0.0, 0.0)
+  shoe.body.velocity.x = 700.0
+  for _ in 0..steps_per_second / 2 {
+    nudge_apart(edit shoe, edit lunchbox)
+    shoe.body.drift()
+    lunchbox.body.drift()
+  }
+
+  expect shoe.body.position.x > lunchbox.body.position.x + 43.0
 }
 
 fn sticks_at(number: TreeNumber, thing: Thing, aim: Aim, perch: Perch, x: F64, y: F64) -> Bool {

@@ -1,6 +1,7 @@
 // One round: a tree, a kid and her five belongings. The game's rules are the claims in this file.
 import ./aim { Aim }
 import ./body { Body }
+import ./crowding { nudge_apart }
 import ./events { Event }
 import ./flight { Flight }
 import ./item { Item }
@@ -215,6 +216,7 @@ fn knock_together(edit items: [Item], edit events: List<Event>) {
 
   for later in 0..items.size {
     for earlier in 0..later {
+      nudge_apart(edit items[later], edit items[..later][earlier])
       items[later].knock(edit items[..later][earlier], edit events)
       items[..later][earlier].knock(edit items[later], edit events)
     }
