@@ -1,13 +1,19 @@
-// How things that are stuck near each other keep from hiding one another.
+// How things that are stuck near each other keep from hiding one another. A nudge nearly always
+// makes room, and where it can't, one of them falls.
 import ./body { Body }
+import ./events { Event }
 import ./item { Item }
 import ./physics { Spring, gravity, step_seconds }
+import ./tree { Tree }
 import ./vector { xy }
 
 const padding = Spring { stiffness: 2000.0, damping: 60.0 }
 
 // A nudge is never harder than the weight of two shoes, so one thing can still swing past another.
 const hardest_nudge = 2.0 * gravity * step_seconds
+
+// Two things are too near to tell apart if their middles are closer than this.
+const least_distance = 30.0
 
 // The rake is thin, and hides nothing.
 fn takes_up_room(item: Item) -> Bool { item.is_in_tree() and item.body.thing != :rake }
@@ -38,4 +44,48 @@ pub fn nudge_apart(edit one: Item, edit other: Item) {
   nudge = side * padding.impulse(-overlap, parting, lightness).clamp(0.0, hardest_nudge)
   one.body.velocity.x += nudge / one.body.thing.mass
   other.body.velocity.x -= nudge / other.body.thing.mass
+}
+
+fn are_crowded(one: Item, other: Item) -> Bool {
+  is_apart = one.body.position.distance_to(other.body.position) >= least_distance
+  takes_up_room(one) and takes_up_room(other) and not is_apart
+}
+
+fn steps_in_tree(item: Item) -> Int {
+  if item.place is :in_tree(hold) { hold.steps } else { 0 }
+}
+
+// The middles of any two things in the tree are at least 30 units apart, unless one is the rake.
+pub spec fn is_spread_out(items: [Item]) -> Bool {
+  every later in 0..items.size {
+    every earlier in 0..later {
+      (one, other) = (items[earlier], items[later])
+      if one.is_in_tree() and other.is_in_tree() {
+        one.body.thing == :rake
+          or other.body.thing == :rake
+          or one.body.position.distance_to(other.body.position) >= 30.0
+      }
+    }
+  }
+}
+
+// If two things are too near, the one that came last loses its hold. Only one falls at a time,
+// since that may leave room for all the rest.
+pub fn drop_one_if_crowded(edit items: [Item], tree: Tree, edit events: List<Event>) {
+  claim every index, item in items {
+    before = (old items)[index]
+    identical(item, before) or (item.follows(before) and item.is_in_flight())
+  }
+
+  claim is_spread_out(items) or items.any(item => item.is_in_flight())
+  claim if is_spread_out(old items) { identical(items, old items) }
+
+  for later in 0..items.size {
+    for earlier in 0..later {
+      if not are_crowded(items[earlier], items[later]) { continue }
+      is_later_newer = steps_in_tree(items[later]) <= steps_in_tree(items[earlier])
+      items[if is_later_newer { later } else { earlier }].drop(tree, edit events)
+      return
+    }
+  }
 }

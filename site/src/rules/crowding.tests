@@ -99,6 +99,24 @@ test "a hard swing carries one thing past another" {
   expect shoe.body.position.x > lunchbox.body.position.x + 43.0
 }
 
+// What falls if the first shoe is at the origin, and these have just stuck this far to its right.
+fn dropped_of(newcomers: [(Thing, F64)]) -> List<Event> {
+  var items = newcomers.map(((thing, x)) => hanging_at(thing, x, 0.0)), events = List<Event>()
+  var shoe = copy Round(1).item(:left_shoe)
+  shoe.body.position = xy(0.0, 0.0)
+  items.insert(each(0, items.size), shoe)
+  drop_one_if_crowded(edit items, Tree(1), edit events)
+  events
+}
+
+test "of two things that are too near, the one that came last falls" {
+  expect dropped_of([(:lunchbox, 29.9)]) == [:freed(:lunchbox)]
+  expect dropped_of([(:lunchbox, 30.0), (:rake, 0.0)]) == []
+
+  // The shoe in the middle crowds both of its neighbors, and its fall leaves room for them.
+  expect dropped_of([(:lunchbox, 50.0), (:right_shoe, 25.0)]) == [:freed(:right_shoe)]
+}
+
 fn sticks_at(number: TreeNumber, thing: Thing, aim: Aim, perch: Perch, x: F64, y: F64) -> Bool {
   round = throw_in_turn(number, [(thing, aim)])
   item = round.item(thing)
@@ -115,22 +133,15 @@ test "a throw that comes near nothing else sticks just where it always has" {
   expect sticks_at(4, :lunchbox, Aim { lean: 40, power: 85 }, :fork(5), 7.457, -469.325)
 }
 
-type TreeWard = Int where 10 <= it <= 45
-type Hard = Int where 45 <= it <= 100
-
-test "whatever is thrown at one spot, the tree settles with room for each thing" (
-  number: TreeNumber,
-  lean: TreeWard,
-  power: Hard,
-  seed: u8,
-) {
-  set_time_limit(3m)
+// Throws everything the same way, in an order and at a pace that `seed` picks, and checks each
+// step.
+fn pile_up(number: TreeNumber, aim: Aim, seed: u8) {
   var round = Round(number), events = List<Event>(), calm_steps = 0
   var things: List<Thing> = [:right_shoe, :ball, :rake, :lunchbox], rng = random.new(seed)
   rng.shuffle(edit things)
   for thing in things {
     round.choose(thing)
-    round.throw(Aim { lean, power }, edit events)
+    round.throw(aim, edit events)
 
     // Some throws come while the last is still in the air, and some after the tree has settled.
     for _ in 0..if thing == things[3] { 1500 } else { rng.below(1200) } {
@@ -140,4 +151,21 @@ test "whatever is thrown at one spot, the tree settles with room for each thing"
       if calm_steps >= 2 * steps_per_second { expect tightest_gap(round) >= 30.0 }
     }
   }
+}
+
+type Treeward = Int where 10 <= it <= 45
+type Hard = Int where 45 <= it <= 100
+
+test "whatever is thrown at one spot, the tree settles with room for each thing" (
+  number: TreeNumber,
+  lean: Treeward,
+  power: Hard,
+  seed: u8,
+) {
+  set_time_limit(3m)
+  pile_up(number, Aim { lean, power }, seed)
+}
+
+test "a pile-up that nudges can't spread still settles with room for each thing" {
+  pile_up(3, Aim { lean: 21, power: 78 }, 239)
 }

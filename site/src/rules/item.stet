@@ -100,6 +100,12 @@ pub fn Item.drop_unless_held(edit self, tree: Tree, edit events: List<Event>) {
 
   :in_tree(hold) = @place else return
   if hold.grip > 0.0 and supports(tree, hold.perch, @body) { return }
+  @drop(tree, edit events)
+}
+
+// Starts it falling if it's in the tree.
+pub fn Item.drop(edit self, tree: Tree, edit events: List<Event>) {
+  :in_tree(hold) = @place else return
   @place = :in_flight(falling_from(hold, tree))
   events.push(:freed(@body.thing))
 }

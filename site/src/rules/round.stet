@@ -1,7 +1,7 @@
 // One round: a tree, a kid and her five belongings. The game's rules are the claims in this file.
 import ./aim { Aim }
 import ./body { Body }
-import ./crowding { nudge_apart }
+import ./crowding { drop_one_if_crowded, is_spread_out, nudge_apart }
 import ./events { Event }
 import ./flight { Flight }
 import ./item { Item }
@@ -11,6 +11,10 @@ import ./physics { step_seconds, steps_per_second }
 import ./species { TreeNumber }
 import ./things { Thing, thing_count }
 import ./tree { Tree }
+
+// The tree has settled once nothing has been in the air for this many steps. Until then, things
+// that are stuck can swing past each other.
+const steps_to_settle = 2 * steps_per_second
 
 // Once everything is stuck, the tree has this many steps in which to shake something loose.
 const steps_to_give_up = 4 * steps_per_second
@@ -39,10 +43,10 @@ pub type Round {
   claim every item in @items { item.is_supported_if_up(@tree) }
   // No fork holds two things.
   claim has_one_to_a_fork(@items)
-  // Once nothing has been in the air for two seconds, no thing in the tree hides another.
+  // Once nothing has been in the air for two seconds, the things in the tree are spread out.
   claim if @calm_steps >= 2 * steps_per_second { is_spread_out(@items) }
-  claim 0 <= @hopeless_steps <= @calm_steps
   // The countdown to losing runs only while everything is in the tree.
+  claim 0 <= @hopeless_steps <= @calm_steps
   claim if @hopeless_steps > 0 {
     every item in @items { item.is_in_tree() }
   }
@@ -51,20 +55,6 @@ spec fn has_one_to_a_fork(items: [Item]) -> Bool {
   every index, item in items {
     every other_index, other in items {
       if item.perch() is some(:fork(_)) and other.perch() == item.perch() { other_index == index }
-    }
-  }
-}
-
-// The middles of any two things in the tree are at least 30 units apart, unless one is the rake.
-spec fn is_spread_out(items: [Item]) -> Bool {
-  every later in 0..items.size {
-    every earlier in 0..later {
-      (one, other) = (items[earlier], items[later])
-      if one.is_in_tree() and other.is_in_tree() {
-        one.body.thing == :rake
-          or other.body.thing == :rake
-          or one.body.position.distance_to(other.body.position) >= 30.0
-      }
     }
   }
 }
@@ -92,7 +82,7 @@ pub fn Round.outcome(self) -> Outcome? {
     every thing: Thing { @item(thing).place is :in_tree(_) }
   }
 
-  // None of them hides another in the portrait.
+  // They're spread out in the portrait.
   claim if result == :decorated { is_spread_out(@items) }
 
   if @hopeless_steps >= steps_to_give_up { return :decorated }
@@ -187,7 +177,9 @@ pub fn Round.step(edit self, edit events: List<Event>) {
 
   wind = breeze(@seconds())
   move_all(edit @items, edit @tree, wind, edit events)
-  @calm_steps = if @items.any(item => item.is_in_flight()) { 0 } else { @calm_steps + 1 }
+  @calm_steps += 1
+  if @calm_steps >= steps_to_settle { drop_one_if_crowded(edit @items, @tree, edit events) }
+  if @items.any(item => item.is_in_flight()) { @calm_steps = 0 }
   is_hopeless = @items.all(item => item.is_in_tree())
   @hopeless_steps = if is_hopeless { @hopeless_steps + 1 } else { 0 }
 }
