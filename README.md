@@ -25,14 +25,19 @@ Hit what's stuck, or shake its branch, until its bar in the tray runs out. Heavy
 Twigs give way and boughs don't, so walk until you can see a gap. You can carry everything at once,
 you pick up whatever you pass, and you fetch things unasked when your hands or the tree are empty.
 
+A fork holds one thing at a time. Whatever else arrives there may knock the first out, bounce off,
+fall past or be caught somewhere else. Stuck things can touch, share a branch and swing past each
+other, and they nudge each other aside. If two still have no room once the tree has settled, the one
+that came last falls.
+
 There are 999 trees, in four seasons. A number always grows the same tree, so `?tree=12` is a link to
 share. The browser keeps your fewest throws for each, and whether you muted the sound. A round in
 progress isn't saved.
 
 ## The rules that it keeps
 
-These are proved, by the claims in site/src/rules/round.stet and support.stet. The proofs cover calls
-that return, and don't rule out a panic.
+These are proved, by the claims in site/src/rules/round.stet, support.stet and crowding.stet. The
+proofs cover calls that return, and don't rule out a panic.
 
 - **Every thing is in exactly one place:** in hand, in flight, in the tree or on the ground. A throw
   moves only the chosen thing, and only out of your hand. As time passes, nothing leaves your hand,
@@ -44,6 +49,12 @@ that return, and don't rule out a panic.
   left with something that fails it. That the check's geometry is right is only tested.
 - **No fork ever holds two things,** and that goes for the rake too. Nothing gets from one perch to
   another but by flying there.
+- **Once nothing has been in the air for two seconds, the middles of any two things in the tree are
+  at least 30 units apart,** and so they are in the portrait of a lost round. The rake is thin and
+  hides nothing, so it's left out. The distance is checked on every step from then on, and something
+  falls if it's too small. What's proved is that no settled round can be left with two that are nearer.
+- **A nudge from another stuck thing is only ever sideways,** so it bears no weight. The check for
+  support never looks at other things.
 - **The round is lost only when all five things are in the tree,** so never while one is in hand, in
   the air or on the ground. It's won exactly when all five are in hand. Once it's over, nothing more
   can be thrown or can fall.
@@ -53,6 +64,10 @@ These are only tested.
 
 - Branches bend, whip back, pass the shaking along and come to rest. A thing weighs its branch down,
   hits and shaking loosen it, and the breeze doesn't loosen the first shoe.
+- Things that overlap nudge each other apart, and a hard swing carries past. Of two that stay too
+  near, it's the newer that falls. Five throws that come near nothing else stick at recorded spots.
+- Everything in the tree can be made out. That's read from the pixels of four pile-ups and one
+  portrait, where each thing is drawn at the place that the rules give.
 - A flight stays in the yard and ends, so nothing stays up by lying on a branch while "in flight".
   What's on the ground is really down there, and can be fetched and thrown again.
 - A round does end in the portrait, once everything has been stuck for a few seconds.
@@ -66,12 +81,12 @@ The tests run the code that makes the sounds, but nobody has listened to them.
 ## The code
 
 - site/src/rules has the game, with no vars or views. Start at round.stet. growth.stet and tree.stet
-  make the tree and move it, flight.stet and hold.stet move things through it, and support.stet says
-  what may stay up.
+  make the tree and move it, flight.stet and hold.stet move things through it, support.stet says what
+  may stay up, and crowding.stet keeps stuck things apart.
 - site/src/paint draws a round. It has no pictures to load.
 - site/src has the page. game.stet holds the state, and controls.stet and keys.stet take the input.
 
 The page uses Stet's look, icons, dialog and shortcuts. None of its other parts has a job here.
 
-The tests that win and lose a whole round use throws that were found by a search, in looking.tests. A
-change to the physics will need new ones.
+The tests that win, lose or crowd a round use throws that were found by a search, in looking.tests,
+players.tests and crowding.tests. A change to the physics will need new ones.
