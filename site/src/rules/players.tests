@@ -15,16 +15,39 @@ pub fn run_for(seconds: Int, edit round: Round) -> List<Event> {
   events
 }
 
-// Throws the chosen thing, and waits until nothing has been in the air for a second.
-pub fn throw_and_watch(aim: Aim, edit round: Round) -> List<Event> {
-  var events = List<Event>()
-  round.throw(aim, edit events)
+pub data EndlessFlight { tree: TreeNumber }
+
+// One throw can bring down several things in turn, but it's all over well within this time.
+const longest_watch = 30 * steps_per_second
+
+// Waits until nothing has been in the air for a second. The test fails if that takes more than
+// `most_steps`, so that a flight which never ends can't hang it.
+pub fn watch(edit round: Round, most_steps: Int = longest_watch) -> List<Event> {
+  var events = List<Event>(), steps = 0
   while round.items.any(item => item.is_in_flight()) {
-    while round.items.any(item => item.is_in_flight()) { round.step(edit events) }
+    while round.items.any(item => item.is_in_flight()) {
+      if steps >= most_steps { fail EndlessFlight { tree: round.number } }
+      round.step(edit events)
+      steps += 1
+    }
+
     events.append(run_for(1, edit round))
+    steps += steps_per_second
   }
 
   events
+}
+
+pub fn throw_and_watch(aim: Aim, edit round: Round) -> List<Event> {
+  var events = List<Event>()
+  round.throw(aim, edit events)
+  events + watch(edit round)
+}
+
+test "watching fails when a flight outlasts its limit" {
+  var round = Round(1), events = List<Event>()
+  round.throw(Aim { lean: -5, power: 100 }, edit events)
+  expect watch(edit round, most_steps: steps_per_second) fails EndlessFlight { tree: 1 }
 }
 
 // Starts a fifth of a second into a round, and waits four seconds after each throw.
