@@ -46,7 +46,7 @@ pub fn Hold.spot(self) -> Spot {
 
 // How much faster the branch is moving than is harmless.
 fn Hold.shaking(self, tree: Tree) -> F64 {
-  max(tree.velocity(@spot()).length() - harmless_speed, 0.0)
+  max(tree.motion(@spot()).length() - harmless_speed, 0.0)
 }
 
 pub fn Hold.take_knock(edit self, force: F64) { @wear(force / force_to_loosen) }

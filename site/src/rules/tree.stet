@@ -37,8 +37,14 @@ pub data Limb {
 // A point on a limb. `along` is 0 at its base and 1 at its tip.
 pub data Spot { limb: Int, along: F64 }
 
-pub type Tree { pub readonly limbs: List<Limb> = [], joints: List<Joint> }
-  claim @joints.size == @limbs.size + fixed_joints
+pub type Tree {
+  pub readonly limbs: List<Limb> = [],
+  joints: List<Joint>,
+
+  // How fast each joint moved in the last step.
+  motions: List<Vector> = [Vector {}, Vector {}],
+}
+  claim @joints.size == @limbs.size + fixed_joints and @motions.size == @joints.size
   claim every limb in @limbs {
     0 <= limb.base < @joints.size and 0 <= limb.tip < @joints.size
   }
@@ -97,6 +103,7 @@ fn Tree.add(edit self, shoot: Shoot, stiffness: F64) {
   })
 
   @joints.push(Joint { position: shoot.end, lightness: 1.0 / mass_of(shoot) })
+  @motions.push(Vector {})
 }
 
 pub fn Tree.has(self, limb: Int) -> Bool { 0 <= limb < @limbs.size }
@@ -121,6 +128,13 @@ pub fn Tree.gap(self, limb: Int, point: Vector) -> F64 {
 pub fn Tree.velocity(self, spot: Spot) -> Vector {
   limb = @limbs[spot.limb]
   @joints[limb.base].velocity.toward(@joints[limb.tip].velocity, spot.along)
+}
+
+// How fast this spot really moved in the last step. Its velocity also has whatever has pushed it
+// since, such as a hanging weight, which the wood will take up without moving at all.
+pub fn Tree.motion(self, spot: Spot) -> Vector {
+  limb = @limbs[spot.limb]
+  @motions[limb.base].toward(@motions[limb.tip], spot.along)
 }
 
 // How much speed a unit of impulse gives this spot.
@@ -148,6 +162,8 @@ pub fn Tree.sway(edit self, wind: F64) {
     joint.velocity += (xy(wind, 0.0) - joint.velocity) * (air_drag * step_seconds)
     joint.position += joint.velocity * step_seconds
   }
+
+  for index, joint in @joints { @motions[index] = joint.velocity }
 }
 
 // Turns a limb back toward the angle that it grew at, and turns its parent the other way.
