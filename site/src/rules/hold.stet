@@ -6,6 +6,11 @@ import ./tree { Spot, Tree }
 import ./vector { Vector, xy }
 
 const tie = Spring { stiffness: 30000.0, damping: 250.0 }
+const rubbing = Spring { stiffness: 0.0, damping: 4.0 }
+
+// The arms of a thicker fork are too heavy to flutter. Of all the trees' forks, the thickest that
+// does so without being rubbed is 15.7 wide.
+const widest_rubbed_fork = 17.0
 
 // A branch that moves more slowly than this, as it does in the breeze, loosens nothing.
 const harmless_speed = 30.0
@@ -67,6 +72,8 @@ pub fn Hold.carry(edit self, edit body: Body, edit tree: Tree) {
   } else {
     tie_to(edit body, body.position, edit tree, spot, seat(tree, spot.limb, body.thing.radius))
     body.spin *= 1.0 - 14.0 * step_seconds
+    is_thin = tree.limbs[spot.limb].width <= widest_rubbed_fork
+    if is_thin and @steps > settling_steps { rub_arms(edit tree, spot) }
   }
 
   body.drift()
@@ -80,6 +87,20 @@ pub fn seat(tree: Tree, limb: Int, radius: F64) -> Vector {
   from_left = radius + tree.limbs[left].width / 2.0
   from_right = radius + tree.limbs[right].width / 2.0
   tree.tip(limb) + (to_left * from_right + to_right * from_left) / opening
+}
+
+// What's bedded in a thin fork rubs against the arms, and slows their swinging. Its seat moves with
+// them, so without this the thing and the arms can drive each other into a growing flutter.
+fn rub_arms(edit tree: Tree, fork: Spot) {
+  [left, right] = tree.limbs[fork.limb].children else return
+  for arm in [left, right] {
+    end = Spot { limb: arm, along: 1.0 }
+    across = tree.direction(arm).quarter_turned()
+    rate = (tree.velocity(end) - tree.velocity(fork)).dot(across)
+    drag = across * rubbing.impulse(0.0, rate, tree.lightness(end) + tree.lightness(fork))
+    tree.push(end, drag)
+    tree.push(fork, -drag)
+  }
 }
 
 // Pulls `point`, which is on the body, toward `anchor`, and pulls the tree back just as hard.

@@ -1,5 +1,6 @@
-import ./perches { hung, lodged }
+import ./perches { forks_of, hung, lodged }
 import ./physics { steps_per_second }
+import ./species { TreeNumber }
 import ./support { supports }
 import ./things { Thing }
 
@@ -32,6 +33,35 @@ test "what's lodged in a still tree stays lodged, and keeps its whole grip" {
   expect supports(tree, hold.perch, body) and hold.grip == 1.0
 }
 
+// Whether a tree comes to rest within ten seconds of taking a thing's weight in the fork at `limb`.
+fn comes_to_rest(take tree: Tree, limb: Int, thing: Thing) -> Bool {
+  var hold = lodge_in(tree, limb), body = Body { thing, position: seat(tree, limb, thing.radius) }
+  for step in 0..11 * steps_per_second {
+    // A fork that tips over lets the thing go.
+    if not supports(tree, hold.perch, body) { return true }
+    before = tree.tip(limb)
+    hold.carry(edit body, edit tree)
+    tree.sway(0.0)
+    speed = tree.tip(limb).distance_to(before) / step_seconds
+    if hold.grip < 0.5 or (step >= 10 * steps_per_second and speed > 10.0) { return false }
+  }
+
+  true
+}
+
+test "every fork of the first four trees comes to rest under the lunchbox" {
+  set_time_limit(2m)
+  tree = Tree(each(1..=4))
+  for limb in forks_of(tree) { expect comes_to_rest(tree, limb, :lunchbox) }
+}
+
+test "any fork comes to rest under anything" (number: TreeNumber, thing: Thing, pick: u8) {
+  set_time_limit(2m)
+  tree = Tree(number)
+  forks = forks_of(tree)
+  expect comes_to_rest(tree, forks[Int(pick) % forks.size], thing)
+}
+
 test "shaking the branch that a twig grows from works a strap toward the twig's tip" {
   var tree = Tree(1)
   var (hold, body) = hung(tree, :left_shoe)
@@ -41,4 +71,10 @@ test "shaking the branch that a twig grows from works a strap toward the twig's 
   tree.push(Spot { limb: parent, along: 1.0 }, xy(0.0, -600.0))
   carry_for(3, edit hold, edit body, edit tree)
   expect hold.spot().along > before.along + 0.05
+}
+
+test "the forks that are slowest to stop fluttering come to rest too" {
+  for (number, limb) in [(82, 79), (106, 76), (438, 77)] {
+    expect comes_to_rest(Tree(TreeNumber(number)), limb, :lunchbox)
+  }
 }

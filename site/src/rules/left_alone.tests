@@ -25,3 +25,13 @@ test "the weight of the shoe doesn't work loose a lunchbox that hangs from the s
   expect run_for(20, edit round) == []
   expect grip is not none and grip_of(:lunchbox, round) == grip
 }
+
+test "a lunchbox in a thin fork doesn't shake itself out" {
+  (number, aim) = each((140, Aim { lean: 17, power: 49 }), (991, Aim { lean: 12, power: 74 }))
+  var round = after_throwing(TreeNumber(number), :lunchbox, aim)
+  expect round.item(:lunchbox).perch() is some(:fork(_))
+  _ = run_for(2, edit round)
+  grip = grip_of(:lunchbox, round)
+  expect run_for(20, edit round) == []
+  expect grip is not none and grip_of(:lunchbox, round) == grip
+}

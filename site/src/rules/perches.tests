@@ -8,6 +8,11 @@ import ./vector { xy }
 // The fork at the top of the trunk.
 pub const first_fork = 1
 
+// The limbs that end in a fork.
+pub fn forks_of(tree: Tree) -> List<Int> {
+  List.filled_by(tree.limbs.size, limb => limb).filter(limb => tree.limbs[limb].children.size == 2)
+}
+
 pub fn lodged(tree: Tree, thing: Thing) -> (Hold, Body) {
   (
     Hold { perch: :fork(first_fork), grip: 1.0 },
