@@ -1,5 +1,6 @@
 import random
 
+import ./measures { is_hovering }
 import ./players { run_for, take_turn, throw_and_watch }
 import ./species { last_tree }
 
@@ -74,17 +75,6 @@ test "she stops short of the houses" {
   expect round.kid.x.is_near(500.0, 0.01) and round.kid.errand == :stand
 }
 
-// This doesn't ask `supports`. It measures from the thing's middle to the nearest bark.
-fn is_near_wood(item: Item, tree: Tree) -> Bool {
-  reach = item.body.thing.strap else item.body.thing.radius
-  var is_near = false
-  for limb in 0..tree.limbs.size {
-    if tree.gap(limb, item.body.position) <= reach + 6.0 { is_near = true }
-  }
-
-  is_near
-}
-
 test "a fair player wins some rounds and loses some, and nothing hovers on the way" {
   set_time_limit(3m)
   var outcomes = List<Outcome>()
@@ -93,7 +83,7 @@ test "a fair player wins some rounds and loses some, and nothing hovers on the w
     while round.outcome() is none and round.throws < 25 {
       _ = take_turn(edit round, edit rng)
       for item in round.items {
-        if item.is_in_tree() { expect is_near_wood(item, round.tree) }
+        expect not is_hovering(item, round.tree)
         if item.is_on_ground() { expect item.body.position.y == -item.body.clearance() }
       }
     }
@@ -129,7 +119,7 @@ test "however hurriedly it's played, nothing hovers, sinks or leaves the yard" (
       for item in round.items {
         at = item.body.position
         expect item.is_in_hand() or (at.x.abs() < 540.0 and at.y < 0.0)
-        if item.is_in_tree() { expect is_near_wood(item, round.tree) }
+        expect not is_hovering(item, round.tree)
       }
     }
   }

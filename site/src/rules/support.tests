@@ -1,8 +1,12 @@
+import random
+
 import ./hold { seat }
-import ./perches { first_fork, hung, level_twig, lodged }
+import ./measures { hair, margins }
+import ./perches { first_fork, forks_of, hung, level_twig, lodged }
+import ./species { TreeNumber }
 import ./things { Thing }
 import ./tree { Spot }
-import ./vector { xy }
+import ./vector { Vector, xy }
 
 fn moved(body: Body, x: F64, y: F64) -> Body { Body { ..body, position: body.position + xy(x, y) } }
 
@@ -61,4 +65,85 @@ test "a fork supports a ball only if both of its arms slope upward" {
   }
 
   expect tipped_left > 0 and tipped_right > 0
+}
+
+// A tree in the moment after each of its limbs has had a random blow of up to this force.
+fn battered(number: TreeNumber, force: Int) -> Tree {
+  var tree = Tree(number), rng = random.new(number)
+  for limb in 0..tree.limbs.size {
+    blow = xy(F64(rng.between(-force, force)), F64(rng.between(-force, force)))
+    tree.push(Spot { limb, along: 1.0 }, blow)
+  }
+
+  for _ in 0..10 { tree.sway(0.0) }
+  tree
+}
+
+// Tries things all around every limb, and expects `supports` to agree with the measurements. For
+// each try that meets all the conditions but one, this returns which one, counting from zero, and
+// for each that meets them all, none.
+fn compare_with_measures(tree: Tree, perch_at: fn(Int) -> Perch, seed: Int) -> Set<Int?> {
+  var rng = random.new(seed), seen = Set<Int?>()
+  for limb in 0..tree.limbs.size {
+    perch = perch_at(limb)
+    for _ in 0..100 {
+      var body = Body { thing: Thing.all[rng.below(5)], angle: rng.float() * 14.0 - 7.0 }
+      scatter = xy(rng.float() - 0.5, rng.float() - 0.5)
+      body.position = match perch {
+        :fork(_) => tree.tip(limb) + scatter * 130.0
+        :hook(_) => {
+          strap = body.strap_end() else Vector {}
+          tree.position(Spot { limb, along: rng.float() }) + scatter * 40.0 - strap
+        }
+      }
+
+      measured = margins(tree, perch, body)
+      if measured.any(margin => margin.abs() < hair) { continue }
+      unmet = measured.count(margin => margin < 0.0)
+      expect supports(tree, perch, body) == (unmet == 0)
+      if unmet <= 1 and measured.size > 1 { seen.add(measured.find_where(margin => margin < 0.0)) }
+    }
+  }
+
+  seen
+}
+
+test "support is just what a ruler and a protractor say, and each condition decides some case" {
+  var forks = Set<Int?>(), hooks = Set<Int?>()
+  for number in 1..=8 {
+    tree = battered(number, if number <= 4 { 0 } else { 400 })
+    for case in compare_with_measures(tree, limb => :fork(limb), number) { forks.add(case) }
+    for case in compare_with_measures(tree, limb => :hook(limb), number) { hooks.add(case) }
+  }
+
+  expect forks.size == 7 and hooks.size == 4
+}
+
+test "they agree in any tree, however it's bent" (number: TreeNumber, force: u8, seed: u8) {
+  set_time_limit(2m)
+  tree = battered(number, 4 * Int(force))
+  _ = compare_with_measures(tree, limb => :fork(limb), seed)
+  _ = compare_with_measures(tree, limb => :hook(limb), seed)
+}
+
+test "a fork whose arms have been knocked across each other doesn't support what's under it" {
+  tree = battered(1, 600)
+  crossed = forks_of(tree).filter(limb => {
+    (left, right) = (tree.limbs[limb].children[0], tree.limbs[limb].children[1])
+    -1.5 < tree.direction(right).lean() < tree.direction(left).lean() < 1.5
+  })
+
+  expect not crossed.is_empty()
+  for limb in crossed {
+    down = -(tree.direction(tree.limbs[limb].children[0]))
+    ball = Body { thing: :ball, position: tree.tip(limb) + down.turned(-0.01) * 20.0 }
+    expect not supports(tree, :fork(limb), ball)
+  }
+}
+
+test "nothing is supported by a limb that the tree doesn't have" {
+  tree = Tree(1)
+  (_, body) = hung(tree, :left_shoe)
+  limb = each(-1, tree.limbs.size)
+  expect not supports(tree, :hook(limb), body) and not supports(tree, :fork(limb), body)
 }
