@@ -12,6 +12,8 @@ import ./species { TreeNumber }
 import ./things { Thing, thing_count }
 import ./tree { Tree }
 
+part promises
+
 // The tree has settled once nothing has been in the air for this many steps. Until then, things
 // that are stuck can swing past each other.
 const steps_to_settle = 2 * steps_per_second
@@ -82,6 +84,9 @@ pub fn Round.outcome(self) -> Outcome? {
     every thing: Thing { @item(thing).place is :in_tree(_) }
   }
 
+  // It's lost exactly when they've all been there for four seconds.
+  claim (result == :decorated) == (@hopeless_steps >= 4 * steps_per_second)
+
   // They're spread out in the portrait.
   claim if result == :decorated { is_spread_out(@items) }
 
@@ -118,7 +123,7 @@ pub fn Round.throw(edit self, aim: Aim, edit events: List<Event>) {
 // Readies something that she's holding, or sends her to fetch it from the ground.
 pub fn Round.choose(edit self, thing: Thing) {
   claim identical(@items, old @items) and @outcome() == old @outcome()
-  claim @calm_steps == old @calm_steps
+  claim @calm_steps == old @calm_steps and @hopeless_steps == old @hopeless_steps
   claim if @item(thing).place is :in_hand | :on_ground { @chosen == thing }
 
   match @item(thing).place {
@@ -132,7 +137,7 @@ pub fn Round.choose(edit self, thing: Thing) {
 
 pub fn Round.walk_to(edit self, x: F64) {
   claim identical(@items, old @items) and @outcome() == old @outcome()
-  claim @calm_steps == old @calm_steps
+  claim @calm_steps == old @calm_steps and @hopeless_steps == old @hopeless_steps
 
   @kid.errand = :walk(x)
   @choose_from_hand()
@@ -167,6 +172,11 @@ pub fn Round.step(edit self, edit events: List<Event>) {
   // Every step that ends with nothing in the air counts toward the tree's settling.
   claim if old @outcome() is none and not @items.any(item => item.is_in_flight()) {
     @calm_steps == old @calm_steps + 1
+  }
+
+  // Every step that ends with a full tree counts toward the portrait.
+  claim if old @outcome() is none and @items.all(item => item.is_in_tree()) {
+    @hopeless_steps == old @hopeless_steps + 1
   }
 
   if @outcome() is not none { return }

@@ -1,7 +1,7 @@
 import random
 
 import ./measures { is_hovering }
-import ./players { run_for, take_turn, throw_and_watch }
+import ./players { crowded_loss, run_for, take_turn, throw_and_watch, throw_in_turn }
 import ./species { last_tree }
 
 // From where she starts, this goes away from the tree, and lands by the left house.
@@ -73,6 +73,22 @@ test "she stops short of the houses" {
   round.walk_to(9000.0)
   _ = run_for(3, edit round)
   expect round.kid.x.is_near(500.0, 0.01) and round.kid.errand == :stand
+}
+
+test "a full tree gets four seconds, whatever she does meanwhile, and then it's the portrait" {
+  var round = throw_in_turn(1, crowded_loss[..3]), events = List<Event>()
+  round.choose(crowded_loss[3].0)
+  round.throw(crowded_loss[3].1, edit events)
+  for _ in 0..1000 {
+    if places(round) != "tree tree tree tree tree" { round.step(edit events) }
+  }
+
+  // The step that filled the tree was the first of the 960.
+  fidgets: List<Input> = [:walk_to(0.0), :choose(:ball), :throw(lob_aside), :step]
+  expect stays_full(edit round, List.filled(958, fidgets).flat_map(inputs => inputs))
+  expect round.outcome() is none
+  round.step(edit events)
+  expect round.outcome() == :decorated and round.throws == 4
 }
 
 test "a fair player wins some rounds and loses some, and nothing hovers on the way" {
