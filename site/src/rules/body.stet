@@ -45,3 +45,16 @@ pub fn Body.drift(edit self) {
   @position += @velocity * step_seconds
   @angle += @spin * step_seconds
 }
+
+// Its lowest point is on the lawn.
+pub spec fn Body.is_on_lawn(self) -> Bool {
+  identical(@position.y, -(@thing.radius + @thing.reach * @angle.cos().abs()))
+}
+
+// Its numbers haven't blown up. No proof shows that the physics never gives a NaN.
+pub spec fn Body.is_sound(self) -> Bool { not @position.x.is_nan() and @angle.sin().abs() <= 1.0 }
+
+// It's short of both houses.
+pub spec fn Body.is_in_yard(self) -> Bool {
+  if @is_sound() { @position.x.abs() <= 530.0 }
+}

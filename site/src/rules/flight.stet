@@ -153,7 +153,11 @@ fn hooking(tree: Tree, limb: Int, body: Body) -> (Hold, Vector)? {
 }
 
 pub fn bounce_off_walls(edit body: Body, edit events: List<Event>) {
+  claim body.is_in_yard()
+
   limit = yard_half_width - body.thing.radius - body.thing.reach * body.angle.sin().abs()
+  prove 11.0 <= body.thing.radius <= 23.0 and 0.0 <= body.thing.reach <= 62.0
+  prove if body.angle.sin().abs() <= 1.0 { 450.0 <= limit <= 530.0 }
   if body.position.x.abs() <= limit { return }
   body.position.x = body.position.x.clamp(-limit, limit)
   if body.position.x * body.velocity.x <= 0.0 { return }
@@ -163,6 +167,11 @@ pub fn bounce_off_walls(edit body: Body, edit events: List<Event>) {
 
 // Bounces a body that has reached the ground. Returns true once it has no bounce left.
 pub fn meet_ground(edit body: Body, edit events: List<Event>) -> Bool {
+  // Nothing lands until it has come all the way down.
+  claim if result {
+    body.is_on_lawn() and not (old body.position.y < body.position.y)
+  }
+
   if body.position.y < -body.clearance() { return false }
   body.position.y = -body.clearance()
   speed = body.velocity.y

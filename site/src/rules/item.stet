@@ -25,6 +25,10 @@ pub fn Item.is_supported_if_up(self, tree: Tree) -> Bool {
   supports(tree, hold.perch, @body)
 }
 
+pub spec fn Item.is_down_if_on_ground(self) -> Bool {
+  if @is_on_ground() { @body.is_on_lawn() and @body.is_in_yard() }
+}
+
 // Whether this is the same thing as `before`, in a place that it could have got to by itself.
 pub spec fn Item.follows(self, before: Item) -> Bool {
   @body.thing == before.body.thing and match before.place {
@@ -46,6 +50,7 @@ pub spec fn Item.stays_as(self, before: Item) -> Bool {
 pub fn Item.move(edit self, edit tree: Tree, taken: [Perch], edit events: List<Event>) {
   claim @follows(old self) and (@is_in_tree() or not old @is_in_tree())
   claim if old @is_in_flight() and @perch() is some(:fork(limb)) { not taken.has(:fork(limb)) }
+  claim @is_down_if_on_ground()
 
   match edit @place {
     :in_hand => {}

@@ -43,6 +43,9 @@ pub type Round {
   claim every index, item in @items { Int(item.body.thing) == index }
   // A thing is in the tree only while branches support it.
   claim every item in @items { item.is_supported_if_up(@tree) }
+  // What's on the ground is lying on the lawn, between the houses.
+  claim every item in @items { item.is_down_if_on_ground() }
+  claim @kid.is_in_yard()
   // No fork holds two things.
   claim has_one_to_a_fork(@items)
   // Once nothing has been in the air for two seconds, the things in the tree are spread out.
@@ -59,6 +62,10 @@ spec fn has_one_to_a_fork(items: [Item]) -> Bool {
       if item.perch() is some(:fork(_)) and other.perch() == item.perch() { other_index == index }
     }
   }
+}
+
+spec fn Round.is_sound(self) -> Bool {
+  not @kid.x.is_nan() and every item in @items { item.body.is_sound() }
 }
 
 pub fn Round.new(number: TreeNumber) -> Round {
@@ -125,6 +132,7 @@ pub fn Round.choose(edit self, thing: Thing) {
   claim identical(@items, old @items) and @outcome() == old @outcome()
   claim @calm_steps == old @calm_steps and @hopeless_steps == old @hopeless_steps
   claim if @item(thing).place is :in_hand | :on_ground { @chosen == thing }
+  claim if @item(thing).is_on_ground() { @kid.errand == :fetch(thing) }
 
   match @item(thing).place {
     :in_hand => if @kid.errand is :fetch(_) { @kid.errand = :stand }
@@ -169,6 +177,30 @@ pub fn Round.step(edit self, edit events: List<Event>) {
     }
   }
 
+  // She picks up whatever lies within 42 units of her, and nothing else.
+  claim every thing: Thing {
+    if old @item(thing).is_on_ground() {
+      @item(thing).is_in_hand() == ((old @item(thing).body.position.x - @kid.x).abs() <= 42.0)
+    }
+  }
+
+  // Until she has what she's fetching, she keeps after it, and runs at least 2 units toward it.
+  claim if old @is_sound()
+      and old @kid.errand is :fetch(thing)
+      and old @item(thing).is_on_ground() {
+    goal = old @item(thing).body.position.x
+    @item(thing).is_in_hand()
+      or (@kid.errand == :fetch(thing) and (goal - @kid.x).abs() <= (goal - old @kid.x).abs() - 2.0)
+  }
+
+  // She doesn't wait to be told if something is on the ground, and her hands are empty.
+  claim if old @is_sound()
+      and old @kid.errand is :stand
+      and old @items.any(it => it.is_on_ground()) {
+    @items.any(item => item.is_in_hand())
+      or (@kid.errand is :fetch(thing) and @item(thing).is_on_ground())
+  }
+
   // Every step that ends with nothing in the air counts toward the tree's settling.
   claim if old @outcome() is none and not @items.any(item => item.is_in_flight()) {
     @calm_steps == old @calm_steps + 1
@@ -181,8 +213,14 @@ pub fn Round.step(edit self, edit events: List<Event>) {
 
   if @outcome() is not none { return }
   @steps += 1
+  spec nearest = @worth_fetching()
   @run_errand()
   @pick_up(edit events)
+  prove if old @is_sound() and old @kid.errand is :stand and nearest is some(thing) {
+    @item(thing).is_in_hand()
+      or (@kid.errand is :fetch(wanted) and wanted == thing and @item(thing).is_on_ground())
+  }
+
   @choose_from_hand()
 
   wind = breeze(@seconds())
@@ -198,7 +236,10 @@ fn breeze(seconds: F64) -> F64 { 100.0 * (seconds * 0.9).sin() + 30.0 * (seconds
 
 fn move_all(edit items: [Item], edit tree: Tree, wind: F64, edit events: List<Event>) {
   claim every index, item in items { item.follows((old items)[index]) }
-  claim every item in items { item.is_supported_if_up(tree) }
+  claim every item in items {
+    item.is_supported_if_up(tree) and item.is_down_if_on_ground()
+  }
+
   claim if has_one_to_a_fork(old items) { has_one_to_a_fork(items) }
 
   tree.sway(wind)
@@ -226,6 +267,10 @@ fn knock_together(edit items: [Item], edit events: List<Event>) {
 }
 
 fn Round.run_errand(edit self) {
+  claim if old @is_sound() and old @kid.errand is :stand and old @worth_fetching() is some(thing) {
+    @kid.can_reach(@item(thing).body.position.x) or @kid.errand == :fetch(thing)
+  }
+
   if @kid.errand == :stand and @worth_fetching() is some(thing) { @kid.errand = :fetch(thing) }
   goal = match @kid.errand {
     :walk(x) => x
@@ -239,6 +284,11 @@ fn Round.run_errand(edit self) {
 
 // She fetches the nearest thing without being told if her hands are empty, or the tree is.
 fn Round.worth_fetching(self) -> Thing? {
+  claim if result is some(thing) { @item(thing).is_on_ground() }
+  claim if result is none and @items.any(item => item.is_on_ground()) {
+    @items.any(item => item.is_in_hand()) and @items.any(item => item.is_in_tree())
+  }
+
   if @items.any(item => item.is_in_hand()) and @items.any(item => item.is_in_tree()) { return none }
   fallen = @items.filter(item => item.is_on_ground()).map(item => item.body)
   fallen.min_by(body => (body.position.x - @kid.x).abs().ordered_bits())?.thing

@@ -1,7 +1,8 @@
 import random
 
+import ./aim { Lean }
 import ./measures { is_hovering }
-import ./players { crowded_loss, run_for, take_turn, throw_and_watch, throw_in_turn }
+import ./players { crowded_loss, run_for, take_turn, throw_and_watch, throw_in_turn, watch }
 import ./species { last_tree }
 
 // From where she starts, this goes away from the tree, and lands by the left house.
@@ -43,6 +44,22 @@ test "what falls stays on the ground until it's fetched, and can then be thrown 
   expect not round.can_throw()
   expect run_for(2, edit round) == [:picked_up(:right_shoe)]
   expect throw_and_watch(lob_aside, edit round).has(:thrown(:right_shoe)) and round.throws == 2
+}
+
+test "she can fetch anything that ends up against either house" {
+  (thing, side) = (each(Thing.right_shoe, :ball, :rake, :lunchbox), each(-1, 1))
+  var round = Round(1)
+  round.walk_to(F64(side) * 9000.0)
+  _ = run_for(2, edit round)
+  round.choose(thing)
+  var events = List<Event>()
+  round.throw(Aim { lean: Lean(side * 2), power: 10 }, edit events)
+  round.walk_to(F64(side) * -9000.0)
+  _ = run_for(5, edit round)
+  expect round.item(thing).is_on_ground() and round.item(thing).body.position.x.abs() > 440.0
+
+  round.choose(thing)
+  expect run_for(2, edit round) == [:picked_up(thing)] and round.can_throw()
 }
 
 test "she can't choose what's in the tree" {
@@ -117,7 +134,7 @@ test "a fair player wins some rounds and loses some, and nothing hovers on the w
 type Stand = Int where -600 <= it <= 600
 type Move = throw(Aim) | choose(Thing) | walk(Stand)
 
-test "however hurriedly it's played, nothing hovers, sinks or leaves the yard" (
+test "however hurriedly it's played, nothing hovers, sinks, leaves the yard or gets out of reach" (
   number: TreeNumber,
   moves: [(Move, u8); 8],
 ) {
@@ -136,7 +153,17 @@ test "however hurriedly it's played, nothing hovers, sinks or leaves the yard" (
         at = item.body.position
         expect item.is_in_hand() or (at.x.abs() < 540.0 and at.y < 0.0)
         expect not is_hovering(item, round.tree)
+
+        // The proofs about the ground and fetching leave out numbers that have blown up.
+        expect item.body.angle.abs() < 1e6 and round.kid.x.abs() < 501.0
       }
     }
+  }
+
+  _ = watch(edit round)
+  for thing in Thing.all {
+    if not round.item(thing).is_on_ground() { continue }
+    round.choose(thing)
+    expect run_for(3, edit round).has(:picked_up(thing))
   }
 }
