@@ -69,12 +69,25 @@ pub spec fn is_spread_out(items: [Item]) -> Bool {
   }
 }
 
+// Something else in the tree is less than 30 units from this thing, and neither is the rake.
+pub spec fn is_crowded_out(items: [Item], index: Int) -> Bool {
+  0 <= index < items.size and any other in 0..items.size {
+    (one, two) = (items[min(index, other)].body, items[max(index, other)].body)
+    other != index
+      and items[other].is_in_tree()
+      and one.thing != :rake
+      and two.thing != :rake
+      and not (one.position.distance_to(two.position) >= 30.0)
+  }
+}
+
 // If two things are too near, the one that came last loses its hold. Only one falls at a time,
 // since that may leave room for all the rest.
 pub fn drop_one_if_crowded(edit items: [Item], tree: Tree, edit events: List<Event>) {
   claim every index, item in items {
     before = (old items)[index]
-    identical(item, before) or (item.follows(before) and item.is_in_flight())
+    identical(item, before)
+      or (item.follows(before) and item.is_in_flight() and is_crowded_out(items, index))
   }
 
   claim is_spread_out(items) or items.any(item => item.is_in_flight())

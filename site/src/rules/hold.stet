@@ -49,10 +49,8 @@ pub fn Hold.spot(self) -> Spot {
   }
 }
 
-// How much faster the branch is moving than is harmless.
-fn Hold.shaking(self, tree: Tree) -> F64 {
-  max(tree.motion(@spot()).length() - harmless_speed, 0.0)
-}
+// The wood that takes the weight moved at no more than 30 units a second in the last step.
+pub spec fn Hold.is_still_in(self, tree: Tree) -> Bool { tree.motion(@spot()).length() <= 30.0 }
 
 pub fn Hold.take_knock(edit self, force: F64) { @wear(force / force_to_loosen) }
 
@@ -60,9 +58,12 @@ fn Hold.wear(edit self, amount: F64) { @grip -= amount / @stubbornness }
 
 // Moves a body that's held on by one step.
 pub fn Hold.carry(edit self, edit body: Body, edit tree: Tree) {
+  claim if (old self).is_still_in(tree) { identical(@grip, old @grip) }
+
   spot = @spot()
   @steps += 1
-  if @steps > settling_steps { @wear(@shaking(tree) * step_seconds / shaking_to_loosen) }
+  shaking = tree.motion(spot).length() - harmless_speed
+  if @steps > settling_steps and shaking > 0.0 { @wear(shaking * step_seconds / shaking_to_loosen) }
 
   body.fall()
   if @perch is :hook(_) and body.strap_end() is some(end) {

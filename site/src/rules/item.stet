@@ -29,6 +29,21 @@ pub spec fn Item.is_down_if_on_ground(self) -> Bool {
   if @is_on_ground() { @body.is_on_lawn() and @body.is_in_yard() }
 }
 
+pub spec fn Item.has_grip_if_up(self) -> Bool {
+  if @place is :in_tree(hold) { hold.grip > 0.0 }
+}
+
+// If `before` was on a branch that's still, this has all of its grip, unless it has lost its
+// support and fallen.
+pub spec fn Item.is_undisturbed(self, before: Item, tree: Tree) -> Bool {
+  if before.place is :in_tree(hold) and hold.is_still_in(tree) {
+    match @place {
+      :in_tree(now) => identical(now.grip, hold.grip)
+      else => not supports(tree, hold.perch, @body)
+    }
+  }
+}
+
 // Whether this is the same thing as `before`, in a place that it could have got to by itself.
 pub spec fn Item.follows(self, before: Item) -> Bool {
   @body.thing == before.body.thing and match before.place {

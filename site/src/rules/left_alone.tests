@@ -1,5 +1,11 @@
 // What becomes of things in the tree when nothing more is thrown.
-import ./aim { Aim }
+import random
+
+import ./aim { Aim, Lean, Power }
+import ./events { Event }
+import ./item { Item }
+import ./measures { hair, margins }
+import ./physics { steps_per_second }
 import ./players { run_for, throw_and_watch }
 import ./round { Round }
 import ./species { TreeNumber }
@@ -34,4 +40,118 @@ test "a lunchbox in a thin fork doesn't shake itself out" {
   grip = grip_of(:lunchbox, round)
   expect run_for(20, edit round) == []
   expect grip is not none and grip_of(:lunchbox, round) == grip
+}
+
+test "a ball falls late, and rightly, from a fork that the breeze tips past level" {
+  var round = after_throwing(537, :ball, Aim { lean: 27, power: 53 })
+  expect round.item(:ball).perch() == some(:fork(4))
+  expect leave_alone(edit round) == [(:ball, :unsupported)]
+}
+
+test "a lunchbox falls late, and rightly, from a twig that it set bouncing" {
+  var round = after_throwing(2, :lunchbox, Aim { lean: 10, power: 95 })
+  expect leave_alone(edit round) == [(:lunchbox, :shaken)]
+}
+
+type Cause = shaken | unsupported | crowded
+
+fn is_within(distance: F64, item: Item, round: Round) -> Bool {
+  item.body.thing != :rake and round.items.any(other => {
+    other.is_in_tree()
+      and other.body.thing != item.body.thing
+      and other.body.thing != :rake
+      and other.body.position.distance_to(item.body.position) < distance
+  })
+}
+
+// Takes a step with nothing in the air, and returns what fell and why. It expects a cause that
+// could be seen on the screen for every fall, and for every loss of grip.
+fn checked_step(edit round: Round) -> List<(Thing, Cause)> {
+  held = round.items.filter_map(item => {
+    if item.place is :in_tree(hold) {
+      (item.body.thing, hold, round.tree.position(hold.spot()))
+    } else {
+      none
+    }
+  })
+
+  var events = List<Event>(), falls = List<(Thing, Cause)>()
+  round.step(edit events)
+  for (thing, hold, was_at) in held {
+    item = round.item(thing)
+    speed = round.tree.position(hold.spot()).distance_to(was_at) * F64(steps_per_second)
+    most_wear = max(speed - 30.0, 0.0) / F64(steps_per_second) / 170.0 / hold.stubbornness + 1e-9
+    if grip_of(thing, round) is some(grip) {
+      expect 0.0 <= hold.grip - grip <= most_wear
+    } else if hold.grip <= most_wear {
+      falls.push((thing, :shaken))
+    } else if margins(round.tree, hold.perch, item.body).any(margin => margin < hair) {
+      falls.push((thing, :unsupported))
+    } else {
+      expect is_within(30.0, item, round)
+      falls.push((thing, :crowded))
+    }
+  }
+
+  falls
+}
+
+// Waits until nothing has been in the air for 14 seconds, and returns what fell and why. After ten
+// of them the tree has to be at rest, unless two things are jostling.
+fn leave_alone(edit round: Round) -> List<(Thing, Cause)> {
+  var falls = List<(Thing, Cause)>(), calm_steps = 0, events = List<Event>()
+  for _ in 0..120 * steps_per_second {
+    if round.outcome() is not none or calm_steps == 14 * steps_per_second { return falls }
+    if round.items.any(item => item.is_in_flight()) {
+      round.step(edit events)
+      calm_steps = 0
+      continue
+    }
+
+    grips = Thing.all.map(thing => grip_of(thing, round))
+    fallen = checked_step(edit round)
+    falls.extend(fallen)
+    calm_steps += 1
+    is_jostling = round.items.any(item => item.is_in_tree() and is_within(50.0, item, round))
+    if calm_steps > 10 * steps_per_second and fallen.is_empty() and not is_jostling {
+      expect Thing.all.map(thing => grip_of(thing, round)) == grips
+    }
+  }
+
+  panic("the tree never settled")
+}
+
+// Throws three things at the tree, which can't end the round, and then leaves it alone.
+fn throw_three_and_leave(number: TreeNumber, seed: Int) -> Round {
+  var round = Round(number), rng = random.new(seed)
+  var things: List<Thing> = [:right_shoe, :ball, :rake, :lunchbox]
+  rng.shuffle(edit things)
+  for thing in things[..3] {
+    round.choose(thing)
+    aim = Aim { lean: Lean(rng.between(10, 45)), power: Power(rng.between(45, 100)) }
+    _ = throw_and_watch(aim, edit round)
+  }
+
+  _ = leave_alone(edit round)
+  round
+}
+
+test "whatever is left alone stays up, unless there's a cause for its fall" (
+  number: TreeNumber,
+  seed: u16,
+) {
+  set_time_limit(3m)
+  _ = throw_three_and_leave(number, seed)
+}
+
+test "each thing stays up when it's left alone, in a fork and on any strap that it has" {
+  set_time_limit(3m)
+  var stayed = Set<(Thing, Bool)>()
+  for number in 1..=24 {
+    for item in throw_three_and_leave(number, number).items[1..] {
+      if item.perch() is some(perch) { stayed.add((item.body.thing, perch is :fork(_))) }
+    }
+  }
+
+  expect stayed.size == 7
 }

@@ -1,7 +1,7 @@
 // One round: a tree, a kid and her five belongings. The game's rules are the claims in this file.
 import ./aim { Aim }
 import ./body { Body }
-import ./crowding { drop_one_if_crowded, is_spread_out, nudge_apart }
+import ./crowding { drop_one_if_crowded, is_crowded_out, is_spread_out, nudge_apart }
 import ./events { Event }
 import ./flight { Flight }
 import ./item { Item }
@@ -42,7 +42,7 @@ pub type Round {
   claim @items.size == thing_count
   claim every index, item in @items { Int(item.body.thing) == index }
   // A thing is in the tree only while branches support it.
-  claim every item in @items { item.is_supported_if_up(@tree) }
+  claim every item in @items { item.is_supported_if_up(@tree) and item.has_grip_if_up() }
   // What's on the ground is lying on the lawn, between the houses.
   claim every item in @items { item.is_down_if_on_ground() }
   claim @kid.is_in_yard()
@@ -177,6 +177,15 @@ pub fn Round.step(edit self, edit events: List<Event>) {
     }
   }
 
+  // While nothing is in the air, a thing on a still branch keeps all of its grip. It falls only if
+  // it has lost its support, or has no room.
+  claim if old @outcome() is none and not old @items.any(item => item.is_in_flight()) {
+    every index, item in @items {
+      item.is_undisturbed((old @items)[index], @tree)
+        or (item.is_in_flight() and is_crowded_out(@items, index))
+    }
+  }
+
   // She picks up whatever lies within 42 units of her, and nothing else.
   claim every thing: Thing {
     if old @item(thing).is_on_ground() {
@@ -225,6 +234,10 @@ pub fn Round.step(edit self, edit events: List<Event>) {
 
   wind = breeze(@seconds())
   move_all(edit @items, edit @tree, wind, edit events)
+  prove if not old @items.any(item => item.is_in_flight()) {
+    every index, item in @items { item.is_undisturbed((old @items)[index], @tree) }
+  }
+
   @calm_steps += 1
   if @calm_steps >= steps_to_settle { drop_one_if_crowded(edit @items, @tree, edit events) }
   if @items.any(item => item.is_in_flight()) { @calm_steps = 0 }
@@ -240,7 +253,11 @@ fn move_all(edit items: [Item], edit tree: Tree, wind: F64, edit events: List<Ev
     item.is_supported_if_up(tree) and item.is_down_if_on_ground()
   }
 
+  claim every item in items { item.has_grip_if_up() }
   claim if has_one_to_a_fork(old items) { has_one_to_a_fork(items) }
+  claim if every item in old items { item.has_grip_if_up() and not item.is_in_flight() } {
+    every index, item in items { item.is_undisturbed((old items)[index], tree) }
+  }
 
   tree.sway(wind)
   knock_together(edit items, edit events)
@@ -256,6 +273,9 @@ fn move_all(edit items: [Item], edit tree: Tree, wind: F64, edit events: List<Ev
 
 fn knock_together(edit items: [Item], edit events: List<Event>) {
   claim every index, item in items { item.stays_as((old items)[index]) }
+  claim if every item in old items { not item.is_in_flight() } {
+    every index, item in items { identical(item.place, (old items)[index].place) }
+  }
 
   for later in 0..items.size {
     for earlier in 0..later {
@@ -269,6 +289,12 @@ fn knock_together(edit items: [Item], edit events: List<Event>) {
 fn Round.run_errand(edit self) {
   claim if old @is_sound() and old @kid.errand is :stand and old @worth_fetching() is some(thing) {
     @kid.can_reach(@item(thing).body.position.x) or @kid.errand == :fetch(thing)
+  }
+
+  claim if old @is_sound() and old @kid.errand is :fetch(thing) and @item(thing).is_on_ground() {
+    goal = @item(thing).body.position.x
+    @kid.can_reach(goal)
+      or (@kid.errand == :fetch(thing) and (goal - @kid.x).abs() <= (goal - old @kid.x).abs() - 2.0)
   }
 
   if @kid.errand == :stand and @worth_fetching() is some(thing) { @kid.errand = :fetch(thing) }
@@ -295,6 +321,12 @@ fn Round.worth_fetching(self) -> Thing? {
 }
 
 fn Round.pick_up(edit self, edit events: List<Event>) {
+  claim every index, item in @items {
+    before = (old @items)[index]
+    is_reached = before.is_on_ground() and @kid.can_reach(before.body.position.x)
+    if is_reached { item.is_in_hand() } else { identical(item, before) }
+  }
+
   for edit item in @items {
     if item.is_on_ground() and @kid.can_reach(item.body.position.x) {
       item.place = :in_hand
