@@ -84,6 +84,9 @@ pub spec fn is_crowded_out(items: [Item], index: Int) -> Bool {
 // If two things are too near, the one that came last loses its hold. Only one falls at a time,
 // since that may leave room for all the rest.
 pub fn drop_one_if_crowded(edit items: [Item], tree: Tree, edit events: List<Event>) {
+  proved require every item in items { item.is_perched_in(tree) }
+
+  claim never panics
   claim every index, item in items {
     before = (old items)[index]
     identical(item, before)

@@ -38,7 +38,7 @@ const faintest_force = 25.0
 
 pub type Flight {
   // Nothing can catch it until this has counted down.
-  clearing_steps: Int = 0,
+  clearing_steps: Size = 0,
 
   // How much impulse each limb has given so far.
   resisted: Map<Int, F64> = Map(),
@@ -51,6 +51,8 @@ pub fn Flight.new() -> Flight { Flight {} }
 
 // The fall of something that `hold` has let go of. It's already past the wood that held it.
 pub fn falling_from(hold: Hold, tree: Tree) -> Flight {
+  require tree.has(hold.perch.limb())
+
   var flight = Flight { clearing_steps: steps_to_get_clear }
   limb = hold.spot().limb
   for passed in tree.limbs[limb].children + [limb] { flight.resisted[passed] = F64.infinity() }
@@ -59,6 +61,8 @@ pub fn falling_from(hold: Hold, tree: Tree) -> Flight {
 
 // Moves a flying body on by one step.
 pub fn Flight.fly(edit self, edit body: Body, edit tree: Tree, edit events: List<Event>) {
+  claim never panics
+
   @clearing_steps = max(@clearing_steps - 1, 0)
   body.fall()
   for limb in 0..tree.limbs.size {
@@ -119,6 +123,7 @@ pub fn Flight.knock(edit self, edit body: Body, edit other: Body) -> F64? {
 // The hold that the tree takes on a flying body at this step, if any, and the body as it's held.
 // `taken` has the perches that are in use. A branch can be shared, but a fork can't.
 pub fn Flight.caught_by(self, tree: Tree, taken: [Perch], body: Body) -> (Hold, Body)? {
+  claim never panics
   claim if result is some((hold, _)) and hold.perch is :fork(_) { not taken.has(hold.perch) }
 
   if @clearing_steps > 0 { return none }

@@ -1,6 +1,6 @@
 // How something that's stuck moves with the tree, weighs it down, and works loose.
 import ./body { Body }
-import ./physics { Spring, step_seconds }
+import ./physics { Spring, one_more, out_of_numbers, step_seconds }
 import ./support { Perch }
 import ./tree { Spot, Tree }
 import ./vector { Vector, xy }
@@ -43,6 +43,8 @@ pub fn hook_at(spot: Spot) -> Hold {
 
 // The point on the tree that takes the weight.
 pub fn Hold.spot(self) -> Spot {
+  claim result.limb == @perch.limb()
+
   match @perch {
     :fork(limb) => Spot { limb, along: 1.0 }
     :hook(limb) => Spot { limb, along: 1.0 - max(@grip, 0.0) * deepest_hook }
@@ -50,7 +52,9 @@ pub fn Hold.spot(self) -> Spot {
 }
 
 // The wood that takes the weight moved at no more than 30 units a second in the last step.
-pub spec fn Hold.is_still_in(self, tree: Tree) -> Bool { tree.motion(@spot()).length() <= 30.0 }
+pub spec fn Hold.is_still_in(self, tree: Tree) -> Bool {
+  tree.has(@spot().limb) and tree.motion(@spot()).length() <= 30.0
+}
 
 pub fn Hold.take_knock(edit self, force: F64) { @wear(force / force_to_loosen) }
 
@@ -58,10 +62,13 @@ fn Hold.wear(edit self, amount: F64) { @grip -= amount / @stubbornness }
 
 // Moves a body that's held on by one step.
 pub fn Hold.carry(edit self, edit body: Body, edit tree: Tree) {
+  require tree.has(@perch.limb())
+
+  claim never panics except [out_of_numbers]
   claim if (old self).is_still_in(tree) { identical(@grip, old @grip) }
 
   spot = @spot()
-  @steps += 1
+  @steps = one_more(@steps)
   shaking = tree.motion(spot).length() - harmless_speed
   if @steps > settling_steps and shaking > 0.0 { @wear(shaking * step_seconds / shaking_to_loosen) }
 
@@ -82,6 +89,8 @@ pub fn Hold.carry(edit self, edit body: Body, edit tree: Tree) {
 
 // Where a circle sits in the fork at the tip of `limb`, touching both of its arms.
 pub fn seat(tree: Tree, limb: Int, radius: F64) -> Vector {
+  require tree.has(limb)
+
   [left, right] = tree.limbs[limb].children else return tree.tip(limb)
   (to_left, to_right) = (tree.direction(left), tree.direction(right))
   opening = max(to_left.cross(to_right), 0.3)
@@ -93,6 +102,8 @@ pub fn seat(tree: Tree, limb: Int, radius: F64) -> Vector {
 // What's bedded in a thin fork rubs against the arms, and slows their swinging. Its seat moves with
 // them, so without this the thing and the arms can drive each other into a growing flutter.
 fn rub_arms(edit tree: Tree, fork: Spot) {
+  require tree.has(fork.limb)
+
   [left, right] = tree.limbs[fork.limb].children else return
   for arm in [left, right] {
     end = Spot { limb: arm, along: 1.0 }
@@ -106,6 +117,8 @@ fn rub_arms(edit tree: Tree, fork: Spot) {
 
 // Pulls `point`, which is on the body, toward `anchor`, and pulls the tree back just as hard.
 fn tie_to(edit body: Body, point: Vector, edit tree: Tree, spot: Spot, anchor: Vector) {
+  require tree.has(spot.limb)
+
   for axis in [body.up(), body.up().quarter_turned()] {
     stretch = (point - anchor).dot(axis)
     rate = (body.velocity_at(point) - tree.velocity(spot)).dot(axis)

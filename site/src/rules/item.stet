@@ -3,7 +3,7 @@ import ./body { Body }
 import ./events { Event }
 import ./flight { Flight, bounce_off_walls, falling_from, meet_ground }
 import ./hold { Hold }
-import ./physics { step_seconds }
+import ./physics { out_of_numbers, step_seconds }
 import ./support { Perch, supports }
 import ./tree { Tree }
 
@@ -27,6 +27,11 @@ pub fn Item.is_supported_if_up(self, tree: Tree) -> Bool {
 
 pub spec fn Item.is_down_if_on_ground(self) -> Bool {
   if @is_on_ground() { @body.is_on_lawn() and @body.is_in_yard() }
+}
+
+// If it's in the tree, it's on a limb that the tree has.
+pub spec fn Item.is_perched_in(self, tree: Tree) -> Bool {
+  if @perch() is some(perch) { tree.has(perch.limb()) }
 }
 
 pub spec fn Item.has_grip_if_up(self) -> Bool {
@@ -63,6 +68,10 @@ pub spec fn Item.stays_as(self, before: Item) -> Bool {
 
 // Moves it on by one step. `taken` has the perches that are in use.
 pub fn Item.move(edit self, edit tree: Tree, taken: [Perch], edit events: List<Event>) {
+  proved require @is_perched_in(tree)
+
+  claim never panics except [out_of_numbers]
+  claim @is_perched_in(tree)
   claim @follows(old self) and (@is_in_tree() or not old @is_in_tree())
   claim if old @is_in_flight() and @perch() is some(:fork(limb)) { not taken.has(:fork(limb)) }
   claim @is_down_if_on_ground()
@@ -115,7 +124,10 @@ pub fn Item.knock(edit self, edit other: Item, edit events: List<Event>) {
 
 // Starts it falling if it's in the tree, and has lost its grip or its support.
 pub fn Item.drop_unless_held(edit self, tree: Tree, edit events: List<Event>) {
-  claim @is_supported_if_up(tree)
+  proved require @is_perched_in(tree)
+
+  claim never panics
+  claim @is_supported_if_up(tree) and @has_grip_if_up()
   claim @follows(old self) and not (old @is_in_flight() and not @is_in_flight())
 
   :in_tree(hold) = @place else return
@@ -125,6 +137,10 @@ pub fn Item.drop_unless_held(edit self, tree: Tree, edit events: List<Event>) {
 
 // Starts it falling if it's in the tree.
 pub fn Item.drop(edit self, tree: Tree, edit events: List<Event>) {
+  proved require @is_perched_in(tree)
+
+  claim never panics
+
   :in_tree(hold) = @place else return
   @place = :in_flight(falling_from(hold, tree))
   events.push(:freed(@body.thing))

@@ -17,7 +17,7 @@ const double_knot = 2.8
 
 // Hangs the left shoe well up in the tree, and lets the branch settle under it.
 pub fn hang_first_shoe(number: TreeNumber, edit tree: Tree) -> Item {
-  claim result.body.thing == :left_shoe
+  claim result.body.thing == :left_shoe and result.is_perched_in(tree)
 
   spot = Spot { limb: best_twig_near(wanted_place(number), tree), along: 0.2 }
   var hold = Hold { ..hook_at(spot), stubbornness: double_knot }, body = Body { thing: :left_shoe }

@@ -7,6 +7,11 @@ pub const gravity = 1250.0
 // The yard has a house on each side, this far from the trunk.
 pub const yard_half_width = 540.0
 
+// Counts a step or a throw. It would take a billion years of play to run out of numbers.
+pub fn one_more(count: Int) -> Int { count.checked_add(1) else out_of_numbers() }
+
+pub fn out_of_numbers() -> never { panic("a count has overflowed") }
+
 pub data Spring { stiffness: F64, damping: F64 }
 
 // The impulse with which a spring resists `stretch` for one step, while it's stretching at `rate`.

@@ -7,7 +7,7 @@ import ./flight { Flight }
 import ./item { Item }
 import ./kid { Kid }
 import ./opening { hang_first_shoe }
-import ./physics { step_seconds, steps_per_second }
+import ./physics { one_more, out_of_numbers, step_seconds, steps_per_second }
 import ./species { TreeNumber }
 import ./things { Thing, thing_count }
 import ./tree { Tree }
@@ -105,6 +105,8 @@ pub fn Round.can_throw(self) -> Bool { @outcome() is none and @item(@chosen).is_
 
 // Throws the chosen thing, if she has it.
 pub fn Round.throw(edit self, aim: Aim, edit events: List<Event>) {
+  claim never panics except [out_of_numbers]
+
   spec thrown = old @chosen
   spec is_allowed = old @item(thrown).place is :in_hand and old @outcome() is none
   claim if not is_allowed { identical(self, old self) }
@@ -121,7 +123,7 @@ pub fn Round.throw(edit self, aim: Aim, edit events: List<Event>) {
   spin = F64(aim.power) * if aim.lean < 0 { -0.11 } else { 0.11 }
   body = Body { thing, position: @kid.hand(), velocity: aim.velocity(), spin }
   @items[Int(thing)] = Item { place: :in_flight(Flight()), body }
-  @throws += 1
+  @throws = one_more(@throws)
   @calm_steps = 0
   @choose_from_hand()
   events.push(:thrown(thing))
@@ -129,7 +131,8 @@ pub fn Round.throw(edit self, aim: Aim, edit events: List<Event>) {
 
 // Readies something that she's holding, or sends her to fetch it from the ground.
 pub fn Round.choose(edit self, thing: Thing) {
-  claim identical(@items, old @items) and @outcome() == old @outcome()
+  claim never panics
+  claim identical(@items, old @items) and @outcome() == old @outcome() and @throws == old @throws
   claim @calm_steps == old @calm_steps and @hopeless_steps == old @hopeless_steps
   claim if @item(thing).place is :in_hand | :on_ground { @chosen == thing }
   claim if @item(thing).is_on_ground() { @kid.errand == :fetch(thing) }
@@ -144,7 +147,8 @@ pub fn Round.choose(edit self, thing: Thing) {
 }
 
 pub fn Round.walk_to(edit self, x: F64) {
-  claim identical(@items, old @items) and @outcome() == old @outcome()
+  claim never panics
+  claim identical(@items, old @items) and @outcome() == old @outcome() and @throws == old @throws
   claim @calm_steps == old @calm_steps and @hopeless_steps == old @hopeless_steps
 
   @kid.errand = :walk(x)
@@ -158,7 +162,10 @@ fn Round.choose_from_hand(edit self) {
 
 // Moves everything on by one step.
 pub fn Round.step(edit self, edit events: List<Event>) {
+  claim terminates
+  claim never panics except [out_of_numbers]
   claim if old @outcome() is not none { identical(self, old self) }
+  claim @throws == old @throws
 
   // Nothing leaves her hands unless she throws it, and nothing gets to them but from the ground.
   claim every thing: Thing {
@@ -221,7 +228,7 @@ pub fn Round.step(edit self, edit events: List<Event>) {
   }
 
   if @outcome() is not none { return }
-  @steps += 1
+  @steps = one_more(@steps)
   spec nearest = @worth_fetching()
   @run_errand()
   @pick_up(edit events)
@@ -238,7 +245,7 @@ pub fn Round.step(edit self, edit events: List<Event>) {
     every index, item in @items { item.is_undisturbed((old @items)[index], @tree) }
   }
 
-  @calm_steps += 1
+  @calm_steps = one_more(@calm_steps)
   if @calm_steps >= steps_to_settle { drop_one_if_crowded(edit @items, @tree, edit events) }
   if @items.any(item => item.is_in_flight()) { @calm_steps = 0 }
   is_hopeless = @items.all(item => item.is_in_tree())
@@ -248,6 +255,9 @@ pub fn Round.step(edit self, edit events: List<Event>) {
 fn breeze(seconds: F64) -> F64 { 100.0 * (seconds * 0.9).sin() + 30.0 * (seconds * 2.3).sin() }
 
 fn move_all(edit items: [Item], edit tree: Tree, wind: F64, edit events: List<Event>) {
+  proved require every item in items { item.is_perched_in(tree) }
+
+  claim never panics except [out_of_numbers]
   claim every index, item in items { item.follows((old items)[index]) }
   claim every item in items {
     item.is_supported_if_up(tree) and item.is_down_if_on_ground()

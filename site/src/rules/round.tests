@@ -34,6 +34,15 @@ test "the breeze alone never loosens the shoe" {
   expect round.item(:left_shoe).place is :in_tree(hold) and hold.grip == 1.0
 }
 
+test "a whole gust of the breeze doesn't loosen the shoe in any tree" {
+  set_time_limit(5m)
+  for number in 1..=last_tree {
+    var round = Round(number)
+    expect run_for(7, edit round) == []
+    expect round.item(:left_shoe).place is :in_tree(hold) and hold.grip == 1.0
+  }
+}
+
 test "what falls stays on the ground until it's fetched, and can then be thrown again" {
   var round = Round(1)
   _ = throw_and_watch(lob_aside, edit round)

@@ -15,6 +15,12 @@ const steepest_droop = 0.7
 // A thing is either lodged in the fork at the tip of a limb, or hooked over a limb by its strap.
 pub type Perch = fork(limb: Int) | hook(limb: Int)
 
+pub fn Perch.limb(self) -> Int {
+  match self {
+    :fork(limb) | :hook(limb) => limb
+  }
+}
+
 // The README's rule for a fork. It has its own numbers, so that a slip in the code's won't go
 // unnoticed.
 spec fn is_lodged(tree: Tree, fork: Int, body: Body) -> Bool {
@@ -46,6 +52,7 @@ spec fn is_hung(tree: Tree, limb: Int, body: Body) -> Bool {
 }
 
 pub fn supports(tree: Tree, perch: Perch, body: Body) -> Bool {
+  claim never panics
   claim result == match perch {
     :fork(limb) => is_lodged(tree, limb, body)
     :hook(limb) => is_hung(tree, limb, body)

@@ -46,7 +46,12 @@ pub type Tree {
 }
   claim @joints.size == @limbs.size + fixed_joints and @motions.size == @joints.size
   claim every limb in @limbs {
-    0 <= limb.base < @joints.size and 0 <= limb.tip < @joints.size
+    0 <= limb.base < @joints.size
+      and 0 <= limb.tip < @joints.size
+      and 0 <= limb.behind < @joints.size
+  }
+  claim every limb in @limbs {
+    every child in limb.children { 0 <= child < @limbs.size }
   }
 
 pub fn Tree.new(number: TreeNumber) -> Tree {
@@ -126,6 +131,8 @@ pub fn Tree.gap(self, limb: Int, point: Vector) -> F64 {
 }
 
 pub fn Tree.velocity(self, spot: Spot) -> Vector {
+  require @has(spot.limb)
+
   limb = @limbs[spot.limb]
   @joints[limb.base].velocity.toward(@joints[limb.tip].velocity, spot.along)
 }
@@ -133,18 +140,24 @@ pub fn Tree.velocity(self, spot: Spot) -> Vector {
 // How fast this spot really moved in the last step. Its velocity also has whatever has pushed it
 // since, such as a hanging weight, which the wood will take up without moving at all.
 pub fn Tree.motion(self, spot: Spot) -> Vector {
+  require @has(spot.limb)
+
   limb = @limbs[spot.limb]
   @motions[limb.base].toward(@motions[limb.tip], spot.along)
 }
 
 // How much speed a unit of impulse gives this spot.
 pub fn Tree.lightness(self, spot: Spot) -> F64 {
+  require @has(spot.limb)
+
   limb = @limbs[spot.limb]
   @joints[limb.base].lightness * (1.0 - spot.along).powi(2)
     + @joints[limb.tip].lightness * spot.along.powi(2)
 }
 
 pub fn Tree.push(edit self, spot: Spot, impulse: Vector) {
+  require @has(spot.limb)
+
   @joints[@limbs[spot.limb].base].push(impulse * (1.0 - spot.along))
   @joints[@limbs[spot.limb].tip].push(impulse * spot.along)
 }
