@@ -124,6 +124,7 @@ pub fn Flight.knock(edit self, edit body: Body, edit other: Body) -> F64? {
 // `taken` has the perches that are in use. A branch can be shared, but a fork can't.
 pub fn Flight.caught_by(self, tree: Tree, taken: [Perch], body: Body) -> (Hold, Body)? {
   claim never panics
+  claim if result is some((hold, _)) { tree.has(hold.perch.limb()) }
   claim if result is some((hold, _)) and hold.perch is :fork(_) { not taken.has(hold.perch) }
 
   if @clearing_steps > 0 { return none }

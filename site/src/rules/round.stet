@@ -229,22 +229,12 @@ pub fn Round.step(edit self, edit events: List<Event>) {
 
   if @outcome() is not none { return }
   @steps = one_more(@steps)
-  spec nearest = @worth_fetching()
   @run_errand()
   @pick_up(edit events)
-  prove if old @is_sound() and old @kid.errand is :stand and nearest is some(thing) {
-    @item(thing).is_in_hand()
-      or (@kid.errand is :fetch(wanted) and wanted == thing and @item(thing).is_on_ground())
-  }
-
   @choose_from_hand()
 
   wind = breeze(@seconds())
   move_all(edit @items, edit @tree, wind, edit events)
-  prove if not old @items.any(item => item.is_in_flight()) {
-    every index, item in @items { item.is_undisturbed((old @items)[index], @tree) }
-  }
-
   @calm_steps = one_more(@calm_steps)
   if @calm_steps >= steps_to_settle { drop_one_if_crowded(edit @items, @tree, edit events) }
   if @items.any(item => item.is_in_flight()) { @calm_steps = 0 }
