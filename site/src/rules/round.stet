@@ -118,6 +118,9 @@ pub fn Round.throw(edit self, aim: Aim, edit events: List<Event>) {
     if other != thrown { identical(@item(other), old @item(other)) }
   }
 
+  // It doesn't call off a fetch.
+  claim identical(@kid, old @kid)
+
   if not @can_throw() { return }
   thing = @chosen
   spin = F64(aim.power) * if aim.lean < 0 { -0.11 } else { 0.11 }
