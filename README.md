@@ -36,17 +36,23 @@ progress isn't saved.
 
 ## The rules that it keeps
 
-These are proved, by the claims in site/src/rules/round.stet, support.stet and crowding.stet. The
-proofs cover calls that return, and don't rule out a panic.
+These are proved, by the claims in site/src/rules, most of them in round.stet. The proofs are about
+a round's rules. That the page passes on your moves and draws the result is only tested.
 
 - **Every thing is in exactly one place:** in hand, in flight, in the tree or on the ground. A throw
   moves only the chosen thing, and only out of your hand. As time passes, nothing leaves your hand,
   and nothing gets to it except from the ground.
-- **A thing is in the tree only while branches support it.** In a fork, it has to be between two arms
-  that both slope upward, and touch both. Otherwise its laces, handle or tines have to be on a thin
-  branch that isn't drooping steeply. Touching means within 6 units, where the ball is 46 across. The
-  rule is checked on every step, and whatever fails it falls. What's proved is that no round can be
-  left with something that fails it. That the check's geometry is right is only tested.
+- **A thing is in the tree only while branches support it.** In a fork, it has to be above the fork
+  and between two arms that both slope upward, and touch both. Otherwise its laces, handle or tines
+  have to be on a branch that's at most 11 units wide and droops by no more than about 44°, so the
+  ball never hangs. Touching means within 6 units, where the ball is 46 across. The rule is checked on
+  every step, and whatever fails it falls. What's proved is that the check is exactly this rule, and
+  that no round can be left with something that fails it. The measuring of distances and directions,
+  which the rule and the check share, is only tested.
+- **What's left alone stays up.** While nothing is in the air, a thing whose branch is moving at no
+  more than 30 units a second keeps all of its grip. It falls only if it has lost its support, or is
+  too near another thing. That branches do slow down, and that their speed is read rightly, is only
+  tested.
 - **No fork ever holds two things,** and that goes for the rake too. Nothing gets from one perch to
   another but by flying there.
 - **Once nothing has been in the air for two seconds, the middles of any two things in the tree are
@@ -55,24 +61,42 @@ proofs cover calls that return, and don't rule out a panic.
   falls if it's too small. What's proved is that no settled round can be left with two that are nearer.
 - **A nudge from another stuck thing is only ever sideways,** so it bears no weight. The check for
   support never looks at other things.
+- **What's on the ground is down there, and can be reached.** It lies on the lawn, between the houses.
+  Once you pick it, she runs at least 2 units toward it on every step until she has it, or is told
+  to do something else. She picks up just what's within 42 units of her, and sets off unasked if she's
+  standing with empty hands. The proofs about the houses and her running leave out a position or an
+  angle that has blown up into NaN. That none ever does, and that a rolling ball stops for her, is only
+  tested.
 - **The round is lost only when all five things are in the tree,** so never while one is in hand, in
   the air or on the ground. It's won exactly when all five are in hand. Once it's over, nothing more
   can be thrown or can fall.
-- **A win never makes a record worse,** or changes another tree's (records.stet).
+- **A full tree does end in the portrait,** after four seconds and no sooner, unless something falls
+  first. Nothing that you do meanwhile hurries or delays that (promises.stet).
+- **No step of a round hangs or panics,** and no throw, pick or walk panics, short of a count that
+  overflows 64 bits. Growing a tree isn't covered, but the tests grow all 999.
+- **Each throw adds one to the count,** and nothing else changes it. **A win never makes a record
+  worse,** or changes another tree's (records.stet).
 
 These are only tested.
 
-- Branches bend, whip back, pass the shaking along and come to rest. A thing weighs its branch down,
-  hits and shaking loosen it, and the breeze doesn't loosen the first shoe.
+- The check for support agrees with measurements that share none of its geometry, at points all
+  round the limbs of straight and battered trees. Drawn rounds are measured in the same way.
+- Branches bend, whip back, pass the shaking along and come to rest, even with something in a fork.
+  A thing weighs its branch down, hits and shaking loosen it, and neither a neighbor's weight nor the
+  breeze does. The breeze is tried on every tree's first shoe.
+- In rounds that are left alone, every fall and every loss of grip has a cause that shows in the
+  positions. So something can still fall a few seconds late: its branch may still be bouncing, or the
+  breeze may tip a fork whose arm was all but level. After ten seconds nothing loses any grip, unless
+  two things are jostling. Those can rattle a twig for half a minute, in about one round in 3,000.
 - Things that overlap nudge each other apart, and a hard swing carries past. Of two that stay too
   near, it's the newer that falls. Five throws that come near nothing else stick at recorded spots.
 - Everything in the tree can be made out. That's read from the pixels of four pile-ups and one
   portrait, where each thing is drawn at the place that the rules give.
 - A flight stays in the yard and ends, so nothing stays up by lying on a branch while "in flight".
-  What's on the ground is really down there, and can be fetched and thrown again.
-- A round does end in the portrait, once everything has been stuck for a few seconds.
-- Each of the 999 trees fits the yard, and starts with the shoe in it. A simulated player wins some of
-  the first twelve and loses some. Nobody has checked that every tree can be cleared.
+  Whatever has fallen is fetched within three seconds, and can be thrown again.
+- Each of the 999 trees fits the yard, starts with the shoe in it, and can be cleared. The tests
+  replay a win for every one. Those wins were found by a search and are timed to the step, so they
+  don't show that a tree is easy. A simulated player wins some of the first twelve and loses some.
 - The page: drags, taps and keys, interrupted gestures, the tray, the narrator, records, the saved
   picture, the layout on a phone, and a few pixels of the drawing.
 
@@ -89,4 +113,5 @@ The tests run the code that makes the sounds, but nobody has listened to them.
 The page uses Stet's look, icons, dialog and shortcuts. None of its other parts has a job here.
 
 The tests that win, lose or crowd a round use throws that were found by a search, in looking.tests,
-players.tests and crowding.tests. A change to the physics will need new ones.
+players.tests, crowding.tests, left_alone.tests and wins.txt. A change to the physics will need new
+ones, and wins.tests says how to find those for wins.txt.
