@@ -42,6 +42,22 @@ test "a lunchbox in a thin fork doesn't shake itself out" {
   expect grip is not none and grip_of(:lunchbox, round) == grip
 }
 
+test "a shoe that leans on the lunchbox doesn't go on wearing loose" {
+  var round = after_throwing(234, :lunchbox, Aim { lean: 20, power: 80 })
+  _ = run_for(6, edit round)
+  expect is_within(46.0, round.item(:left_shoe), round)
+  grip = grip_of(:left_shoe, round)
+  expect run_for(20, edit round) == []
+  expect grip is not none and grip_of(:left_shoe, round) == grip
+}
+
+test "a shoe that leans on the other doesn't rattle itself out of the tree" {
+  var round = after_throwing(2, :lunchbox, Aim { lean: 25, power: 55 })
+  _ = throw_and_watch(Aim { lean: 23, power: 55 }, edit round)
+  expect is_within(46.0, round.item(:left_shoe), round)
+  expect run_for(20, edit round) == []
+}
+
 test "a ball falls late, and rightly, from a fork that the breeze tips past level" {
   var round = after_throwing(537, :ball, Aim { lean: 27, power: 53 })
   expect round.item(:ball).perch() == some(:fork(4))
