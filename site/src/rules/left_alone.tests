@@ -5,11 +5,13 @@ import ./aim { Aim, Lean, Power }
 import ./events { Event }
 import ./item { Item }
 import ./measures { hair, margins }
+import ./perches { places_for }
 import ./physics { steps_per_second }
 import ./players { run_for, throw_and_watch }
-import ./round { Round }
+import ./round { Round, round_with }
 import ./species { TreeNumber }
 import ./things { Thing }
+import ./tree { Tree }
 
 fn grip_of(thing: Thing, round: Round) -> F64? {
   if round.item(thing).place is :in_tree(hold) { hold.grip } else { none }
@@ -113,7 +115,7 @@ fn checked_step(edit round: Round) -> List<(Thing, Cause)> {
 }
 
 // Waits until nothing has been in the air for 14 seconds, and returns what fell and why. After ten
-// of them the tree has to be at rest, unless two things are jostling.
+// of them the tree has to be at rest.
 fn leave_alone(edit round: Round) -> List<(Thing, Cause)> {
   var falls = List<(Thing, Cause)>(), calm_steps = 0, events = List<Event>()
   for _ in 0..120 * steps_per_second {
@@ -128,8 +130,7 @@ fn leave_alone(edit round: Round) -> List<(Thing, Cause)> {
     fallen = checked_step(edit round)
     falls.extend(fallen)
     calm_steps += 1
-    is_jostling = round.items.any(item => item.is_in_tree() and is_within(50.0, item, round))
-    if calm_steps > 10 * steps_per_second and fallen.is_empty() and not is_jostling {
+    if calm_steps > 10 * steps_per_second and fallen.is_empty() {
       expect Thing.all.map(thing => grip_of(thing, round)) == grips
     }
   }
@@ -170,4 +171,25 @@ test "each thing stays up when it's left alone, in a fork and on any strap that 
   }
 
   expect stayed.size == 7
+}
+
+// These are one tree of each species.
+test "two things that touch come to rest, on any two perches of a tree" {
+  set_time_limit(3m)
+  number = TreeNumber(each(7..=10))
+  tree = Tree(number)
+  var pairs = 0
+  for thing in [Thing.right_shoe, :ball, :lunchbox] {
+    for shoe in places_for(:left_shoe, tree) {
+      for other in places_for(thing, tree) {
+        is_one_fork = shoe.perch() is some(:fork(_)) and shoe.perch() == other.perch()
+        if is_one_fork or shoe.body.position.distance_to(other.body.position) > 50.0 { continue }
+        var round = round_with(number, [shoe, other])
+        _ = leave_alone(edit round)
+        pairs += 1
+      }
+    }
+  }
+
+  expect pairs >= 30
 }

@@ -1,6 +1,7 @@
 // Helpers that put things in a tree by hand.
 import ./body { Body }
-import ./hold { Hold, hook_at, seat }
+import ./hold { Hold, hook_at, lodge_in, seat }
+import ./item { Item }
 import ./things { Thing }
 import ./tree { Spot, Tree }
 import ./vector { xy }
@@ -34,4 +35,21 @@ pub fn level_twig(tree: Tree) -> Int {
 pub fn hung(tree: Tree, thing: Thing) -> (Hold, Body) {
   spot = Spot { limb: level_twig(tree), along: 0.3 }
   (hook_at(spot), Body { thing, position: tree.position(spot) + xy(0.0, thing.strap else 0.0) })
+}
+
+// The thing in each fork that can hold it, and hung from the middle of each limb that can.
+pub fn places_for(thing: Thing, tree: Tree) -> List<Item> {
+  var places = List<Item>()
+  for limb in forks_of(tree) {
+    body = Body { thing, position: seat(tree, limb, thing.radius) }
+    places.push(Item { place: :in_tree(lodge_in(tree, limb)), body })
+  }
+
+  for limb in 0..tree.limbs.size {
+    spot = Spot { limb, along: 0.5 }
+    body = Body { thing, position: tree.position(spot) + xy(0.0, thing.strap else 0.0) }
+    places.push(Item { place: :in_tree(hook_at(spot)), body })
+  }
+
+  places.filter(item => item.is_supported_if_up(tree))
 }

@@ -176,3 +176,9 @@ test "however hurriedly it's played, nothing hovers, sinks, leaves the yard or g
     expect run_for(3, edit round).has(:picked_up(thing))
   }
 }
+
+// A round in which just these things are in the tree, and she's holding the rest.
+pub fn round_with(number: TreeNumber, stuck: [Item]) -> Round {
+  items = Thing.all.map(thing => stuck.first_where(it => it.body.thing == thing) else in_hand(thing))
+  Round { number, tree: Tree(number), items }
+}
