@@ -86,8 +86,8 @@ These are only tested.
   breeze does. The breeze is tried on every tree's first shoe.
 - In rounds that are left alone, every fall and every loss of grip has a cause that shows in the
   positions. So something can still fall a few seconds late: its branch may still be bouncing, or the
-  breeze may tip a fork whose arm was all but level. After ten seconds nothing loses any grip, unless
-  two things are jostling. Those can rattle a twig for half a minute, in about one round in 3,000.
+  breeze may tip a fork whose arm was all but level. After ten seconds nothing loses any grip, even if two
+  things touch.
 - Things that overlap nudge each other apart, and a hard swing carries past. Of two that stay too
   near, it's the newer that falls. Five throws that come near nothing else stick at recorded spots.
 - Everything in the tree can be made out. That's read from the pixels of four pile-ups and one

@@ -4,6 +4,7 @@ import ./body { Body }
 import ./events { Event }
 import ./item { Item }
 import ./physics { Spring, gravity, step_seconds }
+import ./support { give }
 import ./tree { Tree }
 import ./vector { xy }
 
@@ -11,6 +12,9 @@ const padding = Spring { stiffness: 2000.0, damping: 60.0 }
 
 // A nudge is never harder than the weight of two shoes, so one thing can still swing past another.
 const hardest_nudge = 2.0 * gravity * step_seconds
+
+// How quickly things that touch lose their speed, as a share of it in each second.
+const rubbing_drag = 8.0
 
 // Two things are too near to tell apart if their middles are closer than this.
 const least_distance = 30.0
@@ -44,6 +48,29 @@ pub fn nudge_apart(edit one: Item, edit other: Item) {
   nudge = side * padding.impulse(-overlap, parting, lightness).clamp(0.0, hardest_nudge)
   one.body.velocity.x += nudge / one.body.thing.mass
   other.body.velocity.x -= nudge / other.body.thing.mass
+}
+
+fn are_touching(one: Item, other: Item) -> Bool {
+  reach = one.body.thing.radius + other.body.thing.radius + give
+  one.body.thing != other.body.thing
+    and takes_up_room(one)
+    and takes_up_room(other)
+    and one.body.position.distance_to(other.body.position) <= reach
+}
+
+// Slows stuck things that touch. A nudge is only sideways, but comes and goes as they bob up and
+// down, so without this it can keep a twig bouncing until something is shaken out.
+pub fn steady_touching(edit items: [Item]) {
+  claim every index, item in items {
+    before = (old items)[index]
+    identical(item, Item { ..before, body: Body { ..before.body, velocity: item.body.velocity } })
+  }
+
+  for index in 0..items.size {
+    if items.any(other => are_touching(items[index], other)) {
+      items[index].body.velocity *= 1.0 - rubbing_drag * step_seconds
+    }
+  }
 }
 
 fn are_crowded(one: Item, other: Item) -> Bool {

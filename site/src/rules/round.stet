@@ -1,7 +1,9 @@
 // One round: a tree, a kid and her five belongings. The game's rules are the claims in this file.
 import ./aim { Aim }
 import ./body { Body }
-import ./crowding { drop_one_if_crowded, is_crowded_out, is_spread_out, nudge_apart }
+import ./crowding {
+  drop_one_if_crowded, is_crowded_out, is_spread_out, nudge_apart, steady_touching,
+}
 import ./events { Event }
 import ./flight { Flight }
 import ./item { Item }
@@ -237,6 +239,7 @@ pub fn Round.step(edit self, edit events: List<Event>) {
   @choose_from_hand()
 
   wind = breeze(@seconds())
+  if @calm_steps >= steps_to_settle { steady_touching(edit @items) }
   move_all(edit @items, edit @tree, wind, edit events)
   @calm_steps = one_more(@calm_steps)
   if @calm_steps >= steps_to_settle { drop_one_if_crowded(edit @items, @tree, edit events) }

@@ -179,6 +179,7 @@ test "however hurriedly it's played, nothing hovers, sinks, leaves the yard or g
 
 // A round in which just these things are in the tree, and she's holding the rest.
 pub fn round_with(number: TreeNumber, stuck: [Item]) -> Round {
-  items = Thing.all.map(thing => stuck.first_where(it => it.body.thing == thing) else in_hand(thing))
+  items =
+    Thing.all.map(thing => stuck.first_where(it => it.body.thing == thing) else in_hand(thing))
   Round { number, tree: Tree(number), items }
 }
