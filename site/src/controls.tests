@@ -1,8 +1,13 @@
-import test_tabs { css, open_blank_tab, wait }
+import test_tabs { BrowserTab, css, open_blank_tab, wait }
 
 import ./looking {
   chosen, color_in_yard, is_kid_at, lob_aside, open_game, places, pull, remark, tap_yard, throws,
 }
+import ./rules/aim { Aim }
+import ./rules/body { Body }
+import ./rules/players { run_for, throw_and_watch }
+import ./rules/round { Round }
+import ./rules/things { Thing }
 
 with test_tabs
 
@@ -65,6 +70,30 @@ test "a tap on something that has fallen fetches it" {
   tap_yard(tab, xy(-505.0, -20.0))
   wait(1s)
   expect places(tab) == untouched and chosen(tab) == ["Right shoe"]
+}
+
+// Lobs a thing toward the left house, and returns it as it lies there.
+fn drop_aside(tab: BrowserTab, thing: Thing) -> Body {
+  tab.click(css("#{thing.name}"))
+  lob_aside(tab)
+  wait(4s)
+
+  var round = Round(1)
+  round.choose(thing)
+  _ = throw_and_watch(Aim { lean: -17, power: 10 }, edit round)
+  _ = run_for(2, edit round)
+  copy round.item(thing).body
+}
+
+test "a tap on either end of the fallen rake fetches it" {
+  tab = open_game()
+  rake = drop_aside(tab, :rake)
+  (along, color) = each((-65.0, (138, 79, 192)), (65.0, (165, 107, 224)))
+  end = rake.position + rake.up() * along
+  expect color_in_yard(tab, end) == color
+  tap_yard(tab, end)
+  wait(1s)
+  expect places(tab) == untouched and chosen(tab) == ["Rake"]
 }
 
 test "a second finger doesn't take over a drag, and a canceled touch throws nothing" {
