@@ -8,6 +8,7 @@ import ./rules/body { Body }
 import ./rules/players { run_for, throw_and_watch }
 import ./rules/round { Round }
 import ./rules/things { Thing }
+import ./words { title }
 
 with test_tabs
 
@@ -94,6 +95,31 @@ test "a tap on either end of the fallen rake fetches it" {
   tap_yard(tab, end)
   wait(1s)
   expect places(tab) == untouched and chosen(tab) == ["Rake"]
+}
+
+table paints(thing: Thing) -> List<(Int, Int, Int)> {
+  :left_shoe or :right_shoe => [(224, 57, 47)]
+  :ball                     => [(47, 116, 208)]
+  :rake                     => [(226, 178, 107), (138, 79, 192), (165, 107, 224)]
+  :lunchbox                 => [(23, 163, 152)]
+}
+
+test "a tap wherever a fallen thing is drawn picks that thing" {
+  set_time_limit(3m)
+  thing = each(Thing.right_shoe, :ball, :rake, :lunchbox)
+  tab = open_game()
+  middle = drop_aside(tab, thing).position
+  grid = List.filled_by(63, index => middle + xy(F64(index % 21 - 10), F64(index / 21 - 1)) * 8.0)
+  points = grid.filter(point => paints(thing).has(color_in_yard(tab, point)))
+  expect points.size >= 3
+  for point in points {
+    tap_yard(tab, point)
+    expect chosen(tab) == [Text(title(thing))]
+
+    // This calls off the fetch.
+    tab.press(if thing == :ball { "2" } else { "3" })
+    expect chosen(tab) != [Text(title(thing))]
+  }
 }
 
 test "a second finger doesn't take over a drag, and a canceled touch throws nothing" {
