@@ -8,8 +8,8 @@ import ./rules/vector { Vector, xy }
 // A press that moves fewer pixels than this is a tap.
 const shortest_drag = 14.0
 
-// A tap this near to something on the ground means that thing.
-const tap_reach = 60.0
+// A tap this near to the edge of something on the ground means that thing.
+const tap_reach = 40.0
 
 // A tap higher up than this isn't on the lawn.
 const lawn_height = 200.0
@@ -98,8 +98,10 @@ task abandon_on_blur {
 
 fn tap(point: Vector) {
   fallen = game.round.items.filter(item => item.is_on_ground()).map(item => item.body)
-  nearest = fallen.min_by(body => body.position.distance_to(point).ordered_bits())
-  if nearest is some(body) and body.position.distance_to(point) <= tap_reach {
+
+  // Of two that are both under the tap, the later one is drawn on top.
+  nearest = fallen.reversed().min_by(body => body.gap(point).ordered_bits())
+  if nearest is some(body) and body.gap(point) <= tap_reach {
     game.choose(body.thing)
   } else if point.y > -lawn_height {
     game.walk_to(point.x)

@@ -97,6 +97,15 @@ test "a tap on either end of the fallen rake fetches it" {
   expect places(tab) == untouched and chosen(tab) == ["Rake"]
 }
 
+test "a tap on the lunchbox picks it, though it's lying on the rake" {
+  tab = open_game()
+  rake = drop_aside(tab, :rake)
+  overlap = xy(drop_aside(tab, :lunchbox).position.x, rake.position.y + 2.0)
+  expect rake.gap(overlap) == 0.0
+  tap_yard(tab, overlap)
+  expect chosen(tab) == ["Lunchbox"]
+}
+
 table paints(thing: Thing) -> List<(Int, Int, Int)> {
   :left_shoe or :right_shoe => [(224, 57, 47)]
   :ball                     => [(47, 116, 208)]

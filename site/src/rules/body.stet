@@ -22,6 +22,11 @@ pub fn Body.core_near(self, point: Vector) -> Vector {
   @position + up * (point - @position).dot(up).clamp(-@thing.reach, @thing.reach)
 }
 
+// How far `point` is outside it, which is zero for a point that's on it.
+pub fn Body.gap(self, point: Vector) -> F64 {
+  max(@core_near(point).distance_to(point) - @thing.radius, 0.0)
+}
+
 // How far its middle is above its lowest point.
 pub fn Body.clearance(self) -> F64 { @thing.radius + @thing.reach * @angle.cos().abs() }
 
