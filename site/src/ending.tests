@@ -1,8 +1,8 @@
 import test_tabs { BrowserTab, becomes_true, css, role, wait }
 
 import ./looking {
-  color_in_yard, lob_aside, lose_first_tree, open_game, places, remark, throw, throws,
-  win_first_tree,
+  color_in_yard, is_kid_at, lob_aside, lose_first_tree, open_game, places, remark, tap_yard, throw,
+  throws, win_first_tree,
 }
 import ./rules/vector { xy }
 
@@ -68,6 +68,25 @@ test "getting everything stuck ends in a portrait, which can be saved, and a fre
     and throws(tab) == "0 throws"
   expect not has_portrait(tab) and not tab.is_visible("See the portrait")
   expect color_in_yard(tab, xy(400.0, -18.0)) == lawn
+}
+
+// The colors across her socks, if she's at `x`.
+fn socks(tab: BrowserTab, x: F64) -> List<(Int, Int, Int)> {
+  List.filled_by(20, index => color_in_yard(tab, xy(x - 40.0 + 4.0 * F64(index), -20.0)))
+}
+
+test "she doesn't go on running on the spot once the round is lost" {
+  set_time_limit(2m)
+  tab = open_game()
+  lose_first_tree(tab)
+  wait(1200ms)
+  tap_yard(tab, xy(490.0, 10.0))
+  expect becomes_true(8s, () => has_portrait(tab))
+  tab.press("escape")
+  expect is_kid_at(tab, 132.0)
+  before = socks(tab, 132.0)
+  wait(100ms)
+  expect socks(tab, 132.0) == before
 }
 
 test "starting over just after a win keeps the record, and shows no portrait" {
