@@ -232,6 +232,9 @@ pub fn Round.step(edit self, edit events: List<Event>) {
     @hopeless_steps == old @hopeless_steps + 1
   }
 
+  // However the round ends, it leaves her standing still.
+  claim if old @outcome() is none and @outcome() is not none { not @kid.is_running() }
+
   if @outcome() is not none { return }
   @steps = one_more(@steps)
   @run_errand()
@@ -240,6 +243,7 @@ pub fn Round.step(edit self, edit events: List<Event>) {
 
   wind = breeze(@seconds())
   if @calm_steps >= steps_to_settle { steady_touching(edit @items) }
+  prove has_one_to_a_fork(@items)
   move_all(edit @items, edit @tree, wind, edit events)
   @calm_steps = one_more(@calm_steps)
   if @calm_steps >= steps_to_settle { drop_one_if_crowded(edit @items, @tree, edit events) }
