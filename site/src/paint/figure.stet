@@ -26,9 +26,8 @@ pub fn paint_kid(pen: Pen, round: Round, seconds: F64) {
   kid = round.kid
   has_won = round.outcome() == :recovered
   gaze = (interest(round) - xy(kid.x, head.y)).unit()
-  is_running = kid.is_running() and not has_won
-  facing = if is_running { kid.velocity.sign() } else { 1.0.copysign(gaze.x) }
-  stride = if is_running { (seconds * 20.0).sin() } else { 0.0 }
+  facing = if kid.is_running() { kid.velocity.sign() } else { 1.0.copysign(gaze.x) }
+  stride = if kid.is_running() { (seconds * 20.0).sin() } else { 0.0 }
   hop = if has_won { 30.0 * (seconds * 6.0).sin().abs() } else { 5.0 * stride.abs() }
 
   pen.at(xy(kid.x, -hop), () => {

@@ -250,6 +250,7 @@ pub fn Round.step(edit self, edit events: List<Event>) {
   if @items.any(item => item.is_in_flight()) { @calm_steps = 0 }
   is_hopeless = @items.all(item => item.is_in_tree())
   @hopeless_steps = if is_hopeless { @hopeless_steps + 1 } else { 0 }
+  if @outcome() is not none { @kid.velocity = 0.0 }
 }
 
 fn breeze(seconds: F64) -> F64 { 100.0 * (seconds * 0.9).sin() + 30.0 * (seconds * 2.3).sin() }
