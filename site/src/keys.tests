@@ -37,6 +37,14 @@ test "Space presses a button that has the focus, but not once the keys have aime
   expect throws(tab) == "0 throws"
 }
 
+test "Space throws on the next tree, after the arrow that led there" {
+  tab = open_game()
+  tab.press("up")
+  tab.press_in("Skip to the next tree", "enter")
+  tab.press("space")
+  expect tab.address() == "/?tree=2" and throws(tab) == "1 throw"
+}
+
 test "Escape calls off a drag" {
   tab = open_game()
   pull(tab, -40.0, 120.0)
