@@ -1,6 +1,6 @@
-import test_tabs { wait }
+import test_tabs { becomes_true, css, wait }
 
-import ./looking { chosen, is_kid_at, open_game, places, pull, remark, throws }
+import ./looking { chosen, is_kid_at, lose_first_tree, open_game, places, pull, remark, throws }
 
 with test_tabs
 
@@ -43,6 +43,40 @@ test "Space throws on the next tree, after the arrow that led there" {
   tab.press_in("Skip to the next tree", "enter")
   tab.press("space")
   expect tab.address() == "/?tree=2" and throws(tab) == "1 throw"
+}
+
+test "wherever Tab leaves the focus, Space presses a button or else throws" {
+  set_time_limit(2m)
+  tab = open_game("/?tree=2")
+
+  // There are two arrows, three tools and five things.
+  for stop in 1..=10 {
+    tab.reload()
+    tab.press("up")
+    tab.focus("Previous tree")
+    for _ in 1..stop { tab.press("tab") }
+    is_on_button = tab.count(css("button:focus")) == 1
+    expect is_on_button == (stop > 2)
+    tab.press("space")
+    expect throws(tab) == if is_on_button { "0 throws" } else { "1 throw" }
+  }
+}
+
+test "Space throws after the control that had the focus has gone" {
+  set_time_limit(2m)
+  tab = open_game("/?tree=2")
+  tab.press_in("Previous tree", "enter")
+  if each(false, true) {
+    lose_first_tree(tab)
+    expect becomes_true(8s, () => tab.count(css("#portrait")) == 1)
+    tab.press("escape")
+    tab.press_in("See the portrait", "space")
+    tab.press_in("Try again", "space")
+  }
+
+  tab.press("space")
+  tab.press("space")
+  expect throws(tab) == "1 throw"
 }
 
 test "Escape calls off a drag" {
