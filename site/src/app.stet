@@ -15,7 +15,7 @@ view Page() {
   >
     <Masthead on.help={@is_helping = true}/>
     <Yard/>
-    <footer class="dock" on.keydown={keys.keep_space(event)}>
+    <footer class="dock">
       <div class="narration">
         <p class="remark" role="status">{game.remark}</p>
         if game.has_seen_portrait {

@@ -1,4 +1,5 @@
 // The keyboard. One list gives both the keys and the help for them.
+import browser
 import widgets/shortcuts { Command }
 
 import ./controls
@@ -38,6 +39,8 @@ pub fn commands() -> List<Command<Move>> {
 var listener = shortcuts.Listener()
 
 pub fn press(event: KeyEvent) {
+  // Space presses a button that has the focus, and anywhere else it's the game's.
+  if event.key == " " and document.active_element?.matches("button") == true { return }
   move = @listener.press(event, commands()) else return
 
   // Otherwise the next Space would press whichever button was clicked last.
@@ -50,9 +53,4 @@ pub fn press(event: KeyEvent) {
     :throw => if not event.repeat { controls.throw_by_key() }
     :relax => controls.stop_aiming()
   }
-}
-
-// Space presses a button that has the focus, so a row of buttons keeps that key from the game.
-pub fn keep_space(event: KeyEvent) {
-  if event.key == " " { event.stop_propagation() }
 }

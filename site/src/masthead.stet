@@ -2,7 +2,6 @@
 import icons { Icon }
 
 import ./game
-import ./keys
 import ./rules/species { species_of, tree_after }
 import ./sounds
 
@@ -18,7 +17,7 @@ pub view Masthead(on.help) {
         if game.best is some(best) { <span id="best">" · best {best}"</span> }
       </p>
     </hgroup>
-    <div class="tools" on.keydown={keys.keep_space(event)}>
+    <div class="tools">
       if @number > 1 {
         <a
           class="button icon"
