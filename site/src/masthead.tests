@@ -1,6 +1,8 @@
-import test_tabs { BrowserTab, css, wait }
+import test_tabs { BoundingBox, BrowserTab, css, wait }
 
 import ./looking { color_in_yard, lob_aside, open_game, places, pull, throws }
+import ./paint/camera { Camera }
+import ./rules/round { Round }
 import ./rules/vector { xy }
 
 with test_tabs
@@ -56,4 +58,26 @@ test "muting is remembered" {
   tab.click("Mute")
   tab.reload()
   expect tab.attribute("Mute", "aria-pressed") == "true"
+}
+
+// Whether the sign or the tools lie over the middle of something that's stuck, and are solid.
+fn hides_anything(tab: BrowserTab, round: Round) -> Bool {
+  solid = css("header > :not(.faint)")
+  if tab.count(solid) == 0 { return false }
+  yard = tab.bounding_box(css("#yard"))
+  camera = Camera(xy(yard.width, yard.height), round.kid.x)
+  covers = tab.bounding_boxes(solid)
+  round.items.any(item => {
+    at = camera.to_pixel(item.body.position)
+    middle = BoundingBox { x: yard.x + at.x, y: yard.y + at.y, width: 1.0, height: 1.0 }
+    item.is_in_tree() and covers.any(cover => cover.overlaps(middle))
+  })
+}
+
+test "the sign doesn't hide the first shoe on a small phone" {
+  (number, width, height) = each((19, 375, 553), (14, 568, 320))
+  tab = open_game("/?tree={number}")
+  tab.resize(width, height)
+  wait(200ms)
+  expect not hides_anything(tab, Round(number))
 }
