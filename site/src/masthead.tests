@@ -1,7 +1,9 @@
 import test_tabs { BoundingBox, BrowserTab, css, wait }
 
-import ./looking { color_in_yard, lob_aside, open_game, places, pull, throws }
+import ./looking { color_in_yard, lob_aside, open_game, places, pull, throw, throws }
 import ./paint/camera { Camera }
+import ./rules/aim { Aim }
+import ./rules/players { throw_in_turn }
 import ./rules/round { Round }
 import ./rules/vector { xy }
 
@@ -80,4 +82,33 @@ test "the sign doesn't hide the first shoe on a small phone" {
   tab.resize(width, height)
   wait(200ms)
   expect not hides_anything(tab, Round(number))
+}
+
+test "nothing that's stuck is hidden, in a window of any shape" {
+  set_time_limit(3m)
+
+  // This leaves the shoe high on the left, and the lunchbox high on the right.
+  round = throw_in_turn(19, [(:lunchbox, Aim { lean: 28, power: 95 })])
+  tab = open_game("/?tree=19")
+  tab.click(css("#lunchbox"))
+  throw(tab, 28.0, 95.0)
+  wait(4s)
+  expect places(tab) == "in the tree, in hand, in hand, in hand, in the tree"
+
+  var faded = Set<Text>()
+  for width in [320, 375, 480, 568, 700, 830] {
+    for height in [320, 480, 553, 640, 800] {
+      tab.resize(width, height)
+      wait(200ms)
+      expect not hides_anything(tab, round)
+      for part in ["hgroup", ".tools"] {
+        if tab.count(css("{part}.faint")) == 1 { faded.add(part) }
+      }
+    }
+  }
+
+  // Each was in the way somewhere, and both are solid when they aren't.
+  tab.resize(1200, 800)
+  wait(200ms)
+  expect faded.size == 2 and tab.count(css(".faint")) == 0
 }
