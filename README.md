@@ -91,7 +91,8 @@ These are only tested.
 - Things that overlap nudge each other apart, and a hard swing carries past. Of two that stay too
   near, it's the newer that falls. Five throws that come near nothing else stick at recorded spots.
 - Everything in the tree can be made out. That's read from the pixels of four pile-ups and one
-  portrait, where each thing is drawn at the place that the rules give.
+  portrait, where each thing is drawn at the place that the rules give. In a small window, the title
+  and the tools fade while something is stuck behind them.
 - A flight stays in the yard and ends, so nothing stays up by lying on a branch while "in flight".
   Whatever has fallen is fetched within three seconds, and can be thrown again.
 - Each of the 999 trees fits the yard, starts with the shoe in it, and can be cleared. The tests
@@ -113,5 +114,5 @@ The tests run the code that makes the sounds, but nobody has listened to them.
 The page uses Stet's look, icons, dialog and shortcuts. None of its other parts has a job here.
 
 The tests that win, lose or crowd a round use throws that were found by a search, in looking.tests,
-players.tests, crowding.tests, left_alone.tests and wins.txt. A change to the physics will need new
-ones, and wins.tests says how to find those for wins.txt.
+masthead.tests, players.tests, crowding.tests, left_alone.tests and wins.txt. A change to the physics
+will need new ones, and wins.tests says how to find those for wins.txt.

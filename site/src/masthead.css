@@ -37,6 +37,9 @@ p { margin: 0; color: var(--ink); font-size: 0.85rem; line-height: 1.35 }
 
 .tools > :hover { background: #ffc933 }
 
+header > * { transition: opacity 0.4s }
+.faint:not(:has(:focus-visible)) { opacity: 0.35 }
+
 @media (max-width: 820px), (max-height: 560px) {
   header { padding: 8px }
   hgroup { flex: none; padding: 6px 10px }

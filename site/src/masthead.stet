@@ -1,15 +1,29 @@
 // The sign and the buttons that lie over the top of the yard.
 import icons { Icon }
+import page { Rect }
 
 import ./game
+import ./paint/camera { Camera }
 import ./rules/species { species_of, tree_after }
+import ./rules/vector { xy }
 import ./sounds
 
 pub view Masthead(on.help) {
   live number = game.round.number
+  var is_sign_in_the_way = false
+  var are_tools_in_the_way = false
+
+  // In a small window these overlap the crown, so each fades while something is stuck behind it.
+  task look_behind {
+    loop {
+      _ = await Window.next_frame()
+      @is_sign_in_the_way = covers_something("header hgroup")
+      @are_tools_in_the_way = covers_something("header .tools")
+    }
+  }
 
   <header>
-    <hgroup>
+    <hgroup class.faint={@is_sign_in_the_way}>
       <h1>"Now Both Shoes Are Stuck"</h1>
       <p id="tree">"No. {@number}, {species_of(@number).title}"</p>
       <p>
@@ -17,7 +31,7 @@ pub view Masthead(on.help) {
         if game.best is some(best) { <span id="best">" · best {best}"</span> }
       </p>
     </hgroup>
-    <div class="tools">
+    <div class="tools" class.faint={@are_tools_in_the_way}>
       if @number > 1 {
         <a
           class="button icon"
@@ -53,4 +67,15 @@ pub view Masthead(on.help) {
       </button>
     </div>
   </header>
+}
+
+fn covers_something(selector: Str) -> Bool {
+  (some(cover), some(yard)) = (page.rect(selector), page.rect("#yard")) else return false
+  camera = Camera(xy(yard.width, yard.height), game.round.kid.x)
+  game.round.items.any(item => {
+    radius = item.body.thing.radius * camera.scale
+    corner = xy(yard.x - radius, yard.y - radius) + camera.to_pixel(item.body.position)
+    box = Rect { x: corner.x, y: corner.y, width: 2.0 * radius, height: 2.0 * radius }
+    item.is_in_tree() and box.overlaps(cover)
+  })
 }
