@@ -37,7 +37,8 @@ progress isn't saved.
 ## The rules that it keeps
 
 These are proved, by the claims in site/src/rules, most of them in round.stet. The proofs are about
-a round's rules. That the page passes on your moves and draws the result is only tested.
+a round's rules. That a throw goes where you aim it, and that the page passes on your moves and draws
+the result, is only tested.
 
 - **Every thing is in exactly one place:** in hand, in flight, in the tree or on the ground. A throw
   moves only the chosen thing, and only out of your hand. As time passes, nothing leaves your hand,
@@ -45,10 +46,11 @@ a round's rules. That the page passes on your moves and draws the result is only
 - **A thing is in the tree only while branches support it.** In a fork, it has to be above the fork
   and between two arms that both slope upward, and touch both. Otherwise its laces, handle or tines
   have to be on a branch that's at most 11 units wide and droops by no more than about 44°, so the
-  ball never hangs. Touching means within 6 units, where the ball is 46 across. The rule is checked on
-  every step, and whatever fails it falls. What's proved is that the check is exactly this rule, and
-  that no round can be left with something that fails it. The measuring of distances and directions,
-  which the rule and the check share, is only tested.
+  ball never hangs. It needn't be below that branch, so it can be tipped up over it for a few seconds.
+  Touching means within 6 units, where the ball is 46 across. The rule is checked on every step, and
+  whatever fails it falls. What's proved is that the check is exactly this rule, and that no round can
+  be left with something that fails it. The measuring of distances and directions, which the rule and
+  the check share, is only tested.
 - **What's left alone stays up.** While nothing is in the air, a thing whose branch is moving at no
   more than 30 units a second keeps all of its grip. It falls only if it has lost its support, or is
   too near another thing. That branches do slow down, and that their speed is read rightly, is only
@@ -59,19 +61,20 @@ a round's rules. That the page passes on your moves and draws the result is only
   at least 30 units apart,** and so they are in the portrait of a lost round. The rake is thin and
   hides nothing, so it's left out. The distance is checked on every step from then on, and something
   falls if it's too small. What's proved is that no settled round can be left with two that are nearer.
-- **A nudge from another stuck thing is only ever sideways,** so it bears no weight. The check for
-  support never looks at other things.
+- **A nudge from another stuck thing is only ever sideways,** so it bears no weight, though it can
+  hold a hanging thing out at a slant. The check for support never looks at other things.
 - **What's on the ground is down there, and can be reached.** It lies on the lawn, between the houses.
   Once you pick it, she runs at least 2 units toward it on every step until she has it, or is told
-  to do something else. She picks up just what's within 42 units of her, and sets off unasked if she's
-  standing with empty hands. The proofs about the houses and her running leave out a position or an
-  angle that has blown up into NaN. That none ever does, and that a rolling ball stops for her, is only
-  tested.
+  to do something else. She picks a thing up just when its middle is within 42 units of her, and sets
+  off unasked if she's standing with empty hands. The proofs about the houses and her running leave
+  out a position or an angle that has blown up into NaN. That none ever does, and that a rolling ball
+  stops for her, is only tested.
 - **The round is lost only when all five things are in the tree,** so never while one is in hand, in
-  the air or on the ground. It's won exactly when all five are in hand. Once it's over, nothing more
-  can be thrown or can fall.
-- **A full tree does end in the portrait,** after four seconds and no sooner, unless something falls
-  first. Nothing that you do meanwhile hurries or delays that (promises.stet).
+  the air or on the ground. It's won exactly when all five are in hand. Once it's over, she stands
+  still, and nothing more can be thrown or can fall.
+- **A full tree does end the round,** after four seconds and no sooner, unless something falls first.
+  Nothing that you do meanwhile hurries or delays that (promises.stet). That the portrait then opens
+  is only tested.
 - **No step of a round hangs or panics,** and no throw, pick or walk panics, short of a count that
   overflows 64 bits. Growing a tree isn't covered, but the tests grow all 999.
 - **Each throw adds one to the count,** and nothing else changes it. **A win never makes a record
@@ -86,10 +89,11 @@ These are only tested.
   breeze does. The breeze is tried on every tree's first shoe.
 - In rounds that are left alone, every fall and every loss of grip has a cause that shows in the
   positions. So something can still fall a few seconds late: its branch may still be bouncing, or the
-  breeze may tip a fork whose arm was all but level. After ten seconds nothing loses any grip, even if two
-  things touch.
-- Things that overlap nudge each other apart, and a hard swing carries past. Of two that stay too
-  near, it's the newer that falls. Five throws that come near nothing else stick at recorded spots.
+  breeze may tip a fork whose arm was all but level, or bring two things too near. After ten seconds
+  nothing loses any grip, even if two things touch.
+- Things that overlap nudge each other apart, and a hard swing carries past. Once the tree has
+  settled, those that touch are slowed until they rest. Of two that stay too near, it's the newer that
+  falls. Five throws that come near nothing else stick at recorded spots.
 - Everything in the tree can be made out. That's read from the pixels of four pile-ups and one
   portrait, where each thing is drawn at the place that the rules give. In a small window, the title
   and the tools fade while something is stuck behind them.
