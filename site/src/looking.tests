@@ -56,6 +56,8 @@ pub fn chosen(tab: BrowserTab) -> List<Text> { tab.texts(css(".slot[aria-pressed
 
 pub fn throws(tab: BrowserTab) -> Text { tab.texts(css("#throws")).join("") }
 
+pub fn has_portrait(tab: BrowserTab) -> Bool { tab.count(css("#portrait")) == 1 }
+
 // Whether her yellow raincoat is at this distance from the trunk.
 pub fn is_kid_at(tab: BrowserTab, x: F64) -> Bool {
   color_in_yard(tab, xy(x, -82.0)) == (255, 201, 51)
