@@ -1,6 +1,7 @@
 // Whether Space is the game's, or presses a button.
 import test_tabs { BrowserTab, becomes_true, css, wait }
 
+import ./commentary { opening }
 import ./looking { chosen, has_portrait, lose_first_tree, open_game, places, remark, throws }
 
 with test_tabs
@@ -38,9 +39,7 @@ test "after a click, Space shows the aim before it throws" {
 test "Space throws after a click on a thing that can't be picked" {
   tab = open_game()
   tab.press("up")
-  tab.point_at(css("#left_shoe"), 20.0, 20.0)
-  tab.pointer_down()
-  tab.pointer_up()
+  point(tab, "#left_shoe", :click)
   tab.press("space")
   expect places(tab) == right_shoe_thrown and throws(tab) == "1 throw"
 }
@@ -97,4 +96,118 @@ test "Space presses Try again in the portrait, but doesn't reopen one that a cli
   tab.press("escape")
   tab.press("space")
   expect not has_portrait(tab) and throws(tab) == "4 throws"
+}
+
+// Every button outside a dialog, during a round. The test below sees that none is missing.
+const buttons: List<Text> = [
+  "[title='Start over']", "[title='Mute']", "[title='How to play']", "#left_shoe", "#right_shoe",
+  "#ball", "#rake", "#lunchbox",
+]
+
+// The last two don't press the button, but they do give it the focus.
+type Pointing = click | tap | right_click | slide_off
+
+// Unlike `tab.click`, this also presses a thing that can't be picked.
+fn point(tab: BrowserTab, button: Str, way: Pointing) {
+  match way {
+    :click | :slide_off => {
+      tab.point_at(css(button), 20.0, 20.0)
+      tab.pointer_down()
+      if way == :slide_off { tab.point_at(css("#yard"), 600.0, 300.0) }
+      tab.pointer_up()
+    }
+    :tap => {
+      tab.finger_down(css(button), 20.0, 20.0)
+      tab.finger_up()
+    }
+    :right_click => tab.right_click(css(button))
+  }
+}
+
+test "however a pointer comes to any button, the next Space throws and does nothing else" {
+  set_time_limit(3m)
+  way = each(Pointing.all)
+  tab = open_game()
+  expect tab.count(css("button")) == buttons.size
+  for button in buttons {
+    tab.press_in("Start over", "enter")
+    tab.press("up")
+    point(tab, button, way)
+    if has_help(tab) { tab.press("escape") }
+    was_muted = is_muted(tab)
+    tab.press("space")
+    expect throws(tab) == "1 throw" and is_muted(tab) == was_muted and not has_help(tab)
+  }
+}
+
+type Closing = escape | click_outside | click_inside | enter | space
+
+test "however the help is closed, Space opens it again only if the keys opened it" {
+  set_time_limit(3m)
+  was_clicked = each(false, true)
+  tab = open_game()
+  for closing in Closing.all {
+    tab.press_in("Start over", "enter")
+    tab.press("up")
+    if was_clicked { tab.click("How to play") } else { tab.press_in("How to play", "enter") }
+
+    // Tab goes to the help's button, and then off the end of it.
+    tab.press("tab")
+    tab.press("tab")
+    tab.press("space")
+    expect has_help(tab) and throws(tab) == "0 throws"
+    match closing {
+      :escape => tab.press("escape")
+      :click_outside => {
+        tab.point_at(css("dialog"), -50.0, 50.0)
+        tab.pointer_down()
+        tab.pointer_up()
+      }
+      :click_inside => tab.click("Back to the tree")
+      :enter | :space => tab.press_in("Back to the tree", closing.name)
+    }
+
+    expect not has_help(tab) and throws(tab) == "0 throws"
+    tab.press("space")
+    expect has_help(tab) == not was_clicked
+    expect throws(tab) == if was_clicked { "1 throw" } else { "0 throws" }
+    if has_help(tab) { tab.press("escape") }
+  }
+}
+
+test "Space and Enter press each button that Tab reaches, even the one that was clicked last" {
+  set_time_limit(3m)
+  key = each("space", "enter")
+  tab = open_game()
+  for button in buttons {
+    tab.press_in("Start over", "enter")
+    tab.press("up")
+    if button == "#right_shoe" { tab.press("3") }
+
+    // A right click presses nothing, so whatever follows is the key's doing.
+    point(tab, button, :right_click)
+    tab.press("shift+tab")
+    tab.press("tab")
+    was_muted = is_muted(tab)
+    tab.press(key)
+    expect throws(tab) == "0 throws"
+    expect (remark(tab) == opening) == (button == "[title='Start over']")
+    expect (is_muted(tab) != was_muted) == (button == "[title='Mute']")
+    expect has_help(tab) == (button == "[title='How to play']")
+    if has_help(tab) { tab.press("escape") }
+    if button is "#right_shoe" | "#ball" | "#rake" | "#lunchbox" {
+      expect tab.attribute(css(button), "aria-pressed") == "true"
+    }
+
+    expect tab.is_focused(css(button))
+  }
+}
+
+test "after a click, Enter still presses that button, and Tab goes on from it" {
+  tab = open_game()
+  tab.click("Mute")
+  tab.press("enter")
+  expect not is_muted(tab)
+  tab.press("tab")
+  expect tab.is_focused("How to play")
 }
