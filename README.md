@@ -21,6 +21,10 @@ been tried in Chromium.
 | Walk | Tap the lawn | A and D |
 | Pick or fetch something | Tap it in the tray, or on the ground | 1 to 5 |
 
+Space and Enter press a button that you've reached by Tab. After you click or tap a button, Space is
+still the game's: it shows the keys' aim, or throws if that's showing. That also holds once the help
+or the portrait that the click opened has closed. While either is open, Space never throws.
+
 Hit what's stuck, or shake its branch, until its bar in the tray runs out. Heavy things hit harder.
 Twigs give way and boughs don't, so walk until you can see a gap. You can carry everything at once,
 you pick up whatever you pass, and you fetch things unasked when your hands or the tree are empty.

@@ -12,6 +12,7 @@ view Page() {
   <main
     class="light"
     on.keydown={if event.key == "?" { @is_helping = true } else { keys.press(event) }}
+    on.mousedown={keys.note_click(event)}
   >
     <Masthead on.help={@is_helping = true}/>
     <Yard/>

@@ -38,13 +38,36 @@ pub fn commands() -> List<Command<Move>> {
 
 var listener = shortcuts.Listener()
 
+// The button that a click or a tap gave the focus to, until the keys move the focus on. A dialog
+// leaves it as it is, since the focus comes back to that button when the dialog closes.
+var clicked: Element? = none
+
+pub fn note_click(event: PointerEvent) {
+  target = browser.event_of(event.handle)?.target?.as<Element>() else return
+  if target.closest("dialog") is none { @clicked = target.closest("button") }
+}
+
+fn is_on_reached_button() -> Bool {
+  focused = document.active_element else return false
+  focused.matches("button") and not focused.is_same_node(@clicked)
+}
+
 pub fn press(event: KeyEvent) {
-  // Space presses a button that has the focus, and anywhere else it's the game's.
-  if event.key == " " and document.active_element?.matches("button") == true { return }
+  if shortcuts.keys_of(event) is some("tab" | "shift+tab") { @clicked = none }
+
+  // Space presses a button that the keys have reached, and anywhere else it's the game's.
+  if event.key == " " {
+    if is_on_reached_button() { return }
+
+    // Shift+Space is no command, but the browser would still press a clicked button for it.
+    event.prevent_default()
+  }
+
   move = @listener.press(event, commands()) else return
 
-  // Otherwise the next Space would press whichever button was clicked last.
+  // Otherwise the next Space would press whichever button Tab reached last.
   Window.focus("yard")
+  @clicked = none
   match move {
     :turn(degrees) => controls.nudge(lean: degrees)
     :strain(percent) => controls.nudge(power: percent)

@@ -140,6 +140,15 @@ test "however a pointer comes to any button, the next Space throws and does noth
   }
 }
 
+test "Space doesn't press a clicked button even with another key down" {
+  tab = open_game()
+  tab.click("Mute")
+  for keys in ["shift+space", "ctrl+space", "alt+space"] {
+    tab.press(keys)
+    expect is_muted(tab)
+  }
+}
+
 type Closing = escape | click_outside | click_inside | enter | space
 
 test "however the help is closed, Space opens it again only if the keys opened it" {
