@@ -2,7 +2,7 @@
 import test_tabs { BrowserTab, becomes_true, css, wait }
 
 import ./commentary { opening }
-import ./looking { chosen, has_portrait, lose_first_tree, open_game, places, remark, throws }
+import ./looking { chosen, has_portrait, lose_first_tree, open_game, places, remark, throw, throws }
 
 with test_tabs
 
@@ -219,4 +219,20 @@ test "after a click, Enter still presses that button, and Tab goes on from it" {
   expect not is_muted(tab)
   tab.press("tab")
   expect tab.is_focused("How to play")
+}
+
+test "a Space that made the last throw doesn't also press Try again when it's let go" {
+  set_time_limit(2m)
+  tab = open_game()
+  for lean in [44.0, 44.0, 38.0] {
+    throw(tab, lean, 80.0)
+    wait(3s)
+  }
+
+  tab.press("left")
+  tab.key_down("space")
+  expect becomes_true(12s, () => has_portrait(tab))
+  tab.key_repeat("space")
+  tab.key_up("space")
+  expect has_portrait(tab) and throws(tab) == "4 throws"
 }
