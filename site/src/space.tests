@@ -236,3 +236,29 @@ test "a Space that made the last throw doesn't also press Try again when it's le
   tab.key_up("space")
   expect has_portrait(tab) and throws(tab) == "4 throws"
 }
+
+test "a held Space that has thrown presses no button that the focus then comes to" {
+  set_time_limit(2m)
+  tab = open_game()
+  for button in buttons + ["dialog button"] {
+    tab.press_in("Start over", "enter")
+    tab.press("up")
+    tab.key_down("space")
+    if button == "dialog button" { tab.press("?") }
+    before = (chosen(tab), is_muted(tab), has_help(tab))
+    tab.focus(css(button))
+    tab.key_repeat("space")
+    tab.key_up("space")
+    expect throws(tab) == "1 throw" and (chosen(tab), is_muted(tab), has_help(tab)) == before
+  }
+}
+
+test "a held Space that began on a button presses it once, and doesn't throw" {
+  tab = open_game()
+  tab.press("up")
+  tab.focus("Mute")
+  tab.key_down("space")
+  for _ in 0..3 { tab.key_repeat("space") }
+  tab.key_up("space")
+  expect is_muted(tab) and throws(tab) == "0 throws"
+}
