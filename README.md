@@ -23,7 +23,8 @@ been tried in Chromium.
 
 Space and Enter press a button that you've reached by Tab. After you click or tap a button, Space is
 still the game's: it shows the keys' aim, or throws if that's showing. That also holds once the help
-or the portrait that the click opened has closed. While either is open, Space never throws.
+or the portrait that the click opened has closed. While either is open, Space never throws. One press
+does one thing, however long it's held.
 
 Hit what's stuck, or shake its branch, until its bar in the tray runs out. Heavy things hit harder.
 Twigs give way and boughs don't, so walk until you can see a gap. You can carry everything at once,
@@ -106,6 +107,8 @@ These are only tested.
 - Each of the 999 trees fits the yard, starts with the shoe in it, and can be cleared. The tests
   replay a win for every one. Those wins were found by a search and are timed to the step, so they
   don't show that a tree is easy. A simulated player wins some of the first twelve and loses some.
+- One press of Space never both presses a button and throws. It never presses a button just because
+  that was clicked last, and every button can be reached and pressed with the keys alone.
 - The page: drags, taps and keys, interrupted gestures, the tray, the narrator, records, the saved
   picture, the layout on a phone, and a few pixels of the drawing.
 
@@ -122,5 +125,5 @@ The tests run the code that makes the sounds, but nobody has listened to them.
 The page uses Stet's look, icons, dialog and shortcuts. None of its other parts has a job here.
 
 The tests that win, lose or crowd a round use throws that were found by a search, in looking.tests,
-masthead.tests, players.tests, crowding.tests, left_alone.tests and wins.txt. A change to the physics
-will need new ones, and wins.tests says how to find those for wins.txt.
+masthead.tests, space.tests, players.tests, crowding.tests, left_alone.tests and wins.txt. A change to
+the physics will need new ones, and wins.tests says how to find those for wins.txt.

@@ -77,3 +77,13 @@ pub fn press(event: KeyEvent) {
     :relax => controls.stop_aiming()
   }
 }
+
+// The focus can come to a button while Space is held, as it does when the portrait opens. A repeat
+// would then press that button too. This listens ahead of the dialogs, which keep their keys.
+pub fn ignore_held_space() {
+  document.on_keydown(event => {
+    if event.key == " " and event.repeat and document.active_element?.matches("button") == true {
+      event.prevent_default()
+    }
+  }, capture: true)
+}
