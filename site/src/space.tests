@@ -149,6 +149,12 @@ test "Space doesn't press a clicked button even with another key down" {
   }
 }
 
+fn click_outside_dialog(tab: BrowserTab) {
+  tab.point_at(css("dialog"), -50.0, 50.0)
+  tab.pointer_down()
+  tab.pointer_up()
+}
+
 type Closing = escape | click_outside | click_inside | enter | space
 
 test "however the help is closed, Space opens it again only if the keys opened it" {
@@ -167,11 +173,7 @@ test "however the help is closed, Space opens it again only if the keys opened i
     expect has_help(tab) and throws(tab) == "0 throws"
     match closing {
       :escape => tab.press("escape")
-      :click_outside => {
-        tab.point_at(css("dialog"), -50.0, 50.0)
-        tab.pointer_down()
-        tab.pointer_up()
-      }
+      :click_outside => click_outside_dialog(tab)
       :click_inside => tab.click("Back to the tree")
       :enter | :space => tab.press_in("Back to the tree", closing.name)
     }
@@ -182,6 +184,33 @@ test "however the help is closed, Space opens it again only if the keys opened i
     expect throws(tab) == if was_clicked { "1 throw" } else { "0 throws" }
     if has_help(tab) { tab.press("escape") }
   }
+}
+
+test "however the portrait is closed, Space doesn't press what was clicked before it" {
+  set_time_limit(2m)
+  tab = open_game()
+  lose_first_tree(tab)
+  tab.click("Mute")
+  expect becomes_true(8s, () => has_portrait(tab))
+  tab.press("escape")
+  tab.press("space")
+  expect is_muted(tab)
+
+  tab.click("See the portrait")
+  click_outside_dialog(tab)
+  tab.press("space")
+  expect not has_portrait(tab)
+
+  // Tab goes on from the yard, where that Space left the focus.
+  tab.press("tab")
+  tab.press("space")
+  expect has_portrait(tab)
+  tab.press("escape")
+
+  tab.click("See the portrait")
+  tab.click("Try again")
+  tab.press("space")
+  expect places(tab) == right_shoe_thrown and throws(tab) == "1 throw"
 }
 
 test "Space and Enter press each button that Tab reaches, even the one that was clicked last" {
