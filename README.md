@@ -29,15 +29,17 @@ does one thing, however long it's held.
 Hit what's stuck, or shake its branch, until its bar in the tray runs out. Heavy things hit harder.
 Twigs give way and boughs don't, so walk until you can see a gap. You can carry everything at once,
 you pick up whatever you pass, and you fetch things unasked when your hands or the tree are empty.
+On an upright phone the view follows her, so walk over to see the far edge of the crown.
 
 A fork holds one thing at a time. Whatever else arrives there may knock the first out, bounce off,
-fall past or be caught somewhere else. Stuck things can touch, share a branch and swing past each
-other, and they nudge each other aside. If two still have no room once the tree has settled, the one
-that came last falls.
+fall past or be caught somewhere else. A struck fork may fire out what it holds, even higher than a
+throw could go, since there's no cap on speed. Stuck things can touch, share a branch and swing past
+each other, and they nudge each other aside. If two still have no room once the tree has settled, the
+one that came last falls. That's checked on every step from then on, so the breeze may drop one late.
 
 There are 999 trees, in four seasons. A number always grows the same tree, so `?tree=12` is a link to
 share. The browser keeps your fewest throws for each, and whether you muted the sound. A round in
-progress isn't saved.
+progress isn't saved: a reload, Start over or a tree's arrow ends it without asking.
 
 ## The rules that it keeps
 
