@@ -1,8 +1,8 @@
 import test_tabs { BrowserTab, becomes_true, css, role, wait }
 
 import ./looking {
-  color_in_yard, has_portrait, is_kid_at, lob_aside, lose_first_tree, open_game, places, remark, tap_yard, throw,
-  throws, win_first_tree,
+  color_in_yard, has_portrait, is_kid_at, lob_aside, lose_first_tree, open_game, places, remark,
+  tap_yard, throw, throws, win_first_tree,
 }
 import ./rules/vector { xy }
 
