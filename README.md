@@ -41,6 +41,33 @@ There are 999 trees, in four seasons. A number always grows the same tree, so `?
 share. The browser keeps your fewest throws for each, and whether you muted the sound. A round in
 progress isn't saved: a reload, Start over or a tree's arrow ends it without asking.
 
+## The album and replays
+
+**The album** opens at the page of the tree that you're on, twelve trees to a page. For each tree it
+keeps your win with the fewest throws, or the older of two that tie, and your latest loss. They're
+kept as the round ends. A record from before there was an album still counts as cleared, and the next
+win there is kept even if it's worse than the record. Play opens a tree. On the tree that you're on,
+it goes back to your round, or starts a new one if that's over.
+
+A round of more than 20 minutes, not counting pauses, can't be kept, watched or linked. It still sets
+a record, or marks the tree as decorated, and the round that was kept before stays. If the browser
+refuses to store a round, its portrait says so, and you can still watch it or copy its link there.
+
+**Watch,** in a portrait or the album, replays a round in the yard. The narrator gives each throw's
+angle and power, and a wait with her standing and nothing in the air is cut to about two seconds.
+Pause or Space pauses and resumes, and Stop or Escape ends it. Mute and the help work, and nothing else
+does. It ends with its portrait, and closing that takes you back to where you began. Your own round is
+paused for as long as the album or a replay is open. Going Back to another tree closes both.
+
+**Show me** replays a win on a tree where you've lost. It's in that tree's place in the album, and in
+any losing portrait of it. Watching never counts as winning or losing.
+
+**Copy link** gives an address that holds the whole round, after its `#`, so no server keeps or even
+sees it. If the browser won't copy it, it's shown for you to select. Whoever opens it watches the
+round, and then has a fresh one on that tree. Browsers allow no sound before a click or a key, so it's
+silent until then. A link that's damaged, or isn't a finished round within the limit, gives a fresh
+round on tree 1 and "That replay can't be played."
+
 ## The rules that it keeps
 
 These are proved, by the claims in site/src/rules, most of them in round.stet. The proofs are about
