@@ -48,7 +48,7 @@ pub fn nudge(lean: Int = 0, power: Int = 0) {
 // Nothing is thrown by an aim that hasn't been shown.
 pub fn throw_by_key() {
   if @drag is not none { return }
-  if @is_aiming_by_keys { game.throw(@keyed_aim) } else { nudge() }
+  if @is_aiming_by_keys { game.make(:throw(@keyed_aim)) } else { nudge() }
 }
 
 pub fn stop_aiming() {
@@ -78,7 +78,7 @@ pub fn release(event: PointerEvent) {
   if ended.pointer != event.id { return }
   @drag = none
   if ended.aim() is some(aim) {
-    game.throw(aim)
+    game.make(:throw(aim))
   } else if not ended.was_long {
     tap(Camera(xy(event.width, event.height), game.round.kid.x).to_yard(ended.to))
   }
@@ -102,9 +102,9 @@ fn tap(point: Vector) {
   // Of two that are both under the tap, the later one is drawn on top.
   nearest = fallen.reversed().min_by(body => body.gap(point).ordered_bits())
   if nearest is some(body) and body.gap(point) <= tap_reach {
-    game.choose(body.thing)
+    game.make(:choose(body.thing))
   } else if point.y > -lawn_height {
-    game.walk_to(point.x)
+    game.make(:walk_to(point.x))
   } else {
     game.advise(how_to_throw)
   }

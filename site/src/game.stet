@@ -4,13 +4,11 @@ import storage
 
 import ./commentary { outburst_at, remark_on }
 import ./paint/effects { Effects }
-import ./rules/aim { Aim }
 import ./rules/events { Event }
 import ./rules/physics { step_seconds }
+import ./rules/recording { Move, Recorder }
 import ./rules/records { Records }
-import ./rules/round { Round }
 import ./rules/species { tree_named }
-import ./rules/things { Thing }
 import ./sounds
 
 const dusk_seconds = 1.6
@@ -21,13 +19,14 @@ const curtain_call = 2500ms
 // The address says which tree is being played, so a link, a reload and Back all work.
 live wanted_tree = tree_named(router.query("tree"))
 live records = storage.slot("records", Records {})
-pub live best = @records.value.best(@round.number)
+pub live best = @records.value.best(@recorder.round.number)
 
-pub var round = Round(@wanted_tree)
+var recorder = Recorder(@wanted_tree)
+pub live round = @recorder.round
 pub var effects = Effects()
 pub var remark: Text = commentary.opening
 
-pub live outcome = @round.outcome()
+pub live outcome = @recorder.round.outcome()
 pub var is_showing_portrait = false
 pub var has_seen_portrait = false
 
@@ -45,12 +44,12 @@ pub fn advance(elapsed: F64) {
   @spare_seconds += elapsed
   while @spare_seconds >= step_seconds {
     var events = List<Event>()
-    @round.step(edit events)
+    @recorder.step(edit events)
     react_to(events)
     @spare_seconds -= step_seconds
   }
 
-  @effects.advance(elapsed, @round)
+  @effects.advance(elapsed, @recorder.round)
   if @outcome == :decorated { @dusk = min(@dusk + elapsed / dusk_seconds, 1.0) }
 }
 
@@ -58,8 +57,8 @@ fn react_to(events: [Event]) {
   for event in events {
     @effects.show(event)
     sounds.play(event)
-    if remark_on(event, @round) is some(words) { @remark = words }
-    if outburst_at(event, @round) is some(words) { @effects.say(words) }
+    if remark_on(event, @recorder.round) is some(words) { @remark = words }
+    if outburst_at(event, @recorder.round) is some(words) { @effects.say(words) }
   }
 }
 
@@ -68,16 +67,16 @@ pub fn advise(advice: Str) {
   if @outcome is none { @remark = advice }
 }
 
-pub fn throw(aim: Aim) {
-  sounds.wake()
-  if not @round.can_throw() { advise(commentary.empty_handed) }
+pub fn make(move: Move) {
+  if move is :throw(_) {
+    sounds.wake()
+    if not @recorder.round.can_throw() { advise(commentary.empty_handed) }
+  }
+
   var events = List<Event>()
-  @round.throw(aim, edit events)
+  @recorder.make(move, edit events)
   react_to(events)
 }
-
-pub fn choose(thing: Thing) { @round.choose(thing) }
-pub fn walk_to(x: F64) { @round.walk_to(x) }
 
 task finish {
   run while @outcome is not none
@@ -85,7 +84,7 @@ task finish {
   ending = @outcome else return
   @remark = commentary.last_word(ending)
   sounds.play_ending(ending)
-  (tree, throws) = (@round.number, @round.throws)
+  (tree, throws) = (@recorder.round.number, @recorder.round.throws)
   if ending == :recovered { @records.change(it => it.note_win(tree, throws)) }
   await sleep(curtain_call)
   @has_seen_portrait = true
@@ -95,13 +94,13 @@ task finish {
 task follow_address {
   restart on @wanted_tree
 
-  if @wanted_tree != @round.number { restart() }
+  if @wanted_tree != @recorder.round.number { restart() }
 }
 
 pub fn show_portrait(is_showing: Bool) { @is_showing_portrait = is_showing }
 
 pub fn restart() {
-  @round = Round(@wanted_tree)
+  @recorder = Recorder(@wanted_tree)
   @effects = Effects()
   @remark = commentary.opening
   @is_showing_portrait = false

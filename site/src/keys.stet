@@ -7,12 +7,11 @@ import ./game
 import ./rules/things { Thing }
 import ./words { title }
 
-const stride = 50.0
-
 pub type Move =
   | turn(degrees: Int)
   | strain(percent: Int)
-  | walk(by: F64)
+  | walk_left
+  | walk_right
   | pick(Thing)
   | throw
   | relax
@@ -25,8 +24,8 @@ pub fn commands() -> List<Command<Move>> {
     Command { id: :strain(-2), label: "Softer", keys: "down" },
     Command { id: :throw, label: "Throw", keys: "space" },
     Command { id: :relax, label: "Stop aiming", keys: "escape" },
-    Command { id: :walk(-stride), label: "Walk left", keys: "a" },
-    Command { id: :walk(stride), label: "Walk right", keys: "d" },
+    Command { id: :walk_left, label: "Walk left", keys: "a" },
+    Command { id: :walk_right, label: "Walk right", keys: "d" },
   ]
 
   for index, thing in Thing.all {
@@ -71,8 +70,9 @@ pub fn press(event: KeyEvent) {
   match move {
     :turn(degrees) => controls.nudge(lean: degrees)
     :strain(percent) => controls.nudge(power: percent)
-    :walk(by) => game.walk_to(game.round.kid.x + by)
-    :pick(thing) => game.choose(thing)
+    :walk_left => game.make(:stride_left)
+    :walk_right => game.make(:stride_right)
+    :pick(thing) => game.make(:choose(thing))
     :throw => if not event.repeat { controls.throw_by_key() }
     :relax => controls.stop_aiming()
   }

@@ -30,7 +30,7 @@ view Slot(thing: Thing) {
     class.stuck={@is_stuck}
     aria-pressed={@is_available and game.round.chosen == thing}
     aria-disabled={not @is_available}
-    on.click={game.choose(thing)}
+    on.click={game.make(:choose(thing))}
   >
     <canvas
       width="112"

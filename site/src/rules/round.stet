@@ -34,7 +34,7 @@ pub type Round {
   // What she's about to throw, or is fetching to throw.
   pub readonly chosen: Thing = :right_shoe,
   pub readonly throws: Int = 0,
-  steps: Int = 0,
+  pub readonly steps: Int = 0,
 
   // How long it is since anything was in the air.
   calm_steps: Int = 0,
