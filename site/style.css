@@ -27,6 +27,7 @@ main {
 }
 
 #yard.dragging { cursor: grabbing }
+#yard.watched { cursor: default }
 
 .dock {
   display: grid;
@@ -47,7 +48,7 @@ main {
 }
 
 .narration p { margin: 0 }
-.narration button { flex: none; color: #ffc933; font: inherit }
+.narration button, .narration .aim { flex: none; color: #ffc933; font: inherit }
 
 @media (max-width: 820px) {
   /* There's always room for two lines, so that the yard doesn't jump. */

@@ -1,13 +1,17 @@
-import ./ending { Ending }
+import ./commentary { aim_phrase }
+import ./ending { Ending, ReplayEnding }
 import ./game
 import ./help { Help }
 import ./keys
 import ./masthead { Masthead }
+import ./replay
+import ./stage
 import ./tray { Tray }
 import ./yard { Yard }
 
 view Page() {
   var is_helping = false
+  live replayed_aim = replay.playback?.aim
 
   <main
     class="light"
@@ -19,14 +23,22 @@ view Page() {
     <Yard/>
     <footer class="dock">
       <div class="narration">
-        <p class="remark" role="status">{game.remark}</p>
-        if game.has_seen_portrait {
+        <p class="remark" role="status">{stage.remark}</p>
+        if @replayed_aim is some(aim) {
+          // A hit may follow within half a second, so this stays until the next throw.
+          <p class="aim">{aim_phrase(aim)}</p>
+        } else if game.has_seen_portrait and not replay.is_on {
           <button class="link" on.click={game.show_portrait(true)}>"See the portrait"</button>
         }
       </div>
       <Tray/>
     </footer>
-    if game.is_showing_portrait and game.outcome is some(outcome) { <Ending outcome={outcome}/> }
+    if game.is_showing_portrait and not game.is_paused and game.outcome is some(outcome) {
+      <Ending outcome={outcome}/>
+    }
+    if replay.is_showing_portrait and replay.outcome is some(outcome) {
+      <ReplayEnding outcome={outcome}/>
+    }
     if @is_helping { <Help on.close={@is_helping = false}/> }
   </main>
 }

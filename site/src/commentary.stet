@@ -1,6 +1,7 @@
 // What's said about each event, given how the round stands just after it.
 import ./rules/aim { Aim }
 import ./rules/events { Event }
+import ./rules/recording { Playback }
 import ./rules/round { Outcome, Round }
 import ./rules/support { Perch }
 import ./rules/things { Thing }
@@ -8,6 +9,9 @@ import ./rules/things { Thing }
 pub const opening = "One shoe is up the tree. Drag back and let go to throw something at it."
 pub const how_to_throw = "To throw, press anywhere, drag back, and let go."
 pub const empty_handed = "You have nothing ready to throw just yet."
+pub const rehearsing = "Getting the replay ready…"
+pub const replay_opening = "One shoe is up the tree. Here’s how it went."
+pub const unplayable = "That replay can't be played."
 const the_title = "Now both shoes are stuck."
 
 // The narrator sticks to the facts.
@@ -21,18 +25,32 @@ pub fn remark_on(event: Event, round: Round) -> Text? {
     :knocked(thing, _, _) if round.item(thing).place is :in_tree(hold) =>
       "A hit! The {thing.noun} is {grip_phrase(hold.grip)}."
     :freed(thing) => "The {thing.noun} has come loose!"
-    :landed(_) if round.items.all(item => item.is_in_hand() or item.is_on_ground()) =>
-      "The tree is empty. Time to gather everything up."
+    :landed(_) if is_tree_empty(round) => "The tree is empty. Time to gather everything up."
     :landed(thing) => "The {thing.noun} is on the ground. Pick it to fetch it."
     :picked_up(thing) => "You have the {thing.noun} back."
     else => none
   }
 }
 
-pub fn describe_aim(aim: Aim) -> Text {
+// Where a replay's narrator says something else: it gives the aim, and has no advice.
+pub fn replay_remark_on(event: Event, playback: Playback) -> Text? {
+  match event {
+    :thrown(thing) => "Up goes the {thing.noun}, {aim_phrase(try playback.aim)}."
+    :landed(thing) if not is_tree_empty(playback.round) => "The {thing.noun} is on the ground."
+    else => none
+  }
+}
+
+fn is_tree_empty(round: Round) -> Bool {
+  round.items.all(item => item.is_in_hand() or item.is_on_ground())
+}
+
+pub fn describe_aim(aim: Aim) -> Text { "Aiming {aim_phrase(aim)}. Space throws." }
+
+pub fn aim_phrase(aim: Aim) -> Text {
   side = if aim.lean < 0 { "left" } else { "right" }
   way = if aim.lean == 0 { "straight up" } else { "{aim.lean.abs()}° {side}" }
-  "Aiming {way}, at {aim.power}% power. Space throws."
+  "{way}, at {aim.power}% power"
 }
 
 pub table last_word(outcome: Outcome) -> Str {

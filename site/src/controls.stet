@@ -37,7 +37,7 @@ live aim = if @drag is some(drag) {
   none
 }
 
-pub live shown_aim = if game.round.can_throw() { @aim } else { none }
+pub live shown_aim = if game.mine.round.can_throw() { @aim } else { none }
 
 pub fn nudge(lean: Int = 0, power: Int = 0) {
   @keyed_aim = @keyed_aim.nudged(lean: lean, power: power)
@@ -57,6 +57,7 @@ pub fn stop_aiming() {
 }
 
 pub fn press(event: PointerEvent) {
+  if game.is_paused { return }
   if event.button != 0 or (@drag is some(drag) and drag.pointer != event.id) { return }
   at = xy(event.x, event.y)
   full_length = (min(event.width, event.height) * 0.3).clamp(110.0, 200.0)
@@ -80,7 +81,7 @@ pub fn release(event: PointerEvent) {
   if ended.aim() is some(aim) {
     game.make(:throw(aim))
   } else if not ended.was_long {
-    tap(Camera(xy(event.width, event.height), game.round.kid.x).to_yard(ended.to))
+    tap(Camera(xy(event.width, event.height), game.mine.round.kid.x).to_yard(ended.to))
   }
 }
 
@@ -96,8 +97,14 @@ task abandon_on_blur {
   }
 }
 
+task abandon_on_pause {
+  run while game.is_paused
+
+  @drag = none
+}
+
 fn tap(point: Vector) {
-  fallen = game.round.items.filter(item => item.is_on_ground()).map(item => item.body)
+  fallen = game.mine.round.items.filter(item => item.is_on_ground()).map(item => item.body)
 
   // Of two that are both under the tap, the later one is drawn on top.
   nearest = fallen.reversed().min_by(body => body.gap(point).ordered_bits())

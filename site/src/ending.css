@@ -13,6 +13,8 @@
 
 canvas { display: block; width: 100% }
 
+.note { margin: 0 14px 10px; font: italic 1rem var(--font-heading); text-align: center }
+
 footer {
   display: flex;
   flex-wrap: wrap;

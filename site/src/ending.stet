@@ -6,16 +6,53 @@ import widgets/dialog
 import ./game
 import ./paint/pen { Pen }
 import ./paint/portrait { paint_portrait, portrait_size }
+import ./replay
+import ./rules/recording { Recording }
 import ./rules/round { Outcome }
 import ./rules/species { tree_after }
+import ./stage
 import ./words { portrait_label, portrait_title }
 
 pub view Ending(outcome: Outcome) {
-  live title = portrait_title(game.round.number, outcome)
   live has_won = outcome == :recovered
-  live label = portrait_label(game.round)
 
-  <dialog.Dialog class="ending" aria-label={@title} on.close={game.show_portrait(false)}>
+  <Portrait
+    outcome={outcome}
+    recording={game.recording}
+    on.watch={if game.recording is some(recording) { replay.watch(recording) }}
+    on.close={game.show_portrait(false)}
+  >
+    <button class.primary={not @has_won} autofocus={not @has_won} on.click={game.restart()}>
+      "Try again"
+    </button>
+    <a
+      class="button"
+      class.primary={@has_won}
+      autofocus={@has_won}
+      href="?tree={tree_after(stage.round.number)}"
+    >
+      "Next tree"
+    </a>
+  </Portrait>
+}
+
+pub view ReplayEnding(outcome: Outcome) {
+  <Portrait
+    outcome={outcome}
+    recording={replay.recording}
+    on.watch={replay.watch_again()}
+    on.close={replay.stop()}
+  >
+    <button class="primary" autofocus on.click={replay.stop()}>"Close"</button>
+  </Portrait>
+}
+
+// The portrait of the round that's in the yard. `children` has the ways to go on from it.
+view Portrait(outcome: Outcome, recording: Recording?, children: view(), on.watch, on.close) {
+  live title = portrait_title(stage.round.number, outcome)
+  live label = portrait_label(stage.round)
+
+  <dialog.Dialog class="ending" aria-label={@title} on.close={on.close()}>
     <canvas
       id="portrait"
       width={portrait_size.x}
@@ -24,30 +61,24 @@ pub view Ending(outcome: Outcome) {
       aria-label="{@title}. {@label}"
       on.mount={paint(element, @title, @label)}
     ></canvas>
+    if recording is none { <p class="note">"This round was too long to keep."</p> }
     <footer>
       <button on.click={save_portrait()}><Icon name={icons.download}/>"Save"</button>
-      <button class.primary={not @has_won} autofocus={not @has_won} on.click={game.restart()}>
-        "Try again"
-      </button>
-      <a
-        class="button"
-        class.primary={@has_won}
-        autofocus={@has_won}
-        href="?tree={tree_after(game.round.number)}"
-      >
-        "Next tree"
-      </a>
+      if recording is not none {
+        <button on.click={on.watch()}><Icon name={icons.film}/>"Watch"</button>
+      }
+      children()
     </footer>
   </dialog.Dialog>
 }
 
 fn paint(canvas: HTMLCanvasElement, title: Str, label: Str) {
-  paint_portrait(Pen { context: canvas.get_context("2d") else return }, game.round, title, label)
+  paint_portrait(Pen { context: canvas.get_context("2d") else return }, stage.round, title, label)
 }
 
 fn save_portrait() {
   canvas = document.element("canvas#portrait")
-  name = "tree-{game.round.number}.png"
+  name = "tree-{stage.round.number}.png"
   canvas.to_blob(blob => if blob is some(png) {
     Files.download(File([png], name, type: "image/png"))
   })

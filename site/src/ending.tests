@@ -1,14 +1,12 @@
 import test_tabs { BrowserTab, becomes_true, css, role, wait }
 
 import ./looking {
-  color_in_yard, has_portrait, is_kid_at, lob_aside, lose_first_tree, open_game, places, remark,
-  tap_yard, throw, throws, win_first_tree,
+  color_in_yard, has_portrait, is_kid_at, lob_aside, lose_first_tree, open_game, places, portrait,
+  remark, tap_yard, throw, throws, win_first_tree,
 }
 import ./rules/vector { xy }
 
 with test_tabs
-
-fn portrait(tab: BrowserTab) -> Text? { tab.attribute(css("#portrait"), "aria-label") }
 
 test "the page says its own name when the second shoe sticks" {
   tab = open_game()

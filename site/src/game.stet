@@ -2,90 +2,80 @@
 import router
 import storage
 
-import ./commentary { outburst_at, remark_on }
-import ./paint/effects { Effects }
+import ./commentary
+import ./replay
 import ./rules/events { Event }
 import ./rules/physics { step_seconds }
-import ./rules/recording { Move, Recorder }
+import ./rules/recording { Move, Recorder, Recording }
 import ./rules/records { Records }
 import ./rules/species { tree_named }
+import ./show { Show, curtain_call }
 import ./sounds
-
-const dusk_seconds = 1.6
-
-// The ending plays out in the yard for this long before the portrait covers it.
-const curtain_call = 2500ms
 
 // The address says which tree is being played, so a link, a reload and Back all work.
 live wanted_tree = tree_named(router.query("tree"))
 live records = storage.slot("records", Records {})
-pub live best = @records.value.best(@recorder.round.number)
+pub live best = @records.value.best(@mine.round.number)
 
-var recorder = Recorder(@wanted_tree)
-pub live round = @recorder.round
-pub var effects = Effects()
-pub var remark: Text = commentary.opening
+pub var mine = Recorder(@wanted_tree)
+pub var show = Show { remark: commentary.opening }
 
-pub live outcome = @recorder.round.outcome()
+// While it's paused, no time passes in the round and it takes no moves.
+pub live is_paused = replay.is_on
+
+pub live outcome = @mine.round.outcome()
 pub var is_showing_portrait = false
 pub var has_seen_portrait = false
 
-// How far evening has fallen on a lost round, from 0 to 1.
-pub var dusk = 0.0
-
-// How long the page has been running, for things that move only for show.
-pub var seconds = 0.0
+// The round once it's over, unless it was too long.
+pub var recording: Recording? = none
 
 // Time that has passed, but is too short for a step.
 var spare_seconds = 0.0
 
 pub fn advance(elapsed: F64) {
-  @seconds += elapsed
+  if @is_paused { return }
   @spare_seconds += elapsed
   while @spare_seconds >= step_seconds {
     var events = List<Event>()
-    @recorder.step(edit events)
-    react_to(events)
+    @mine.step(edit events)
+    for event in events { @show.react_to(event, @mine.round) }
     @spare_seconds -= step_seconds
   }
 
-  @effects.advance(elapsed, @recorder.round)
-  if @outcome == :decorated { @dusk = min(@dusk + elapsed / dusk_seconds, 1.0) }
-}
-
-fn react_to(events: [Event]) {
-  for event in events {
-    @effects.show(event)
-    sounds.play(event)
-    if remark_on(event, @recorder.round) is some(words) { @remark = words }
-    if outburst_at(event, @recorder.round) is some(words) { @effects.say(words) }
-  }
+  @show.advance(elapsed, @mine.round)
 }
 
 // Once the round is over, the narrator has had the last word.
 pub fn advise(advice: Str) {
-  if @outcome is none { @remark = advice }
+  if @outcome is none { @show.remark = advice }
 }
 
 pub fn make(move: Move) {
+  if @is_paused { return }
   if move is :throw(_) {
     sounds.wake()
-    if not @recorder.round.can_throw() { advise(commentary.empty_handed) }
+    if not @mine.round.can_throw() { advise(commentary.empty_handed) }
   }
 
   var events = List<Event>()
-  @recorder.make(move, edit events)
-  react_to(events)
+  @mine.make(move, edit events)
+  for event in events { @show.react_to(event, @mine.round) }
 }
 
 task finish {
   run while @outcome is not none
 
   ending = @outcome else return
-  @remark = commentary.last_word(ending)
-  sounds.play_ending(ending)
-  (tree, throws) = (@recorder.round.number, @recorder.round.throws)
+  @show.end_with(ending)
+  @recording = @mine.recording()
+  (tree, throws) = (@mine.round.number, @mine.round.throws)
   if ending == :recovered { @records.change(it => it.note_win(tree, throws)) }
+}
+
+task open_portrait {
+  run while @outcome is not none and not @has_seen_portrait and not @is_paused
+
   await sleep(curtain_call)
   @has_seen_portrait = true
   @is_showing_portrait = true
@@ -94,16 +84,15 @@ task finish {
 task follow_address {
   restart on @wanted_tree
 
-  if @wanted_tree != @recorder.round.number { restart() }
+  if @wanted_tree != @mine.round.number { restart() }
 }
 
 pub fn show_portrait(is_showing: Bool) { @is_showing_portrait = is_showing }
 
 pub fn restart() {
-  @recorder = Recorder(@wanted_tree)
-  @effects = Effects()
-  @remark = commentary.opening
+  @mine = Recorder(@wanted_tree)
+  @show = Show { remark: commentary.opening, seconds: @show.seconds }
+  @recording = none
   @is_showing_portrait = false
   @has_seen_portrait = false
-  @dusk = 0.0
 }

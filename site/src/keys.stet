@@ -4,6 +4,7 @@ import widgets/shortcuts { Command }
 
 import ./controls
 import ./game
+import ./replay
 import ./rules/things { Thing }
 import ./words { title }
 
@@ -15,8 +16,17 @@ pub type Move =
   | pick(Thing)
   | throw
   | relax
+  | pause
+  | stop
 
 pub fn commands() -> List<Command<Move>> {
+  if replay.is_on {
+    return [
+      Command { id: :pause, label: "Pause", keys: "space" },
+      Command { id: :stop, label: "Stop", keys: "escape" },
+    ]
+  }
+
   var all: List<Command<Move>> = [
     Command { id: :turn(-2), label: "Aim left", keys: "left" },
     Command { id: :turn(2), label: "Aim right", keys: "right" },
@@ -75,6 +85,8 @@ pub fn press(event: KeyEvent) {
     :pick(thing) => game.make(:choose(thing))
     :throw => if not event.repeat { controls.throw_by_key() }
     :relax => controls.stop_aiming()
+    :pause => if not event.repeat { replay.toggle_pause() }
+    :stop => if not event.repeat { replay.stop() }
   }
 }
 

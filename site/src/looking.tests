@@ -1,5 +1,5 @@
 // Helpers for the page's tests.
-import test_tabs { BrowserTab, css, open_tab, wait }
+import test_tabs { BrowserTab, becomes_true, css, open_tab, wait }
 
 import ./paint/camera { Camera }
 import ./rules/vector { Vector, leaning, xy }
@@ -83,4 +83,25 @@ pub fn lose_first_tree(tab: BrowserTab) {
     throw(tab, lean, 80.0)
     wait(3s)
   }
+}
+
+pub fn portrait(tab: BrowserTab) -> Text? { tab.attribute(css("#portrait"), "aria-label") }
+
+pub fn wait_for_portrait(tab: BrowserTab) { expect becomes_true(30s, () => has_portrait(tab)) }
+
+// Presses Save in the open portrait, and gives the file.
+pub fn saved_portrait(tab: BrowserTab) -> List<u8> {
+  before = tab.downloads().size
+  tab.click("Save")
+  expect becomes_true(5s, () => tab.downloads().size > before)
+  tab.downloads()[before].body
+}
+
+pub fn is_replaying(tab: BrowserTab) -> Bool { tab.texts(css("hgroup #replay")) == ["Replay"] }
+
+pub fn is_paused(tab: BrowserTab) -> Bool { tab.attribute("Pause", "aria-pressed") == "true" }
+
+// The colors at points all over the yard, to see whether anything has moved.
+pub fn yard_colors(tab: BrowserTab) -> List<(Int, Int, Int)> {
+  List.filled_by(40, index => color_in_yard(tab, xy(F64(index * 23 - 460), F64(index % 8 * -90))))
 }

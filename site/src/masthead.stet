@@ -4,12 +4,14 @@ import page { Rect }
 
 import ./game
 import ./paint/camera { Camera }
-import ./rules/species { species_of, tree_after }
+import ./replay
+import ./rules/species { TreeNumber, species_of, tree_after }
 import ./rules/vector { xy }
 import ./sounds
+import ./stage
 
 pub view Masthead(on.help) {
-  live number = game.round.number
+  live number = stage.round.number
   var is_sign_in_the_way = false
   var are_tools_in_the_way = false
 
@@ -27,32 +29,16 @@ pub view Masthead(on.help) {
       <h1>"Now Both Shoes Are Stuck"</h1>
       <p id="tree">"No. {@number}, {species_of(@number).title}"</p>
       <p>
-        <strong id="throws">{game.round.throws.with_noun("throw", "throws")}</strong>
-        if game.best is some(best) { <span id="best">" · best {best}"</span> }
+        <strong id="throws">{stage.round.throws.with_noun("throw", "throws")}</strong>
+        if replay.is_on {
+          <strong id="replay">"Replay"</strong>
+        } else if game.best is some(best) {
+          <span id="best">" · best {best}"</span>
+        }
       </p>
     </hgroup>
     <div class="tools" class.faint={@are_tools_in_the_way}>
-      if @number > 1 {
-        <a
-          class="button icon"
-          href="?tree={@number - 1}"
-          aria-label="Previous tree"
-          title="Previous tree"
-        >
-          <Icon name={icons.chevron_left}/>
-        </a>
-      }
-      <a
-        class="button icon"
-        href="?tree={tree_after(@number)}"
-        aria-label="Skip to the next tree"
-        title="Next tree"
-      >
-        <Icon name={icons.chevron_right}/>
-      </a>
-      <button class="icon" aria-label="Start over" title="Start over" on.click={game.restart()}>
-        <Icon name={icons.rotate_ccw}/>
-      </button>
+      if replay.is_on { <ReplayTools/> } else { <RoundTools number={@number}/> }
       <button
         class="icon"
         aria-label="Mute"
@@ -69,10 +55,49 @@ pub view Masthead(on.help) {
   </header>
 }
 
+view RoundTools(number: TreeNumber) {
+  if number > 1 {
+    <a
+      class="button icon"
+      href="?tree={number - 1}"
+      aria-label="Previous tree"
+      title="Previous tree"
+    >
+      <Icon name={icons.chevron_left}/>
+    </a>
+  }
+  <a
+    class="button icon"
+    href="?tree={tree_after(number)}"
+    aria-label="Skip to the next tree"
+    title="Next tree"
+  >
+    <Icon name={icons.chevron_right}/>
+  </a>
+  <button class="icon" aria-label="Start over" title="Start over" on.click={game.restart()}>
+    <Icon name={icons.rotate_ccw}/>
+  </button>
+}
+
+view ReplayTools() {
+  <button
+    class="icon"
+    aria-label="Pause"
+    title="Pause"
+    aria-pressed={replay.is_paused}
+    on.click={replay.toggle_pause()}
+  >
+    <Icon name={if replay.is_paused { icons.play } else { icons.pause }}/>
+  </button>
+  <button class="icon" aria-label="Stop" title="Stop" on.click={replay.stop()}>
+    <Icon name={icons.square}/>
+  </button>
+}
+
 fn covers_something(selector: Str) -> Bool {
   (some(cover), some(yard)) = (page.rect(selector), page.rect("#yard")) else return false
-  camera = Camera(xy(yard.width, yard.height), game.round.kid.x)
-  game.round.items.any(item => {
+  camera = Camera(xy(yard.width, yard.height), stage.round.kid.x)
+  stage.round.items.any(item => {
     radius = item.body.thing.radius * camera.scale
     corner = xy(yard.x - radius, yard.y - radius) + camera.to_pixel(item.body.position)
     box = Rect { x: corner.x, y: corner.y, width: 2.0 * radius, height: 2.0 * radius }

@@ -24,6 +24,7 @@
 .slot:focus-visible { outline: 3px solid white; outline-offset: 2px }
 .slot[aria-pressed="true"] { background: #ffc933; translate: 0 -4px }
 .slot[aria-disabled="true"] { background: #54465a; color: var(--paper); cursor: default; opacity: 1 }
+.slot.watched { cursor: default }
 .slot.stuck { background: #3f6b48 }
 
 canvas { flex: none; width: 50px; height: 50px }

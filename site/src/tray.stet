@@ -4,8 +4,10 @@ import browser
 import ./game
 import ./paint/belongings { paint_thing }
 import ./paint/pen { Pen }
+import ./replay
 import ./rules/things { Thing }
 import ./rules/vector { xy }
+import ./stage
 import ./words { place_name, title }
 
 pub view Tray() {
@@ -15,10 +17,10 @@ pub view Tray() {
 }
 
 view Slot(thing: Thing) {
-  live place = "{place_name(game.round.item(thing).place)}"
-  live is_stuck = game.round.item(thing).is_in_tree()
-  live is_available = not @is_stuck and not game.round.item(thing).is_in_flight()
-  live grip = if game.round.item(thing).place is :in_tree(hold) {
+  live place = "{place_name(stage.round.item(thing).place)}"
+  live is_stuck = stage.round.item(thing).is_in_tree()
+  live is_available = not @is_stuck and not stage.round.item(thing).is_in_flight()
+  live grip = if stage.round.item(thing).place is :in_tree(hold) {
     (hold.grip * 100.0).ceil()
   } else {
     0.0
@@ -28,7 +30,9 @@ view Slot(thing: Thing) {
     id={thing.name}
     class="slot plain"
     class.stuck={@is_stuck}
-    aria-pressed={@is_available and game.round.chosen == thing}
+    class.watched={replay.is_on}
+    tabindex={if replay.is_on { -1 }}
+    aria-pressed={@is_available and stage.round.chosen == thing}
     aria-disabled={not @is_available}
     on.click={game.make(:choose(thing))}
   >

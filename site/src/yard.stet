@@ -7,7 +7,10 @@ import ./paint/aiming { paint_aim, paint_drag }
 import ./paint/camera { Camera }
 import ./paint/pen { Pen }
 import ./paint/scene { paint_scene }
+import ./replay
 import ./rules/vector { Vector, xy }
+import ./show { Show }
+import ./stage
 
 // A hidden tab gets no frames, so a longer gap than this counts as this long.
 const longest_frame_ms = 100.0
@@ -19,6 +22,7 @@ pub view Yard() {
     role="img"
     aria-label="The yard"
     class.dragging={controls.drag is not none}
+    class.watched={replay.is_on}
     on.mount={await animate(element)}
     on.pointerdown={controls.press(event)}
     on.pointermove={controls.move(event)}
@@ -33,7 +37,7 @@ fn animate(canvas: HTMLCanvasElement) {
   loop {
     paint(pen, canvas)
     now = await Window.next_frame()
-    game.advance(min(now - last_frame, longest_frame_ms) / 1000.0)
+    stage.advance(min(now - last_frame, longest_frame_ms) / 1000.0)
     last_frame = now
   }
 }
@@ -48,10 +52,15 @@ fn paint(pen: Pen, canvas: HTMLCanvasElement) {
     canvas.height = height
   }
 
-  camera = Camera(size, game.round.kid.x)
+  camera = Camera(size, stage.round.kid.x)
   pen.at(Vector {}, scale: sharpness, () => {
-    paint_scene(pen, camera, game.round, game.effects, game.seconds, dusk: game.dusk)
-    if controls.shown_aim is some(aim) { paint_aim(pen, camera, game.round.kid.hand(), aim) }
+    if replay.is_on { return paint_show(pen, camera, replay.show) }
+    paint_show(pen, camera, game.show)
+    if controls.shown_aim is some(aim) { paint_aim(pen, camera, stage.round.kid.hand(), aim) }
     if controls.drag is some(drag) and drag.is_long() { paint_drag(pen, drag.from, drag.to) }
   })
+}
+
+fn paint_show(pen: Pen, camera: Camera, show: Show) {
+  paint_scene(pen, camera, stage.round, show.effects, show.seconds, dusk: show.dusk)
 }

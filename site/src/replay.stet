@@ -1,0 +1,87 @@
+// The replay that's being watched, if there is one. Nothing here can reach my round or the album.
+import worker
+
+import ./commentary { replay_remark_on }
+import ./rules/events { Event }
+import ./rules/physics { step_seconds }
+import ./rules/recording { Playback, Recording }
+import ./rules/reel { Reel, rehearse }
+import ./rules/species { TreeNumber }
+import ./show { Show, curtain_call }
+import ./sounds
+
+pub var playback: Playback? = none
+pub var show = Show { remark: "" }
+pub var is_paused = false
+pub var is_showing_portrait = false
+
+// The playback stands at its start until this is ready.
+var reel: Reel? = none
+var spare_seconds = 0.0
+
+pub live is_on = @playback is not none
+pub live outcome = @playback?.round.outcome()
+pub live recording = @reel?.recording
+
+pub action watch(recording: Recording) {
+  restart if running
+
+  sounds.wake()
+  @reel = none
+  begin(recording.tree, commentary.rehearsing)
+  @reel = await worker.run(() => rehearse(recording)) else none
+  @show.remark = if @reel is none { commentary.unplayable } else { commentary.replay_opening }
+}
+
+pub fn watch_again() {
+  if @recording is some(recording) { begin(recording.tree, commentary.replay_opening) }
+}
+
+fn begin(tree: TreeNumber, remark: Str) {
+  @playback = Playback(tree)
+  @show = Show { remark }
+  @is_paused = false
+  @is_showing_portrait = false
+  Window.focus("yard")
+}
+
+pub fn toggle_pause() { @is_paused = not @is_paused }
+
+pub fn stop() {
+  watch.stop()
+  @playback = none
+  @reel = none
+  @is_showing_portrait = false
+}
+
+pub fn advance(elapsed: F64) {
+  if @is_paused { return }
+  if @reel is some(reel) and edit @playback is some(playback) {
+    @spare_seconds += elapsed
+    while @spare_seconds >= step_seconds {
+      var events = List<Event>()
+      reel.show_next(edit playback, edit events)
+      for event in events {
+        @show.react_to(event, playback.round)
+        if replay_remark_on(event, playback) is some(words) { @show.remark = words }
+      }
+
+      @spare_seconds -= step_seconds
+    }
+
+    @show.advance(elapsed, playback.round)
+  }
+}
+
+task finish {
+  run while @outcome is not none
+
+  @show.end_with(@outcome else return)
+}
+
+task open_portrait {
+  run while @outcome is not none and not @is_paused
+
+  await sleep(curtain_call)
+  @is_showing_portrait = true
+}
