@@ -19,6 +19,7 @@ pub view Ending(outcome: Outcome) {
   <Portrait
     outcome={outcome}
     recording={game.recording}
+    was_refused={game.was_refused}
     on.watch={if game.recording is some(recording) { replay.watch(recording) }}
     on.close={game.show_portrait(false)}
   >
@@ -48,7 +49,14 @@ pub view ReplayEnding(outcome: Outcome) {
 }
 
 // The portrait of the round that's in the yard. `children` has the ways to go on from it.
-view Portrait(outcome: Outcome, recording: Recording?, children: view(), on.watch, on.close) {
+view Portrait(
+  outcome: Outcome,
+  recording: Recording?,
+  children: view(),
+  on.watch,
+  on.close,
+  was_refused: Bool = false,
+) {
   live title = portrait_title(stage.round.number, outcome)
   live label = portrait_label(stage.round)
 
@@ -62,6 +70,9 @@ view Portrait(outcome: Outcome, recording: Recording?, children: view(), on.watc
       on.mount={paint(element, @title, @label)}
     ></canvas>
     if recording is none { <p class="note">"This round was too long to keep."</p> }
+    if was_refused {
+      <p class="note">"The browser refused to store this round, so it isn’t in the album."</p>
+    }
     <footer>
       <button on.click={save_portrait()}><Icon name={icons.download}/>"Save"</button>
       if recording is not none {

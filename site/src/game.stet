@@ -1,21 +1,19 @@
 // The round that's being played, and the passing of time.
 import router
-import storage
 
 import ./commentary
+import ./kept
 import ./replay
 import ./rules/events { Event }
 import ./rules/physics { step_seconds }
 import ./rules/recording { Move, Recorder, Recording }
-import ./rules/records { Records }
 import ./rules/species { tree_named }
 import ./show { Show, curtain_call }
 import ./sounds
 
 // The address says which tree is being played, so a link, a reload and Back all work.
 live wanted_tree = tree_named(router.query("tree"))
-live records = storage.slot("records", Records {})
-pub live best = @records.value.best(@mine.round.number)
+pub live best = kept.records.best(@mine.round.number)
 
 pub var mine = Recorder(@wanted_tree)
 pub var show = Show { remark: commentary.opening }
@@ -29,6 +27,7 @@ pub var has_seen_portrait = false
 
 // The round once it's over, unless it was too long.
 pub var recording: Recording? = none
+pub var was_refused = false
 
 // Time that has passed, but is too short for a step.
 var spare_seconds = 0.0
@@ -66,11 +65,9 @@ pub fn make(move: Move) {
 task finish {
   run while @outcome is not none
 
-  ending = @outcome else return
-  @show.end_with(ending)
+  @show.end_with(@outcome else return)
   @recording = @mine.recording()
-  (tree, throws) = (@mine.round.number, @mine.round.throws)
-  if ending == :recovered { @records.change(it => it.note_win(tree, throws)) }
+  @was_refused = not kept.keep(@mine)
 }
 
 task open_portrait {

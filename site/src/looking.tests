@@ -105,3 +105,23 @@ pub fn is_paused(tab: BrowserTab) -> Bool { tab.attribute("Pause", "aria-pressed
 pub fn yard_colors(tab: BrowserTab) -> List<(Int, Int, Int)> {
   List.filled_by(40, index => color_in_yard(tab, xy(F64(index * 23 - 460), F64(index % 8 * -90))))
 }
+
+// Wastes all but one of its throws on lobs that come straight back to her.
+pub fn win_first_tree_in(tab: BrowserTab, count: Int) {
+  for _ in 1..count {
+    tab.click(css("#lunchbox"))
+    throw(tab, 0.0, 10.0)
+    wait(1500ms)
+  }
+
+  win_first_tree(tab)
+  expect becomes_true(15s, () => remark(tab) == "Everything is back, and both shoes are on.")
+  expect throws(tab) == count.with_noun("throw", "throws")
+}
+
+// Every frame has to be drawn, so this is quicker in a tiny window.
+pub fn stand_for(tab: BrowserTab, time: Duration) {
+  tab.resize(60, 160)
+  wait(time)
+  tab.resize(1200, 800)
+}

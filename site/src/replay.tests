@@ -2,7 +2,7 @@ import test_tabs { BrowserTab, becomes_true, css, wait }
 
 import ./looking {
   chosen, has_portrait, is_paused, is_replaying, lob_aside, lose_first_tree, open_game, places,
-  portrait, remark, saved_portrait, tap_yard, throws, wait_for_portrait, win_first_tree,
+  portrait, remark, saved_portrait, stand_for, tap_yard, throws, wait_for_portrait, win_first_tree,
   yard_colors,
 }
 import ./rules/vector { xy }
@@ -126,9 +126,7 @@ test "one press of Space in a replay pauses or presses a button, and never both"
 test "a minute of standing is cut, and the portrait is still the same" {
   set_time_limit(4m)
   tab = open_game()
-  tab.resize(200, 300)
-  wait(62_800ms)
-  tab.resize(1200, 800)
+  stand_for(tab, 62_800ms)
   lose_first_tree(tab)
   wait_for_portrait(tab)
   mine = saved_portrait(tab)

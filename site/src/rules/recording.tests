@@ -1,4 +1,4 @@
-import ./aim { Lean }
+import ./aim { Lean, Power }
 
 // Lets this many tenths of a second go by.
 pub fn idle(edit recorder: Recorder, tenths: Int) {
@@ -94,3 +94,26 @@ test "a throw that she couldn't make isn't the latest aim" {
 }
 
 expect longest_round == 288_000 and the_loss().round.outcome() == :decorated
+
+test "a round of twenty minutes has a recording, and one that's a step longer hasn't" {
+  set_time_limit(3m)
+  var standing = Recorder(1), events = List<Event>()
+  idle(edit standing, 11_977)
+
+  // The breeze varies how long the win takes, so this tries many to hit those two lengths.
+  var lengths = Set<Int>()
+  for _ in 0..120 {
+    standing.step(edit events)
+    for power in [87, 88, 89] {
+      var recorder = copy standing
+      make(edit recorder, :choose(:lunchbox))
+      make(edit recorder, :throw(Aim { lean: 15, power: Power(power) }))
+      idle(edit recorder, 30)
+      if recorder.round.outcome() is none { continue }
+      expect (recorder.recording() is none) == (recorder.round.steps > 288_000)
+      lengths.add(recorder.round.steps)
+    }
+  }
+
+  expect lengths.has(288_000) and lengths.has(288_001)
+}

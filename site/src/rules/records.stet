@@ -15,6 +15,10 @@ pub fn Records.note_win(edit self, tree: Int, throws: Int) {
   @fewest[tree] = min(throws, @fewest.get(tree) else throws)
 }
 
+// The trees on which a round has been lost.
+pub data Losses { trees: Set<Int> = Set() }
+pub Losses is Json
+
 test "only a better round replaces a record" {
   var records = Records {}
   for throws in [7, 4, 9] { records.note_win(2, throws) }
