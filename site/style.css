@@ -53,6 +53,7 @@ main {
 @media (max-width: 820px) {
   /* There's always room for two lines, so that the yard doesn't jump. */
   .narration { height: 2.6em; font-size: 1rem }
+  .narration .aim { width: 5.6em; font-size: 0.85em }
 }
 
 /* A phone on its side has no height to spare, so the dock stands beside the yard. */
@@ -60,4 +61,5 @@ main {
   main { grid-template: minmax(0, 1fr) / minmax(0, 1fr) 180px }
   .dock { grid-template-rows: auto minmax(0, 1fr); gap: 4px; padding: 6px 8px }
   .narration { flex-direction: column; gap: 0; height: 5.2em; font-size: 0.85rem }
+  .narration .aim { width: auto }
 }

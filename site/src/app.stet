@@ -1,3 +1,4 @@
+import ./album { Album }
 import ./commentary { aim_phrase }
 import ./ending { Ending, ReplayEnding }
 import ./game
@@ -39,6 +40,7 @@ view Page() {
     if replay.is_showing_portrait and replay.outcome is some(outcome) {
       <ReplayEnding outcome={outcome}/>
     }
+    if album.is_open and not replay.is_on { <Album/> }
     if @is_helping { <Help on.close={@is_helping = false}/> }
   </main>
 }

@@ -1,6 +1,7 @@
 // The round that's being played, and the passing of time.
 import router
 
+import ./album
 import ./commentary
 import ./kept
 import ./replay
@@ -13,13 +14,14 @@ import ./sounds
 
 // The address says which tree is being played, so a link, a reload and Back all work.
 live wanted_tree = tree_named(router.query("tree"))
-pub live best = kept.records.best(@mine.round.number)
+pub live tree = @mine.round.number
+pub live best = kept.records.best(@tree)
 
 pub var mine = Recorder(@wanted_tree)
 pub var show = Show { remark: commentary.opening }
 
 // While it's paused, no time passes in the round and it takes no moves.
-pub live is_paused = replay.is_on
+pub live is_paused = album.is_open or replay.is_on
 
 pub live outcome = @mine.round.outcome()
 pub var is_showing_portrait = false
@@ -81,7 +83,7 @@ task open_portrait {
 task follow_address {
   restart on @wanted_tree
 
-  if @wanted_tree != @mine.round.number { restart() }
+  if @wanted_tree != @tree { restart() }
 }
 
 pub fn show_portrait(is_showing: Bool) { @is_showing_portrait = is_showing }

@@ -7,8 +7,6 @@ import ./rules/recording { Recorder, Recording }
 import ./rules/records { Losses, Records }
 import ./rules/species { TreeNumber }
 
-pub const key_prefix = "album/"
-
 live record_slot = storage.slot("records", Records {})
 live loss_slot = storage.slot("losses", Losses {}, shows_notice: false)
 
@@ -29,12 +27,13 @@ pub fn keep(finished: Recorder) -> Bool {
   }
 }
 
-fn loss_key(tree: TreeNumber) -> Text { "{key_prefix}{tree}/loss" }
+pub fn tree_prefix(tree: TreeNumber) -> Text { "album/{tree}/" }
+fn loss_key(tree: TreeNumber) -> Text { "{tree_prefix(tree)}loss" }
 
 // A win's key ends with its throws. Tabs can't lock the storage, but this way a worse win is never
 // written over a better one, even if two tabs finish at the same moment.
 fn win_key(tree: TreeNumber, throws: Int) -> Text { "{win_prefix(tree)}{throws}" }
-fn win_prefix(tree: TreeNumber) -> Text { "{key_prefix}{tree}/win/" }
+fn win_prefix(tree: TreeNumber) -> Text { "{tree_prefix(tree)}win/" }
 
 fn keep_win(tree: TreeNumber, throws: Int, code: Str) -> Bool {
   rivals = wins_kept(tree)

@@ -49,8 +49,8 @@ test "wherever Tab leaves the focus, Space presses a button or else throws" {
   set_time_limit(2m)
   tab = open_game("/?tree=2")
 
-  // There are two arrows, three tools and five things.
-  for stop in 1..=10 {
+  // There are two arrows, four tools and five things.
+  for stop in 1..=11 {
     tab.reload()
     tab.press("up")
     tab.focus("Previous tree")

@@ -125,3 +125,15 @@ pub fn stand_for(tab: BrowserTab, time: Duration) {
   wait(time)
   tab.resize(1200, 800)
 }
+
+pub fn cleared(tab: BrowserTab) -> Text { tab.texts(css("#cleared")).join("") }
+
+// All that's written on a tree's place in the album.
+pub fn leaf(tab: BrowserTab, tree: Int) -> Text {
+  tab.texts(css("#leaf-{tree} :is(h3, p, button)")).join(", ")
+}
+
+// Everything that the browser has stored.
+pub fn storage_of(tab: BrowserTab) -> List<(Text, Text?)> {
+  tab.stored_keys(:local).map(key => (key, tab.stored(:local, key)))
+}

@@ -24,8 +24,9 @@ h1 { max-width: 7.6em; margin-bottom: 6px; font-size: 1.45rem; line-height: 1.05
 p { margin: 0; color: var(--ink); font-size: 0.85rem; line-height: 1.35 }
 
 #replay {
-  margin-inline-start: 0.5em;
-  padding: 1px 0.5em;
+  display: inline-block;
+  margin-inline-start: 0.2em;
+  padding: 0 0.5em;
   border-radius: 1em;
   background: #c8372d;
   color: var(--paper);

@@ -2,6 +2,7 @@
 import icons { Icon }
 import page { Rect }
 
+import ./album
 import ./game
 import ./paint/camera { Camera }
 import ./replay
@@ -31,6 +32,7 @@ pub view Masthead(on.help) {
       <p>
         <strong id="throws">{stage.round.throws.with_noun("throw", "throws")}</strong>
         if replay.is_on {
+          " "
           <strong id="replay">"Replay"</strong>
         } else if game.best is some(best) {
           <span id="best">" · best {best}"</span>
@@ -76,6 +78,9 @@ view RoundTools(number: TreeNumber) {
   </a>
   <button class="icon" aria-label="Start over" title="Start over" on.click={game.restart()}>
     <Icon name={icons.rotate_ccw}/>
+  </button>
+  <button class="icon" aria-label="Album" title="Album" on.click={album.open()}>
+    <Icon name={icons.book_image}/>
   </button>
 }
 

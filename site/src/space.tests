@@ -10,6 +10,7 @@ const right_shoe_thrown = "in the tree, in flight, in hand, in hand, in hand"
 
 fn is_muted(tab: BrowserTab) -> Bool { tab.attribute("Mute", "aria-pressed") == "true" }
 fn has_help(tab: BrowserTab) -> Bool { tab.is_visible("Back to the tree") }
+fn has_album(tab: BrowserTab) -> Bool { tab.is_visible("Close the album") }
 
 fn lose_and_wait_for_portrait(tab: BrowserTab) {
   lose_first_tree(tab)
@@ -100,8 +101,15 @@ test "Space presses Try again in the portrait, but doesn't reopen one that a cli
 
 // Every button outside a dialog, during a round. The test below sees that none is missing.
 const buttons: List<Text> = [
-  "[title='Start over']", "[title='Mute']", "[title='How to play']", "#left_shoe", "#right_shoe",
-  "#ball", "#rake", "#lunchbox",
+  "[title='Start over']",
+  "[title='Album']",
+  "[title='Mute']",
+  "[title='How to play']",
+  "#left_shoe",
+  "#right_shoe",
+  "#ball",
+  "#rake",
+  "#lunchbox",
 ]
 
 // The last two don't press the button, but they do give it the focus.
@@ -133,10 +141,11 @@ test "however a pointer comes to any button, the next Space throws and does noth
     tab.press_in("Start over", "enter")
     tab.press("up")
     point(tab, button, way)
-    if has_help(tab) { tab.press("escape") }
+    if has_help(tab) or has_album(tab) { tab.press("escape") }
     was_muted = is_muted(tab)
     tab.press("space")
     expect throws(tab) == "1 throw" and is_muted(tab) == was_muted and not has_help(tab)
+    expect not has_album(tab)
   }
 }
 
@@ -232,7 +241,8 @@ test "Space and Enter press each button that Tab reaches, even the one that was 
     expect (remark(tab) == opening) == (button == "[title='Start over']")
     expect (is_muted(tab) != was_muted) == (button == "[title='Mute']")
     expect has_help(tab) == (button == "[title='How to play']")
-    if has_help(tab) { tab.press("escape") }
+    expect has_album(tab) == (button == "[title='Album']")
+    if has_help(tab) or has_album(tab) { tab.press("escape") }
     if button is "#right_shoe" | "#ball" | "#rake" | "#lunchbox" {
       expect tab.attribute(css(button), "aria-pressed") == "true"
     }
@@ -279,6 +289,7 @@ test "a held Space that has thrown presses no button that the focus then comes t
     tab.key_repeat("space")
     tab.key_up("space")
     expect throws(tab) == "1 throw" and (chosen(tab), is_muted(tab), has_help(tab)) == before
+    expect not has_album(tab)
   }
 }
 

@@ -1,9 +1,11 @@
-import ./recording { quick_win, recording_of }
+import ./recording { quick_win, recording_of, the_loss }
 
-// Links that people hold depend on this.
+// Links that people hold depend on these.
 pub const quick_win_code = "AEAZCBBQGUAHID6YABDFWUJY"
+pub const loss_code = "AEA6KGRQOQWNAAGQAV2CZUAA2ACXIJWQADIAK5AX2AAJULCQ7A"
 
-test "the quick win has the code that it has always had" {
+test "the quick win and the loss have the codes that they have always had" {
+  expect code_of(recording_of(the_loss())) == loss_code
   expect code_of(recording_of(quick_win())) == quick_win_code
   expect read_code(quick_win_code) == recording_of(quick_win())
 }
