@@ -6,10 +6,9 @@ import widgets/dialog
 
 import ./game
 import ./kept
-import ./replay
+import ./replay { Subject }
 import ./rules/codes { code_of }
 import ./rules/pages { page_of }
-import ./rules/recording { Recording }
 import ./rules/species { TreeNumber, last_tree, species_of }
 import ./thumbnail { Thumbnail }
 
@@ -20,7 +19,7 @@ pub var is_open = false
 var bookmark: TreeNumber = 1
 
 // The id of what has the focus when it appears.
-var entrance = ""
+var entrance: HtmlName = "album-title"
 
 pub fn open() {
   @is_open = true
@@ -38,12 +37,6 @@ fn play(tree: TreeNumber) {
   } else if game.outcome is not none {
     game.restart()
   }
-}
-
-fn watch(tree: TreeNumber, recording: Recording, button: Str) {
-  @bookmark = tree
-  @entrance = button
-  replay.watch(recording)
 }
 
 pub view Album() {
@@ -150,16 +143,26 @@ view Leaf(tree: TreeNumber) {
       <button id="play-{tree}" class="play" aria-label="Play tree {tree}" on.click={play(tree)}>
         "Play"
       </button>
-      if @win is some(recording) { <Watch tree={tree} recording={recording} kind="win"/> }
-      if @loss is some(recording) { <Watch tree={tree} recording={recording} kind="loss"/> }
+      if @win is some(recording) {
+        <Offer id="win-{tree}" label="Watch win" subject={:played(recording)}/>
+      }
+      if @loss is some(recording) {
+        <Offer id="loss-{tree}" label="Watch loss" subject={:played(recording)}/>
+      }
+      if @has_lost {
+        <Offer id="show-{tree}" label="Show me" subject={:known_win(tree)}/>
+      }
     </div>
   </li>
 }
 
-view Watch(tree: TreeNumber, recording: Recording, kind: Literal) {
-  live id: HtmlName = "watch-{kind}-{tree}"
+// A button that begins a replay, and has the focus again when that ends.
+view Offer(id: HtmlName, label: Str, subject: Subject) {
+  fn watch() {
+    @bookmark = subject.tree()
+    @entrance = id
+    replay.watch(subject)
+  }
 
-  <button id={@id} aria-label="Watch {kind} on tree {tree}" on.click={watch(tree, recording, @id)}>
-    "Watch {kind}"
-  </button>
+  <button id={id} aria-label="{label} on tree {subject.tree()}" on.click={watch()}>{label}</button>
 }

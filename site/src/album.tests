@@ -86,7 +86,7 @@ test "a loss replays to the saved portrait on a phone, and stays the small one a
   tab.press("escape")
   tab.click("Album")
   expect cleared(tab) == "0 of 999 cleared"
-  expect leaf(tab, 1) == "No. 1, decorated, The Apple Tree, Play, Watch loss"
+  expect leaf(tab, 1) == "No. 1, decorated, The Apple Tree, Play, Watch loss, Show me"
 
   tab.resize(360, 640, pixel_ratio: 2.0)
   tab.set_frame_rate(17)
@@ -109,7 +109,7 @@ test "a loss replays to the saved portrait on a phone, and stays the small one a
   wait(200ms)
   win_first_tree_in(tab, 1)
   tab.click("Album")
-  expect leaf(tab, 1) == "No. 1, best 1, The Apple Tree, Play, Watch win, Watch loss"
+  expect leaf(tab, 1) == "No. 1, best 1, The Apple Tree, Play, Watch win, Watch loss, Show me"
   expect thumbnail(tab, 1) == ("The Apple Tree, Fully Decorated", true)
 
   // The portrait waits for the album.
@@ -207,4 +207,49 @@ test "the album fits a phone, held either way" {
       expect box.y >= 0.0 and box.y + box.height <= F64(height)
     }
   }
+}
+
+test "Show me comes once I've lost there, replays a win, and doesn't count as mine" {
+  set_time_limit(4m)
+  tab = open_game("/?tree=6")
+  tab.click("Album")
+  expect leaf(tab, 6) == "No. 6, The Old Oak, Play"
+  tab.press("escape")
+  for lean in [38.0, 34.0, 30.0, 26.0] {
+    throw(tab, lean, 87.0)
+    wait(3s)
+  }
+
+  wait_for_portrait(tab)
+  before = storage_of(tab)
+  from_album = each(false, true)
+  if from_album {
+    tab.press("escape")
+    tab.click("Album")
+    tab.click("Show me on tree 6")
+  } else {
+    tab.click("Show me")
+  }
+
+  expect is_replaying(tab) and tab.texts(css("#tree")) == ["No. 6, The Old Oak"]
+  wait_for_portrait(tab)
+  expect portrait(tab) == "Everything Recovered. Child with both shoes on. Tree no. 6, in 3 throws."
+  expect not tab.is_visible("Show me")
+  tab.click("Close")
+  if not from_album {
+    expect portrait(tab)?.starts_with("The Old Oak, Fully Decorated.") == true
+    tab.press("escape")
+    tab.click("Album")
+  }
+
+  expect cleared(tab) == "0 of 999 cleared" and tab.count(css("#best")) == 0
+  expect leaf(tab, 6) == "No. 6, decorated, The Old Oak, Play, Watch loss, Show me"
+  expect leaf(tab, 5) == "No. 5, The Apple Tree, Play" and storage_of(tab) == before
+}
+
+test "a loss that was too long to keep still decorates its tree, and earns Show me" {
+  tab = open_game()
+  tab.store(:local, "losses", `{"trees":[3]}`)
+  tab.click("Album")
+  expect leaf(tab, 3) == "No. 3, decorated, The Golden Maple, Play, Show me"
 }

@@ -4,6 +4,7 @@ import icons { Icon }
 import widgets/dialog
 
 import ./game
+import ./kept
 import ./paint/pen { Pen }
 import ./paint/portrait { paint_portrait, portrait_size }
 import ./replay
@@ -20,7 +21,7 @@ pub view Ending(outcome: Outcome) {
     outcome={outcome}
     recording={game.recording}
     was_refused={game.was_refused}
-    on.watch={if game.recording is some(recording) { replay.watch(recording) }}
+    on.watch={if game.recording is some(recording) { replay.watch(:played(recording)) }}
     on.close={game.show_portrait(false)}
   >
     <button class.primary={not @has_won} autofocus={not @has_won} on.click={game.restart()}>
@@ -57,7 +58,8 @@ view Portrait(
   on.close,
   was_refused: Bool = false,
 ) {
-  live title = portrait_title(stage.round.number, outcome)
+  live tree = stage.round.number
+  live title = portrait_title(@tree, outcome)
   live label = portrait_label(stage.round)
 
   <dialog.Dialog class="ending" aria-label={@title} on.close={on.close()}>
@@ -77,6 +79,11 @@ view Portrait(
       <button on.click={save_portrait()}><Icon name={icons.download}/>"Save"</button>
       if recording is not none {
         <button on.click={on.watch()}><Icon name={icons.film}/>"Watch"</button>
+      }
+      if outcome == :decorated and kept.has_lost_on(@tree) {
+        <button on.click={replay.watch(:known_win(@tree))}>
+          <Icon name={icons.lightbulb}/>"Show me"
+        </button>
       }
       children()
     </footer>

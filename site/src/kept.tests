@@ -85,10 +85,12 @@ test "the latest loss is kept, and a refusal is reported and loses nothing" {
   tab.set_storage_full(true)
   tab.click("Start over")
   wait(300ms)
-  if each(false, true) { lose_first_tree(tab) } else { win_first_tree(tab) }
+  is_lost = each(false, true)
+  if is_lost { lose_first_tree(tab) } else { win_first_tree(tab) }
   wait_for_portrait(tab)
   expect notes(tab) == ["The browser refused to store this round, so it isn’t in the album."]
   expect rounds_stored(tab) == before and tab.is_visible("Watch")
+  expect tab.is_visible("Show me") == is_lost
 }
 
 test "a win after 21 minutes sets the record, but can't be kept or watched" {

@@ -7,6 +7,7 @@ import ./rules/physics { step_seconds }
 import ./rules/recording { Playback, Recording }
 import ./rules/reel { Reel, rehearse }
 import ./rules/species { TreeNumber }
+import ./rules/wins { known_win }
 import ./show { Show, curtain_call }
 import ./sounds
 
@@ -23,13 +24,30 @@ pub live is_on = @playback is not none
 pub live outcome = @playback?.round.outcome()
 pub live recording = @reel?.recording
 
-pub action watch(recording: Recording) {
+// A round that somebody played, or the win that Show me has for a tree.
+pub type Subject = played(Recording) | known_win(TreeNumber)
+
+pub fn Subject.tree(self) -> TreeNumber {
+  match self {
+    :played(recording) => recording.tree
+    :known_win(tree) => tree
+  }
+}
+
+fn Subject.reel(self) -> Reel? {
+  match self {
+    :played(recording) => rehearse(recording)
+    :known_win(tree) => rehearse(try known_win(tree))
+  }
+}
+
+pub action watch(subject: Subject) {
   restart if running
 
   sounds.wake()
   @reel = none
-  begin(recording.tree, commentary.rehearsing)
-  @reel = await worker.run(() => rehearse(recording)) else none
+  begin(subject.tree(), commentary.rehearsing)
+  @reel = await worker.run(() => subject.reel()) else none
   @show.remark = if @reel is none { commentary.unplayable } else { commentary.replay_opening }
 }
 
