@@ -4,11 +4,15 @@ import ./ending { Ending, ReplayEnding }
 import ./game
 import ./help { Help }
 import ./keys
+import ./links
 import ./masthead { Masthead }
 import ./replay
+import ./sounds
 import ./stage
 import ./tray { Tray }
 import ./yard { Yard }
+
+with links.Copier = links.BrowserCopier {}
 
 view Page() {
   var is_helping = false
@@ -18,7 +22,12 @@ view Page() {
     class="light"
     on.mount={keys.ignore_held_space()}
     on.keydown={if event.key == "?" { @is_helping = true } else { keys.press(event) }}
-    on.mousedown={keys.note_click(event)}
+    on.mousedown={
+      keys.note_click(event)
+
+      // A link's replay begins with no click, so it has no sound until there's one.
+      if replay.is_on { sounds.wake() }
+    }
   >
     <Masthead on.help={@is_helping = true}/>
     <Yard/>

@@ -5,6 +5,7 @@ import widgets/dialog
 
 import ./game
 import ./kept
+import ./links { Copier, link_to }
 import ./paint/pen { Pen }
 import ./paint/portrait { paint_portrait, portrait_size }
 import ./replay
@@ -61,6 +62,17 @@ view Portrait(
   live tree = stage.round.number
   live title = portrait_title(@tree, outcome)
   live label = portrait_label(stage.round)
+  var notice = ""
+  var uncopied: Text? = none
+
+  action copy_link() {
+    skip if running
+
+    link = link_to(recording else return)
+    is_copied = await Copier.write(link) is :copied
+    @notice = if is_copied { "Link copied." } else { "The browser wouldn’t copy it. Here it is:" }
+    @uncopied = if is_copied { none } else { link }
+  }
 
   <dialog.Dialog class="ending" aria-label={@title} on.close={on.close()}>
     <canvas
@@ -71,21 +83,28 @@ view Portrait(
       aria-label="{@title}. {@label}"
       on.mount={paint(element, @title, @label)}
     ></canvas>
-    if recording is none { <p class="note">"This round was too long to keep."</p> }
-    if was_refused {
-      <p class="note">"The browser refused to store this round, so it isn’t in the album."</p>
-    }
     <footer>
-      <button on.click={save_portrait()}><Icon name={icons.download}/>"Save"</button>
-      if recording is not none {
-        <button on.click={on.watch()}><Icon name={icons.film}/>"Watch"</button>
+      if recording is none { <p>"This round was too long to keep."</p> }
+      if was_refused {
+        <p>"The browser refused to store this round, so it isn’t in the album."</p>
       }
-      if outcome == :decorated and kept.has_lost_on(@tree) {
-        <button on.click={replay.watch(:known_win(@tree))}>
-          <Icon name={icons.lightbulb}/>"Show me"
-        </button>
+      <div class="buttons">
+        <button on.click={save_portrait()}><Icon name={icons.download}/>"Save"</button>
+        if recording is not none {
+          <button on.click={on.watch()}><Icon name={icons.film}/>"Watch"</button>
+          <button on.click={copy_link()}><Icon name={icons.link}/>"Copy link"</button>
+        }
+        if outcome == :decorated and kept.has_lost_on(@tree) {
+          <button on.click={replay.watch(:known_win(@tree))}>
+            <Icon name={icons.lightbulb}/>"Show me"
+          </button>
+        }
+        children()
+      </div>
+      <p role="status">{@notice}</p>
+      if @uncopied is some(link) {
+        <input aria-label="Link" readonly autofocus value={link} on.focus={select_link()}/>
       }
-      children()
     </footer>
   </dialog.Dialog>
 }
@@ -93,6 +112,8 @@ view Portrait(
 fn paint(canvas: HTMLCanvasElement, title: Str, label: Str) {
   paint_portrait(Pen { context: canvas.get_context("2d") else return }, stage.round, title, label)
 }
+
+fn select_link() { document.element("input[readonly]").select() }
 
 fn save_portrait() {
   canvas = document.element("canvas#portrait")

@@ -8,7 +8,7 @@ import ./replay
 import ./rules/events { Event }
 import ./rules/physics { step_seconds }
 import ./rules/recording { Move, Recorder, Recording }
-import ./rules/species { tree_named }
+import ./rules/species { TreeNumber, tree_named }
 import ./show { Show, curtain_call }
 import ./sounds
 
@@ -88,8 +88,10 @@ task follow_address {
 
 pub fn show_portrait(is_showing: Bool) { @is_showing_portrait = is_showing }
 
-pub fn restart() {
-  @mine = Recorder(@wanted_tree)
+pub fn restart() { start_on(@wanted_tree) }
+
+pub fn start_on(number: TreeNumber) {
+  @mine = Recorder(number)
   @show = Show { remark: commentary.opening, seconds: @show.seconds }
   @recording = none
   @is_showing_portrait = false

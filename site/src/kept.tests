@@ -14,7 +14,7 @@ pub fn rounds_stored(tab: BrowserTab) -> List<(Text, Text?)> {
 }
 
 fn best(tab: BrowserTab) -> List<Text> { tab.texts(css("#best")) }
-fn notes(tab: BrowserTab) -> List<Text> { tab.texts(css(".ending .note")) }
+fn notes(tab: BrowserTab) -> List<Text> { tab.texts(css(".ending p:not(:empty)")) }
 
 test "the win with the fewest throws is kept, and the older of two that tie" {
   set_time_limit(5m)
@@ -100,6 +100,6 @@ test "a win after 21 minutes sets the record, but can't be kept or watched" {
   win_first_tree(tab)
   wait_for_portrait(tab)
   expect best(tab) == ["· best 1"] and notes(tab) == ["This round was too long to keep."]
-  expect tab.texts(css(".ending footer > *")) == ["Save", "Try again", "Next tree"]
+  expect tab.texts(css(".ending .buttons > *")) == ["Save", "Try again", "Next tree"]
   expect rounds_stored(tab) == []
 }

@@ -21,6 +21,7 @@ var reel: Reel? = none
 var spare_seconds = 0.0
 
 pub live is_on = @playback is not none
+pub live is_unplayable = @is_on and not load.running and @reel is none
 pub live outcome = @playback?.round.outcome()
 pub live recording = @reel?.recording
 
@@ -41,10 +42,15 @@ fn Subject.reel(self) -> Reel? {
   }
 }
 
-pub action watch(subject: Subject) {
+// Call this from a click, so that there can be sound.
+pub fn watch(subject: Subject) {
+  sounds.wake()
+  load(subject)
+}
+
+pub action load(subject: Subject) {
   restart if running
 
-  sounds.wake()
   @reel = none
   begin(subject.tree(), commentary.rehearsing)
   @reel = await worker.run(() => subject.reel()) else none
@@ -52,6 +58,7 @@ pub action watch(subject: Subject) {
 }
 
 pub fn watch_again() {
+  sounds.wake()
   if @recording is some(recording) { begin(recording.tree, commentary.replay_opening) }
 }
 
@@ -63,10 +70,13 @@ fn begin(tree: TreeNumber, remark: Str) {
   Window.focus("yard")
 }
 
-pub fn toggle_pause() { @is_paused = not @is_paused }
+pub fn toggle_pause() {
+  sounds.wake()
+  @is_paused = not @is_paused
+}
 
 pub fn stop() {
-  watch.stop()
+  load.stop()
   @playback = none
   @reel = none
   @is_showing_portrait = false
