@@ -23,6 +23,21 @@ pub view Help(on.close) {
     </ul>
     <p>"Heavy things hit harder. The ball is feeble, but it has nothing to hang by."</p>
     <shortcuts.Sheet commands={keys.commands()} class="keys"/>
+    <h3>"The album and replays"</h3>
+    <ul>
+      <li>
+        <strong>"The album"</strong>
+        " keeps your best win and latest loss on each tree, unless they took over 20 minutes. Your round waits while it’s open."
+      </li>
+      <li>
+        <strong>"Watch"</strong>
+        " a round again, from its portrait or the album. Pause or Space pauses it, and Stop or Escape ends it."
+      </li>
+      <li><strong>"Show me"</strong> " replays a win on any tree where you’ve lost."</li>
+      <li>
+        <strong>"Copy link"</strong> ", under a portrait, gives an address that plays it for anyone."
+      </li>
+    </ul>
     <footer><button class="primary" on.click={on.close()}>"Back to the tree"</button></footer>
   </dialog.Dialog>
 }

@@ -1,6 +1,7 @@
 import test_tabs { becomes_true, css, wait }
 
 import ./looking { chosen, is_kid_at, lose_first_tree, open_game, places, pull, remark, throws }
+import ./rules/codes { quick_win_code }
 
 with test_tabs
 
@@ -95,6 +96,16 @@ test "D and A walk, and the shoe in the tree can't be picked" {
   }
 
   expect is_kid_at(tab, -230.0) and chosen(tab) == ["Right shoe"]
+}
+
+test "the help explains the album, and lists a replay's keys while there is one" {
+  tab = open_game("/#replay={quick_win_code}")
+  tab.press("?")
+  for words in ["The album", "Watch", "Show me", "Copy link"] {
+    expect tab.texts(css(".help strong")).has(words)
+  }
+
+  expect tab.texts(css(".keys dt")) == ["Pause", "Stop"]
 }
 
 test "keys don't reach the game through the help" {
