@@ -246,10 +246,3 @@ test "Show me comes once I've lost there, replays a win, and doesn't count as mi
   expect leaf(tab, 6) == "No. 6, decorated, The Old Oak, Play, Watch loss, Show me"
   expect leaf(tab, 5) == "No. 5, The Apple Tree, Play" and storage_of(tab) == before
 }
-
-test "a loss that was too long to keep still decorates its tree, and earns Show me" {
-  tab = open_game()
-  tab.store(:local, "losses", `{"trees":[3]}`)
-  tab.click("Album")
-  expect leaf(tab, 3) == "No. 3, decorated, The Golden Maple, Play, Show me"
-}

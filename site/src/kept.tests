@@ -1,9 +1,9 @@
 import test_tabs { BrowserTab, css, wait }
 
 import ./looking {
-  lose_first_tree, open_game, stand_for, wait_for_portrait, win_first_tree, win_first_tree_in,
+  leaf, lose_first_tree, open_game, stand_for, wait_for_portrait, win_first_tree, win_first_tree_in,
 }
-import ./rules/codes { quick_win_code }
+import ./rules/codes { loss_code, quick_win_code }
 
 with test_tabs
 
@@ -102,4 +102,23 @@ test "a win after 21 minutes sets the record, but can't be kept or watched" {
   expect best(tab) == ["· best 1"] and notes(tab) == ["This round was too long to keep."]
   expect tab.texts(css(".ending .buttons > *")) == ["Save", "Try again", "Next tree"]
   expect rounds_stored(tab) == []
+}
+
+test "a loss that's too long to keep still decorates its tree, and leaves the kept one alone" {
+  set_time_limit(15m)
+  tab = open_game()
+  tab.store(:local, "album/1/loss", loss_code)
+
+  // After this long the breeze is as it was at the start.
+  stand_for(tab, 20m + 56_600ms)
+  lose_first_tree(tab)
+  wait_for_portrait(tab)
+  expect notes(tab) == ["This round was too long to keep."]
+  expect tab.texts(css(".ending .buttons > *")) == ["Save", "Show me", "Try again", "Next tree"]
+  expect tab.stored(:local, "album/1/loss") == loss_code
+
+  tab.store(:local, "album/1/loss", none)
+  tab.reload()
+  tab.click("Album")
+  expect leaf(tab, 1) == "No. 1, decorated, The Apple Tree, Play, Show me"
 }
