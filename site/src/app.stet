@@ -3,6 +3,7 @@ import ./commentary { aim_phrase }
 import ./ending { Ending, ReplayEnding }
 import ./game
 import ./help { Help }
+import ./kept
 import ./keys
 import ./links
 import ./masthead { Masthead }
@@ -11,6 +12,10 @@ import ./sounds
 import ./stage
 import ./tray { Tray }
 import ./yard { Yard }
+
+// Nothing is stored but Mute and a round of mine that has just ended, so watching stores nothing.
+claim never uses Storage.set except [kept.keep, sounds.toggle]
+claim never uses kept.keep except [game.finish]
 
 with links.Copier = links.BrowserCopier {}
 

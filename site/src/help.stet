@@ -35,7 +35,8 @@ pub view Help(on.close) {
       </li>
       <li><strong>"Show me"</strong> " replays a win on any tree where you’ve lost."</li>
       <li>
-        <strong>"Copy link"</strong> ", under a portrait, gives an address that plays it for anyone."
+        <strong>"Copy link"</strong>
+        ", under a portrait, gives an address that plays it for anyone."
       </li>
     </ul>
     <footer><button class="primary" on.click={on.close()}>"Back to the tree"</button></footer>

@@ -36,6 +36,18 @@ fn win_key(tree: TreeNumber, throws: Int) -> Text { "{win_prefix(tree)}{throws}"
 fn win_prefix(tree: TreeNumber) -> Text { "{tree_prefix(tree)}win/" }
 
 fn keep_win(tree: TreeNumber, throws: Int, code: Str) -> Bool {
+  // A win is stored only if it beats every one that's there.
+  claim before store_win(place, count, _) {
+    any wins_kept(asked) returned counts {
+      asked == place and every other in counts { count < other }
+    }
+  }
+
+  // A win is removed only once a better one has been stored for that tree.
+  claim before forget_win(place, count) {
+    store_win(place, throws, code) returned true and throws < count
+  }
+
   rivals = wins_kept(tree)
   if rivals.any(rival => rival <= throws) { return true }
   if not store_win(tree, throws, code) { return false }

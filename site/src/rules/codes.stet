@@ -50,6 +50,15 @@ fn put_move(edit bytes: List<u8>, move: Move) {
 // Anyone can write a code. This sees that its moves are ones that a player could make, and it's for
 // `rehearse` to see that they finish a round.
 pub fn read_code(code: Str) -> Recording? {
+  claim terminates
+  claim never panics except [codec.base32_with]
+  claim if result is some(recording) { 0 < recording.steps <= 288_000 }
+  claim if result is some(recording) {
+    every cue in recording.cues {
+      if cue.move is :walk_to(x) { x.is_finite() }
+    }
+  }
+
   whole = try codec.from_base32_exact(code, spelling)
   if whole.size < checksum_size { return none }
   bytes = whole[..whole.size - checksum_size]

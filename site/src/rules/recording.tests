@@ -71,7 +71,8 @@ test "a playback has the same events as the round, and leaves it just the same" 
 
   recorder.step(edit happened)
   var playback = Playback(tree), shown = List<Event>()
-  for _ in 0..recorder.round.steps { playback.step(recorder.cues, edit shown) }
+  so_far = Recording { tree, cues: recorder.cues, steps: recorder.round.steps }
+  for _ in 0..so_far.steps { playback.step(so_far, edit shown) }
   expect playback.round == recorder.round and shown == happened
 }
 
@@ -89,7 +90,10 @@ test "a throw that she couldn't make isn't the latest aim" {
   made = Cue { step: 0, move: :throw(Aim { lean: 1, power: 50 }) }
   refused = Cue { step: 0, move: :throw(Aim { lean: 2, power: 50 }) }
   var playback = Playback(1), events = List<Event>()
-  playback.step([made, made, made, made, refused], edit events)
+  playback.step(
+    Recording { tree: 1, cues: [made, made, made, made, refused], steps: 1 },
+    edit events,
+  )
   expect playback.round.throws == 4 and playback.aim == Aim { lean: 1, power: 50 }
 }
 

@@ -31,7 +31,7 @@ fn showing(tree: TreeNumber, step: fn(edit Playback, edit List<Event>)) -> Showi
 fn waits_shown(recorder: Recorder) -> List<F64> {
   recording = recording_of(recorder)
   reel = rehearse(recording) else panic("a round that was played should rehearse")
-  whole = showing(recording.tree, (edit it, edit events) => it.step(recording.cues, edit events))
+  whole = showing(recording.tree, (edit it, edit events) => it.step(recording, edit events))
   cut = showing(recording.tree, (edit it, edit events) => reel.show_next(edit it, edit events))
   expect cut.ending == recorder.round and reel.ending == recorder.round
   expect cut.events == whole.events and cut.busy_steps == whole.busy_steps
