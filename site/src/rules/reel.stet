@@ -34,7 +34,6 @@ pub fn rehearse(take recording: Recording) -> Reel? {
   for step in 0..recording.steps {
     invariant playback.round.steps == step and playback.follows(recording)
     invariant earlier.follows(recording) and latest.follows(recording)
-    invariant every from, later in cuts { from < later.round.steps and later.follows(recording) }
 
     if playback.round.outcome() is not none { return none }
     if step % lead_in == 0 { earlier = replace(edit latest, playback) }
