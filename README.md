@@ -22,9 +22,9 @@ been tried in Chromium.
 | Pick or fetch something | Tap it in the tray, or on the ground | 1 to 5 |
 
 Space and Enter press a button that you've reached by Tab. After you click or tap a button, Space is
-still the game's: it shows the keys' aim, or throws if that's showing. That also holds once the help
-or the portrait that the click opened has closed. While either is open, Space never throws. One press
-does one thing, however long it's held.
+still the game's: it shows the keys' aim, or throws if that's showing, and in a replay it pauses. That
+also holds once the help, the portrait or the album that the click opened has closed. While one of
+those is open, Space never throws or pauses. One press does one thing, however long it's held.
 
 Hit what's stuck, or shake its branch, until its bar in the tray runs out. Heavy things hit harder.
 Twigs give way and boughs don't, so walk until you can see a gap. You can carry everything at once,
@@ -38,8 +38,9 @@ each other, and they nudge each other aside. If two still have no room once the 
 one that came last falls. That's checked on every step from then on, so the breeze may drop one late.
 
 There are 999 trees, in four seasons. A number always grows the same tree, so `?tree=12` is a link to
-share. The browser keeps your fewest throws for each, and whether you muted the sound. A round in
-progress isn't saved: a reload, Start over or a tree's arrow ends it without asking.
+share. The browser keeps your fewest throws for each, the album, and whether you muted the sound. A
+round in progress isn't saved: a reload, Start over, a tree's arrow or Play on another tree ends it
+without asking.
 
 ## The album and replays
 
@@ -57,7 +58,11 @@ refuses to store a round, its portrait says so, and you can still watch it or co
 angle and power, and a wait with her standing and nothing in the air is cut to about two seconds.
 Pause or Space pauses and resumes, and Stop or Escape ends it. Mute and the help work, and nothing else
 does. It ends with its portrait, and closing that takes you back to where you began. Your own round is
-paused for as long as the album or a replay is open. Going Back to another tree closes both.
+paused for as long as the album or a replay is open. The browser's Back and Forward close both.
+
+Only a round's moves are kept, so it's played through out of sight before a replay or a small portrait
+appears. That's usually a moment, and about four seconds on a desktop for a round of 20 minutes. The
+page isn't held up meanwhile.
 
 **Show me** replays a win on a tree where you've lost. It's in that tree's place in the album, and in
 any losing portrait of it. Watching never counts as winning or losing.
@@ -113,6 +118,21 @@ the result, is only tested.
   overflows 64 bits. Growing a tree isn't covered, but the tests grow all 999.
 - **Each throw adds one to the count,** and nothing else changes it. **A win never makes a record
   worse,** or changes another tree's (records.stet).
+- **A replay is the round that was played.** A finished round and its recording's ending have the same
+  count and outcome, with every branch, every thing and the kid in the same spot (recording.stet). Each
+  step that a replay shows, even after a cut, is the round that its moves so far give (reel.stet). So
+  all the rules above hold in any replay, whoever wrote its link. That a real round's recording is
+  always accepted and shown to its end, that its code reads back the same, and that the frame rate,
+  the window and pausing make no difference, is only tested.
+- **A round has a recording just if it's over and took at most 20 minutes,** and nothing is replayed
+  unless it's a finished round within that limit.
+- **No link hangs or panics the code that reads it,** leaving out one function of Stet's base32
+  library, and none can send her to NaN (codes.stet). No step of a replay hangs or panics either.
+- **A win is stored only if it beats every readable win that was found for its tree,** and one is
+  removed only after a better one has been stored (kept.stet). Finding them is only tested, as is
+  that each count of throws has its own key, which is what makes two tabs safe.
+- **Watching stores nothing.** The compiler checks that only Mute and the end of your own round write
+  to the browser's storage (app.stet). That your paused round is left as it was is only tested.
 
 These are only tested.
 
@@ -134,25 +154,38 @@ These are only tested.
 - A flight stays in the yard and ends, so nothing stays up by lying on a branch while "in flight".
   Whatever has fallen is fetched within three seconds, and can be thrown again.
 - Each of the 999 trees fits the yard, starts with the shoe in it, and can be cleared. The tests
-  replay a win for every one. Those wins were found by a search and are timed to the step, so they
+  replay Show me's win for every one. Those wins were found by a search and are timed to the step, so they
   don't show that a tree is easy. A simulated player wins some of the first twelve and loses some.
-- One press of Space never both presses a button and throws. It never presses a button just because
-  that was clicked last, and every button can be reached and pressed with the keys alone.
+- One press of Space never both presses a button and throws or pauses. It never presses a button just
+  because that was clicked last, and every button can be reached and pressed with the keys alone.
+- A replay's cuts take out waiting and nothing else, and its portrait is the original, pixel for pixel.
+- The album: what's kept and shown, ties, other tabs, rounds that are too long and refused storage.
+  Links that are cut short, damaged or forged, and a refusal to copy one.
 - The page: drags, taps and keys, interrupted gestures, the tray, the narrator, records, the saved
   picture, the layout on a phone, and a few pixels of the drawing.
 
-The tests run the code that makes the sounds, but nobody has listened to them.
+The tests run the code that makes the sounds, but nobody has listened to them. That the page never
+freezes was only measured by hand, with a full album, twelve rounds of 20 minutes on one page, and a
+link of 2 MB. That link held it up longest, for a third of a second.
 
 ## The code
 
 - site/src/rules has the game, with no vars or views. Start at round.stet. growth.stet and tree.stet
   make the tree and move it, flight.stet and hold.stet move things through it, support.stet says what
-  may stay up, and crowding.stet keeps stuck things apart.
+  may stay up, and crowding.stet keeps stuck things apart. recording.stet records a round and plays it
+  back, reel.stet checks a recording and cuts its waits, codes.stet writes it as text, and wins.stet
+  has Show me's wins.
 - site/src/paint draws a round. It has no pictures to load.
-- site/src has the page. game.stet holds the state, and controls.stet and keys.stet take the input.
+- site/src has the page. game.stet holds your round, replay.stet the one that you're watching, and
+  stage.stet says which is in the yard. controls.stet and keys.stet take the input. kept.stet stores
+  what album.stet shows, and links.stet makes and follows links.
 
-The page uses Stet's look, icons, dialog and shortcuts. None of its other parts has a job here.
+The page uses Stet's look, icons, dialog and shortcuts. It leaves extra/data_table, since the album is
+a page of pictures with nothing to sort or filter. It leaves toasts too, since what a portrait says
+about storing or copying has to stay beside its buttons. None of the other parts has a job here.
 
 The tests that win, lose or crowd a round use throws that were found by a search, in looking.tests,
-masthead.tests, space.tests, players.tests, crowding.tests, left_alone.tests and wins.txt. A change to
-the physics will need new ones, and wins.tests says how to find those for wins.txt.
+masthead.tests, space.tests, album.tests, players.tests, crowding.tests, left_alone.tests,
+recording.tests and wins.txt. A change to the physics will need new ones, and wins.tests says how to
+find those for wins.txt. It would also spoil every kept round and link, so raise the version in
+codes.stet.
