@@ -14,7 +14,7 @@ pub fn rounds_stored(tab: BrowserTab) -> List<(Text, Text?)> {
 }
 
 fn best(tab: BrowserTab) -> List<Text> { tab.texts(css("#best")) }
-fn notes(tab: BrowserTab) -> List<Text> { tab.texts(css(".ending p:not(:empty)")) }
+fn notes(tab: BrowserTab) -> List<Text> { tab.texts(css(".ending footer p:not(:empty)")) }
 
 test "the win with the fewest throws is kept, and the older of two that tie" {
   set_time_limit(5m)
@@ -91,6 +91,9 @@ test "the latest loss is kept, and a refusal is reported and loses nothing" {
   expect notes(tab) == ["The browser refused to store this round, so it isn’t in the album."]
   expect rounds_stored(tab) == before and tab.is_visible("Watch")
   expect tab.is_visible("Show me") == is_lost
+
+  // The record has a notice of its own.
+  expect tab.has_text(css("dialog"), "couldn't be saved on this device") == not is_lost
 }
 
 test "a win after 21 minutes sets the record, but can't be kept or watched" {

@@ -12,7 +12,7 @@ test "the quick win and the loss have the codes that they have always had" {
 
 type Gap = Int where 0 <= it <= 2000
 
-test "a code reads back as it was written, unless she's sent to no number" (
+test "a code reads back as it was written, unless it's too long or has no number" (
   tree: TreeNumber,
   moves: List<(Gap, Move)>,
   last: Gap,
@@ -25,7 +25,8 @@ test "a code reads back as it was written, unless she's sent to no number" (
 
   recording = Recording { tree, cues, steps: step + last + 1 }
   is_lost = cues.any(cue => cue.move is :walk_to(x) and not x.is_finite())
-  expect read_code(code_of(recording)) == if is_lost { none } else { recording }
+  is_too_long = recording.steps > 288_000
+  expect read_code(code_of(recording)) == if is_lost or is_too_long { none } else { recording }
 }
 
 test "a code that's cut short, added to or wrong in any one letter can't be read" {
