@@ -20,6 +20,7 @@ been tried in Chromium.
 | Call off a throw | Drag back to where you began | Escape |
 | Walk | Tap the lawn | A and D |
 | Pick or fetch something | Tap it in the tray, or on the ground | 1 to 5 |
+| Switch the breeze off or on | Breeze, in the help | B |
 
 Space and Enter press a button that you've reached by Tab. After you click or tap a button, Space is
 still the game's: it shows the keys' aim, or throws if that's showing, and in a replay it pauses. That
@@ -38,9 +39,29 @@ each other, and they nudge each other aside. If two still have no room once the 
 one that came last falls. That's checked on every step from then on, so the breeze may drop one late.
 
 There are 999 trees, in four seasons. A number always grows the same tree, so `?tree=12` is a link to
-share. The browser keeps your fewest throws for each, the album, and whether you muted the sound. A
-round in progress isn't saved: a reload, Start over, a tree's arrow or Play on another tree ends it
-without asking.
+share. The browser keeps your fewest throws for each, the album, and whether you muted the sound or
+turned off the breeze. A round in progress isn't saved: a reload, Start over, a tree's arrow or Play on
+another tree ends it without asking.
+
+## The breeze
+
+The breeze moves the branches, so the same throw doesn't always end the same way. Turn it off to work
+out a tree. The wind stops at once, even with something in the air, and the branches come to rest by
+themselves. The narrator says so, unless the round is over, and the sign says "still air" for as long
+as it's off. Clouds and fluttering leaves are only for show, and carry on. When it's back on, the
+breeze blows just as it would have at that moment of the round.
+
+Switching costs no throw, and calls off no aim, walk or fetch. A round in still air counts like any
+other, toward the same record. The switch holds for every tree and every open tab. If the browser won't
+store it, it still works until a reload.
+
+A switch jolts the branches a little, but you can't rock the shoe down with it. Once you've switched,
+a moving branch loosens nothing before your first throw, or when nothing has been in the air for ten
+seconds.
+
+A replay has the air that its round had, switch for switch, whatever yours is, and its sign and narrator
+follow that. Show me's wins all have the breeze. B does nothing during a replay, and the help's Breeze
+then switches your own round, which is waiting.
 
 ## The album and replays
 
