@@ -3,7 +3,7 @@
 part of round
 
 // All that can happen to a round.
-pub type Input = step | throw(Aim) | choose(Thing) | walk_to(F64)
+pub type Input = step | throw(Aim) | choose(Thing) | walk_to(F64) | set_breeze(Bool)
 
 fn Round.apply(edit self, input: Input) {
   var events = List<Event>()
@@ -12,6 +12,7 @@ fn Round.apply(edit self, input: Input) {
     :throw(aim) => @throw(aim, edit events)
     :choose(thing) => @choose(thing)
     :walk_to(x) => @walk_to(x)
+    :set_breeze(is_on) => @set_breeze(is_on)
   }
 }
 

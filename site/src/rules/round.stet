@@ -35,6 +35,7 @@ pub type Round {
   pub readonly chosen: Thing = :right_shoe,
   pub readonly throws: Int = 0,
   pub readonly steps: Int = 0,
+  pub readonly has_breeze: Bool = true,
 
   // How long it is since anything was in the air.
   calm_steps: Int = 0,
@@ -160,6 +161,8 @@ pub fn Round.walk_to(edit self, x: F64) {
   @choose_from_hand()
 }
 
+pub fn Round.set_breeze(edit self, is_on: Bool) { @has_breeze = is_on }
+
 fn Round.choose_from_hand(edit self) {
   if @item(@chosen).is_in_hand() or @kid.errand == :fetch(@chosen) { return }
   if @items.first_where(item => item.is_in_hand()) is some(item) { @chosen = item.body.thing }
@@ -241,7 +244,7 @@ pub fn Round.step(edit self, edit events: List<Event>) {
   @pick_up(edit events)
   @choose_from_hand()
 
-  wind = breeze(@seconds())
+  wind = if @has_breeze { breeze(@seconds()) } else { 0.0 }
   if @calm_steps >= steps_to_settle { steady_touching(edit @items) }
   prove has_one_to_a_fork(@items)
   move_all(edit @items, edit @tree, wind, edit events)
