@@ -60,8 +60,8 @@ pub fn Hold.take_knock(edit self, force: F64) { @wear(force / force_to_loosen) }
 
 fn Hold.wear(edit self, amount: F64) { @grip -= amount / @stubbornness }
 
-// Moves a body that's held on by one step.
-pub fn Hold.carry(edit self, edit body: Body, edit tree: Tree) {
+// Moves a body that's held on by one step. If `is_only_wind`, its branch's motion loosens nothing.
+pub fn Hold.carry(edit self, edit body: Body, edit tree: Tree, is_only_wind: Bool = false) {
   require tree.has(@perch.limb())
 
   claim never panics except [out_of_numbers]
@@ -69,7 +69,7 @@ pub fn Hold.carry(edit self, edit body: Body, edit tree: Tree) {
 
   spot = @spot()
   @steps = one_more(@steps)
-  shaking = tree.motion(spot).length() - harmless_speed
+  shaking = if is_only_wind { 0.0 } else { tree.motion(spot).length() - harmless_speed }
   if @steps > settling_steps and shaking > 0.0 { @wear(shaking * step_seconds / shaking_to_loosen) }
 
   body.fall()

@@ -67,7 +67,13 @@ pub spec fn Item.stays_as(self, before: Item) -> Bool {
 }
 
 // Moves it on by one step. `taken` has the perches that are in use.
-pub fn Item.move(edit self, edit tree: Tree, taken: [Perch], edit events: List<Event>) {
+pub fn Item.move(
+  edit self,
+  edit tree: Tree,
+  taken: [Perch],
+  edit events: List<Event>,
+  is_only_wind: Bool = false,
+) {
   proved require @is_perched_in(tree)
 
   claim never panics except [out_of_numbers]
@@ -78,7 +84,7 @@ pub fn Item.move(edit self, edit tree: Tree, taken: [Perch], edit events: List<E
 
   match edit @place {
     :in_hand => {}
-    :in_tree(hold) => hold.carry(edit @body, edit tree)
+    :in_tree(hold) => hold.carry(edit @body, edit tree, is_only_wind: is_only_wind)
     :on_ground => slide(edit @body, edit events)
     :in_flight(flight) => {
       flight.fly(edit @body, edit tree, edit events)

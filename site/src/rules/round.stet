@@ -23,6 +23,9 @@ const steps_to_settle = 2 * steps_per_second
 // Once everything is stuck, the tree has this many steps in which to shake something loose.
 const steps_to_give_up = 4 * steps_per_second
 
+// A throw's shaking has died away once nothing has been in the air for this many steps.
+const steps_to_rest = 10 * steps_per_second
+
 pub type Outcome = recovered | decorated
 
 pub type Round {
@@ -36,6 +39,7 @@ pub type Round {
   pub readonly throws: Int = 0,
   pub readonly steps: Int = 0,
   pub readonly has_breeze: Bool = true,
+  was_ever_still: Bool = false,
 
   // How long it is since anything was in the air.
   calm_steps: Int = 0,
@@ -161,7 +165,10 @@ pub fn Round.walk_to(edit self, x: F64) {
   @choose_from_hand()
 }
 
-pub fn Round.set_breeze(edit self, is_on: Bool) { @has_breeze = is_on }
+pub fn Round.set_breeze(edit self, is_on: Bool) {
+  @has_breeze = is_on
+  if not is_on { @was_ever_still = true }
+}
 
 fn Round.choose_from_hand(edit self) {
   if @item(@chosen).is_in_hand() or @kid.errand == :fetch(@chosen) { return }
@@ -247,7 +254,7 @@ pub fn Round.step(edit self, edit events: List<Event>) {
   wind = if @has_breeze { breeze(@seconds()) } else { 0.0 }
   if @calm_steps >= steps_to_settle { steady_touching(edit @items) }
   prove has_one_to_a_fork(@items)
-  move_all(edit @items, edit @tree, wind, edit events)
+  move_all(edit @items, edit @tree, wind, @is_rocked_by_wind_alone(), edit events)
   @calm_steps = one_more(@calm_steps)
   if @calm_steps >= steps_to_settle { drop_one_if_crowded(edit @items, @tree, edit events) }
   if @items.any(item => item.is_in_flight()) { @calm_steps = 0 }
@@ -258,7 +265,13 @@ pub fn Round.step(edit self, edit events: List<Event>) {
 
 fn breeze(seconds: F64) -> F64 { 100.0 * (seconds * 0.9).sin() + 30.0 * (seconds * 2.3).sin() }
 
-fn move_all(edit items: [Item], edit tree: Tree, wind: F64, edit events: List<Event>) {
+// The breeze never loosens anything. A steady one is too gentle to, but one that's switched in time
+// with the tree's swaying could rock the shoe down without a throw.
+fn Round.is_rocked_by_wind_alone(self) -> Bool {
+  @was_ever_still and (@throws == 0 or @calm_steps >= steps_to_rest)
+}
+
+fn move_all(edit items: [Item], edit tree: Tree, wind: F64, is_only_wind: Bool, edit events: List<Event>) {
   proved require every item in items { item.is_perched_in(tree) }
 
   claim never panics except [out_of_numbers]
@@ -278,7 +291,7 @@ fn move_all(edit items: [Item], edit tree: Tree, wind: F64, edit events: List<Ev
   for index in 0..items.size {
     // This is asked afresh for each thing, since two can reach one fork in the same step.
     taken = items.filter_map(item => item.perch())
-    items[index].move(edit tree, taken, edit events)
+    items[index].move(edit tree, taken, edit events, is_only_wind: is_only_wind)
   }
 
   // This comes last, so that it sees the tree as it will be drawn.

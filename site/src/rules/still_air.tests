@@ -93,3 +93,45 @@ test "the wind stops in the very next step, with something in the air" {
   expect still.item(:right_shoe).is_in_flight()
     and still.item(:right_shoe) == windy.item(:right_shoe)
 }
+
+// Switches the breeze for a minute, at about the rate at which the tenth tree sways.
+fn drum(edit round: Round) -> List<Event> {
+  var events = List<Event>()
+  for step in 0..60 * steps_per_second {
+    if step % 170 == 0 { round.set_breeze(not round.has_breeze) }
+    round.step(edit events)
+  }
+
+  events
+}
+
+fn grips(round: Round) -> List<F64> {
+  round.items.filter_map(item => if item.place is :in_tree(hold) { hold.grip } else { none })
+}
+
+// Without a rule against it, eight minutes of this won the round with no throw at all.
+test "drumming on the switch doesn't loosen the first shoe" {
+  var round = Round(10)
+  expect drum(edit round) == [] and grips(round) == [1.0]
+}
+
+test "drumming on the switch loosens nothing once a throw has died down" {
+  var round = Round(10)
+  _ = throw_and_watch(Aim { lean: 20, power: 80 }, edit round)
+  _ = run_for(9, edit round)
+  before = grips(round)
+  expect before.size == 2 and drum(edit round) == [] and grips(round) == before
+}
+
+test "a throw's shaking still loosens things after a switch, just as much as without one" {
+  var switched = Round(2), unswitched = Round(2)
+  for is_on in [false, true] { switched.set_breeze(is_on) }
+  happened = bounce_lunchbox_loose(edit switched)
+  expect happened.has(:freed(:lunchbox)) and happened == bounce_lunchbox_loose(edit unswitched)
+  expect switched.items == unswitched.items and switched.tree == unswitched.tree
+}
+
+fn bounce_lunchbox_loose(edit round: Round) -> List<Event> {
+  round.choose(:lunchbox)
+  throw_and_watch(Aim { lean: 10, power: 95 }, edit round) + run_for(12, edit round)
+}
