@@ -1,5 +1,6 @@
 // A recording as a line of letters and digits, for the album and for links. People hold on to both,
-// so a change to this format, or to the physics, needs a new version.
+// so a change to this format, or to the physics, needs a new version. A new kind of move only needs
+// a new letter, since every older code still means what it did.
 import codec
 import crc
 import leb128
@@ -44,6 +45,7 @@ fn put_move(edit bytes: List<u8>, move: Move) {
     }
     :stride_left => bytes.push('a')
     :stride_right => bytes.push('d')
+    :set_breeze(is_on) => bytes.push(if is_on { 'b' } else { 's' })
   }
 }
 
@@ -97,6 +99,8 @@ fn read_move(bytes: [u8], edit at: Int) -> Move? {
     }
     'a' => :stride_left
     'd' => :stride_right
+    'b' => :set_breeze(true)
+    's' => :set_breeze(false)
     else => none
   }
 }

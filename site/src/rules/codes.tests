@@ -1,13 +1,19 @@
-import ./recording { quick_win, recording_of, the_loss }
+import ./recording { quick_win, recording_of, still_win, the_loss }
 
 // Links that people hold depend on these.
 pub const quick_win_code = "AEAZCBBQGUAHID6YABDFWUJY"
 pub const loss_code = "AEA6KGRQOQWNAAGQAV2CZUAA2ACXIJWQADIAK5AX2AAJULCQ7A"
+pub const still_win_code = "AEA4QCAAOPQAGNIAOQHNIACZP5BLO"
 
 test "the quick win and the loss have the codes that they have always had" {
   expect code_of(recording_of(the_loss())) == loss_code
   expect code_of(recording_of(quick_win())) == quick_win_code
   expect read_code(quick_win_code) == recording_of(quick_win())
+}
+
+test "a win in still air has the code that it has always had" {
+  expect code_of(recording_of(still_win())) == still_win_code
+  expect read_code(still_win_code) == recording_of(still_win())
 }
 
 type Gap = Int where 0 <= it <= 2000

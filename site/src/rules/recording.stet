@@ -14,7 +14,13 @@ pub const longest_round = 20 * 60 * steps_per_second
 const stride = 50.0
 
 // All that a player can do to a round.
-pub type Move = throw(Aim) | choose(Thing) | walk_to(F64) | stride_left | stride_right
+pub type Move =
+  | throw(Aim)
+  | choose(Thing)
+  | walk_to(F64)
+  | stride_left
+  | stride_right
+  | set_breeze(Bool)
 
 // A move, and how many steps had been taken when it was made.
 pub data Cue { step: Int, move: Move }
@@ -36,6 +42,7 @@ fn make_move(edit round: Round, move: Move) -> List<Event> {
     :walk_to(x) => round.walk_to(x)
     :stride_left => round.walk_to(round.kid.x - stride)
     :stride_right => round.walk_to(round.kid.x + stride)
+    :set_breeze(is_on) => round.set_breeze(is_on)
   }
 
   events
@@ -92,7 +99,7 @@ pub spec fn looks_like(round: Round, other: Round) -> Bool {
 // A round that's being played. It can only be changed through this, so no move goes unrecorded.
 pub type Recorder { pub readonly round: Round, cues: List<Cue> = [] }
   claim @round.steps >= 0 and every cue in @cues { cue.step <= @round.steps }
-  // Once it's over she can still pick something, which isn't recorded and moves nothing.
+  // Once it's over, a pick or a switch of the breeze isn't recorded, and moves nothing.
   claim if @round.outcome() is none {
     identical(some(@round), round_after(@round.number, @cues, @round.steps))
   } else {

@@ -25,6 +25,17 @@ pub fn quick_win() -> Recorder {
   recorder
 }
 
+// This round begins in still air, and its throw wouldn't win in the breeze.
+pub fn still_win() -> Recorder {
+  var recorder = Recorder(1)
+  make(edit recorder, :set_breeze(false))
+  idle(edit recorder, 20)
+  make(edit recorder, :choose(:lunchbox))
+  make(edit recorder, :throw(Aim { lean: 14, power: 84 }))
+  idle(edit recorder, 150)
+  recorder
+}
+
 pub fn throw_to_lose(edit recorder: Recorder) {
   for lean in [44, 44, 38, 23] {
     make(edit recorder, :throw(Aim { lean: Lean(lean), power: 80 }))
@@ -47,7 +58,7 @@ pub fn recording_of(recorder: Recorder) -> Recording {
 
 type Stand = Int where -7000 <= it <= 7000
 type Pause = Int where 0 <= it <= 200
-type Deed = throw(Aim) | choose(Thing) | tap(Stand) | left | right
+type Deed = throw(Aim) | choose(Thing) | tap(Stand) | left | right | breeze(Bool)
 
 test "a playback has the same events as the round, and leaves it just the same" (
   tree: TreeNumber,
@@ -63,6 +74,7 @@ test "a playback has the same events as the round, and leaves it just the same" 
       :tap(tenths) => :walk_to(F64(tenths) / 10.0)
       :left => :stride_left
       :right => :stride_right
+      :breeze(is_on) => :set_breeze(is_on)
     }
 
     recorder.make(move, edit happened)
@@ -82,6 +94,7 @@ test "only a finished round has a recording, and what's done after the end isn't
   before = recording_of(recorder)
   expect recorder.round.outcome() == :recovered and before.cues.size == 2
   make(edit recorder, :stride_left)
+  make(edit recorder, :set_breeze(false))
   idle(edit recorder, 10)
   expect recorder.recording() == before
 }

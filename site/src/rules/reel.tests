@@ -1,7 +1,9 @@
 import random
 
 import ./aim { Aim, Lean, Power }
-import ./recording { Recorder, idle, make, quick_win, recording_of, the_loss, throw_to_lose }
+import ./recording {
+  Recorder, idle, make, quick_win, recording_of, still_win, the_loss, throw_to_lose,
+}
 import ./species { TreeNumber }
 import ./things { Thing }
 
@@ -51,6 +53,25 @@ test "a minute of standing is cut to about two seconds, even if she picks things
   throw_to_lose(edit recorder)
   waits = waits_shown(recorder)
   expect waits[0] >= 1.7 and waits.all(wait => wait <= 2.3)
+}
+
+test "a wait is cut to about two seconds, however often the breeze is switched in it" {
+  var recorder = Recorder(1)
+  for _ in 0..10 {
+    idle(edit recorder, 50)
+    make(edit recorder, :set_breeze(not recorder.round.has_breeze))
+  }
+
+  idle(edit recorder, 130)
+  throw_to_lose(edit recorder)
+  waits = waits_shown(recorder)
+  expect waits[0] >= 1.7 and waits.all(wait => wait <= 2.3)
+}
+
+test "a win in still air is played back in still air" {
+  win = recording_of(still_win())
+  expect rehearse(win)?.ending == still_win().round and still_win().round.outcome() == :recovered
+  expect rehearse(Recording { ..win, cues: win.cues[1..] }) is none
 }
 
 test "a round with no long wait isn't cut" {

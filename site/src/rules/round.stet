@@ -271,7 +271,13 @@ fn Round.is_rocked_by_wind_alone(self) -> Bool {
   @was_ever_still and (@throws == 0 or @calm_steps >= steps_to_rest)
 }
 
-fn move_all(edit items: [Item], edit tree: Tree, wind: F64, is_only_wind: Bool, edit events: List<Event>) {
+fn move_all(
+  edit items: [Item],
+  edit tree: Tree,
+  wind: F64,
+  is_only_wind: Bool,
+  edit events: List<Event>,
+) {
   proved require every item in items { item.is_perched_in(tree) }
 
   claim never panics except [out_of_numbers]
