@@ -13,8 +13,9 @@ import ./stage
 import ./tray { Tray }
 import ./yard { Yard }
 
-// Nothing is stored but Mute and a round of mine that has just ended, so watching stores nothing.
-claim never uses Storage.set except [kept.keep, sounds.toggle]
+// Nothing is stored but Mute, Breeze and a round of mine that has just ended, so watching stores
+// nothing.
+claim never uses Storage.set except [kept.keep, sounds.toggle, game.switch_breeze]
 claim never uses kept.keep except [game.finish]
 
 with links.Copier = links.BrowserCopier {}

@@ -53,6 +53,10 @@ pub fn aim_phrase(aim: Aim) -> Text {
   "{way}, at {aim.power}% power"
 }
 
+pub fn change_of_air(has_breeze: Bool) -> Str {
+  if has_breeze { "The breeze picks up." } else { "The wind drops." }
+}
+
 pub table last_word(outcome: Outcome) -> Str {
   :recovered => "Everything is back, and both shoes are on."
   :decorated => "There’s nothing left to throw. It does look festive."

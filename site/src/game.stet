@@ -1,5 +1,6 @@
 // The round that's being played, and the passing of time.
 import router
+import storage
 
 import ./album
 import ./commentary
@@ -17,7 +18,10 @@ live wanted_tree = tree_named(router.query("tree"))
 pub live tree = @mine.round.number
 pub live best = kept.records.best(@tree)
 
-pub var mine = Recorder(@wanted_tree)
+live breeze = storage.slot("breeze", true)
+pub live has_breeze = @breeze.value
+
+pub var mine = new_round(@wanted_tree)
 pub var show = Show { remark: commentary.opening }
 
 // While it's paused, no time passes in the round and it takes no moves.
@@ -64,6 +68,17 @@ pub fn make(move: Move) {
   for event in events { @show.react_to(event, @mine.round) }
 }
 
+pub fn switch_breeze() { @breeze.set(not @has_breeze) }
+
+// My round follows the switch even while it's paused, and even if it was switched in another tab.
+task follow_switch {
+  restart on @has_breeze
+
+  if @mine.round.has_breeze == @has_breeze { return }
+  @mine.set_breeze(@has_breeze)
+  advise(commentary.change_of_air(@has_breeze))
+}
+
 task finish {
   run while @outcome is not none
 
@@ -90,8 +105,14 @@ pub fn show_portrait(is_showing: Bool) { @is_showing_portrait = is_showing }
 
 pub fn restart() { start_on(@wanted_tree) }
 
+fn new_round(number: TreeNumber) -> Recorder {
+  var recorder = Recorder(number)
+  recorder.set_breeze(@has_breeze)
+  recorder
+}
+
 pub fn start_on(number: TreeNumber) {
-  @mine = Recorder(number)
+  @mine = new_round(number)
   @show = Show { remark: commentary.opening, seconds: @show.seconds }
   @recording = none
   @is_showing_portrait = false

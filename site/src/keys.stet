@@ -16,6 +16,7 @@ pub type Move =
   | pick(Thing)
   | throw
   | relax
+  | switch_breeze
   | pause
   | stop
 
@@ -36,6 +37,7 @@ pub fn commands() -> List<Command<Move>> {
     Command { id: :relax, label: "Stop aiming", keys: "escape" },
     Command { id: :walk_left, label: "Walk left", keys: "a" },
     Command { id: :walk_right, label: "Walk right", keys: "d" },
+    Command { id: :switch_breeze, label: "Breeze", keys: "b" },
   ]
 
   for index, thing in Thing.all {
@@ -85,6 +87,7 @@ pub fn press(event: KeyEvent) {
     :pick(thing) => game.make(:choose(thing))
     :throw => if not event.repeat { controls.throw_by_key() }
     :relax => controls.stop_aiming()
+    :switch_breeze => if not event.repeat { game.switch_breeze() }
     :pause => if not event.repeat { replay.toggle_pause() }
     :stop => if not event.repeat { replay.stop() }
   }

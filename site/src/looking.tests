@@ -56,6 +56,8 @@ pub fn chosen(tab: BrowserTab) -> List<Text> { tab.texts(css(".slot[aria-pressed
 
 pub fn throws(tab: BrowserTab) -> Text { tab.texts(css("#throws")).join("") }
 
+pub fn says_still_air(tab: BrowserTab) -> Bool { tab.texts(css("header p")).has("still air") }
+
 pub fn has_portrait(tab: BrowserTab) -> Bool { tab.count(css("#portrait")) == 1 }
 
 // Whether her yellow raincoat is at this distance from the trunk.

@@ -23,6 +23,8 @@ hgroup {
 h1 { max-width: 7.6em; margin-bottom: 6px; font-size: 1.45rem; line-height: 1.05 }
 p { margin: 0; color: var(--ink); font-size: 0.85rem; line-height: 1.35 }
 
+#air { font-style: italic }
+
 #replay {
   display: inline-block;
   margin-inline-start: 0.2em;

@@ -38,6 +38,7 @@ pub view Masthead(on.help) {
           <span id="best">" · best {best}"</span>
         }
       </p>
+      if not stage.round.has_breeze { <p id="air">"still air"</p> }
     </hgroup>
     <div class="tools" class.faint={@are_tools_in_the_way}>
       if replay.is_on { <ReplayTools/> } else { <RoundTools number={@number}/> }

@@ -115,6 +115,12 @@ pub fn Recorder.make(edit self, move: Move, edit events: List<Event>) {
   events.append(make_move(edit @round, move))
 }
 
+// Records a move only if this changes the air.
+pub fn Recorder.set_breeze(edit self, is_on: Bool) {
+  var events = List<Event>()
+  if is_on != @round.has_breeze { @make(:set_breeze(is_on), edit events) }
+}
+
 pub fn Recorder.recording(self) -> Recording? {
   // There's one just if the round is over, and took no more than twenty minutes.
   claim (result is not none) == (@round.outcome() is not none and @round.steps <= 288_000)
