@@ -1,10 +1,10 @@
 // The breeze's switch. rules/still_air.tests measures what it does to the tree.
-import test_tabs { BrowserTab, becomes_true, css, wait }
+import test_tabs { BrowserTab, becomes_true, css, role, wait }
 
 import ./commentary { opening }
 import ./looking {
   is_kid_at, lose_first_tree, open_game, places, pull, remark, saved_portrait, says_still_air,
-  tap_yard, throw, throws, wait_for_portrait,
+  stand_for, tap_yard, throw, throws, wait_for_portrait,
 }
 import ./rules/vector { xy }
 
@@ -27,9 +27,18 @@ fn after_telling_throw(tab: BrowserTab) -> Text {
   places(tab)
 }
 
+const checkbox = role(:checkbox, "Breeze")
+
+fn is_ticked(tab: BrowserTab) -> Bool {
+  tab.click("How to play")
+  was_ticked = tab.is_checked(checkbox)
+  tab.press("escape")
+  was_ticked
+}
+
 test "there's a breeze to begin with" {
   tab = after_standing(10s)
-  expect not says_still_air(tab) and remark(tab) == opening
+  expect is_ticked(tab) and not says_still_air(tab) and remark(tab) == opening
   expect after_telling_throw(tab) == shoe_fell
 }
 
@@ -37,8 +46,37 @@ test "B drops the wind, costs no throw, and a throw that fell now sticks" {
   tab = after_standing(2s)
   tab.press("b")
   expect remark(tab) == "The wind drops." and says_still_air(tab) and throws(tab) == "0 throws"
+  expect not is_ticked(tab)
   wait(8s)
   expect after_telling_throw(tab) == shoe_stuck
+}
+
+test "unticking Breeze outlasts a reload, and the same throw then wins whenever it's made" {
+  set_time_limit(4m)
+  tab = open_game()
+  tab.click("How to play")
+  tab.click(checkbox)
+  expect remark(tab) == "The wind drops." and not tab.is_checked(checkbox)
+  tab.reload()
+  tab.set_frame_rate(10)
+  expect says_still_air(tab)
+  stand_for(tab, each(2s, 10s, 1m))
+  tab.click(css("#lunchbox"))
+  throw(tab, 14.0, 84.0)
+  expect becomes_true(15s, () => remark(tab) == "Everything is back, and both shoes are on.")
+  expect tab.texts(css("#best")) == ["· best 1"]
+
+  // It's the tree's one record, whatever the air.
+  tab.click("How to play")
+  tab.click(checkbox)
+  tab.press("escape")
+  tab.click("Start over")
+  expect not says_still_air(tab) and tab.texts(css("#best")) == ["· best 1"]
+  wait(2s)
+  tab.click(css("#lunchbox"))
+  throw(tab, 14.0, 84.0)
+  wait(6s)
+  expect places(tab).ends_with(", in the tree")
 }
 
 test "a second B brings the breeze back, as if it had never stopped" {
@@ -116,7 +154,7 @@ test "if the browser won't store the switch, it works until a reload" {
   tab = after_standing(2s)
   tab.set_storage_full(true)
   tab.press("b")
-  expect says_still_air(tab)
+  expect says_still_air(tab) and not is_ticked(tab)
   wait(8s)
   expect after_telling_throw(tab) == shoe_stuck
   tab.hide()
@@ -128,7 +166,7 @@ test "if the browser won't store the switch, it works until a reload" {
   expect not says_still_air(tab)
   tab.press("b")
   tab.reload()
-  expect not says_still_air(tab)
+  expect not says_still_air(tab) and is_ticked(tab)
 }
 
 test "a switch in one tab stills the round in another" {
@@ -150,4 +188,41 @@ test "a stored switch that can't be read leaves the breeze on" {
   tab.press("b")
   tab.reload()
   expect says_still_air(tab) and remark(tab) == opening
+}
+
+test "the help lists B, and a held Space ticks Breeze once" {
+  tab = open_game()
+  tab.press("?")
+  listed = tab.texts(css(".keys dt")).find("Breeze") else panic("the key should be listed")
+  expect tab.texts(css(".keys dd"))[listed] == "B"
+  tab.press("tab")
+  tab.key_down("space")
+  for _ in 0..3 { tab.key_repeat("space") }
+  tab.key_up("space")
+  expect not tab.is_checked(checkbox) and says_still_air(tab) and throws(tab) == "0 throws"
+}
+
+test "the sign and the help fit a phone, held either way" {
+  set_time_limit(2m)
+  tab = open_game("/?tree=999")
+  tab.store(:local, "records", `{"fewest":[[999,16]]}`)
+  tab.press("b")
+  for (width, height) in [(320, 560), (390, 700), (568, 320), (740, 340)] {
+    tab.resize(width, height)
+    sign = tab.bounding_box(css("hgroup"))
+    expect tab.is_visible("still air") and not tab.overflows_horizontally(css("hgroup"))
+    expect not sign.overlaps(tab.bounding_box(css(".tools")))
+    expect not sign.overlaps(tab.bounding_box(css(".dock")))
+
+    tab.press("?")
+    wait(300ms)
+    for part in ["html", ".help"] { expect not tab.overflows_horizontally(css(part)) }
+    for box in tab.bounding_boxes(css("hgroup, .tools > *, .help")) {
+      expect box.x >= 0.0 and box.x + box.width <= F64(width)
+      expect box.y >= 0.0 and box.y + box.height <= F64(height)
+    }
+
+    for _ in 0..2 { tab.click(checkbox) }
+    tab.click("Back to the tree")
+  }
 }

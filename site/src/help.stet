@@ -1,6 +1,7 @@
 import widgets/dialog
 import widgets/shortcuts
 
+import ./game
 import ./keys
 
 pub view Help(on.close) {
@@ -22,6 +23,13 @@ pub view Help(on.close) {
       </li>
     </ul>
     <p>"Heavy things hit harder. The ball is feeble, but it has nothing to hang by."</p>
+    <label class="breeze">
+      <input type="checkbox" checked={game.has_breeze} on.change={game.switch_breeze()}/>
+      "Breeze"
+    </label>
+    <p>
+      "The breeze moves the branches, so the same throw can end differently. Turn it off to work out a tree in still air. The round counts just the same."
+    </p>
     <shortcuts.Sheet commands={keys.commands()} class="keys"/>
     <h3>"The album and replays"</h3>
     <ul>

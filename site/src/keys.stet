@@ -97,8 +97,7 @@ pub fn press(event: KeyEvent) {
 // would then press that button too. This listens ahead of the dialogs, which keep their keys.
 pub fn ignore_held_space() {
   document.on_keydown(event => {
-    if event.key == " " and event.repeat and document.active_element?.matches("button") == true {
-      event.prevent_default()
-    }
+    is_pressable = document.active_element?.matches("button, [type=checkbox]") == true
+    if event.key == " " and event.repeat and is_pressable { event.prevent_default() }
   }, capture: true)
 }

@@ -2,7 +2,9 @@
 import test_tabs { BrowserTab, becomes_true, css, wait }
 
 import ./commentary { opening }
-import ./looking { chosen, has_portrait, lose_first_tree, open_game, places, remark, throw, throws }
+import ./looking {
+  chosen, has_portrait, lose_first_tree, open_game, places, remark, says_still_air, throw, throws,
+}
 
 with test_tabs
 
@@ -175,9 +177,8 @@ test "however the help is closed, Space opens it again only if the keys opened i
     tab.press("up")
     if was_clicked { tab.click("How to play") } else { tab.press_in("How to play", "enter") }
 
-    // Tab goes to the help's button, and then off the end of it.
-    tab.press("tab")
-    tab.press("tab")
+    // Tab goes to the help's checkbox and its button, and then off the end of it.
+    for _ in 0..3 { tab.press("tab") }
     tab.press("space")
     expect has_help(tab) and throws(tab) == "0 throws"
     match closing {
@@ -279,17 +280,18 @@ test "a Space that made the last throw doesn't also press Try again when it's le
 test "a held Space that has thrown presses no button that the focus then comes to" {
   set_time_limit(2m)
   tab = open_game()
-  for button in buttons + ["dialog button"] {
+  for button in buttons + ["dialog button", "dialog input"] {
     tab.press_in("Start over", "enter")
     tab.press("up")
     tab.key_down("space")
-    if button == "dialog button" { tab.press("?") }
+    if button.starts_with("dialog") { tab.press("?") }
     before = (chosen(tab), is_muted(tab), has_help(tab))
     tab.focus(css(button))
     tab.key_repeat("space")
     tab.key_up("space")
     expect throws(tab) == "1 throw" and (chosen(tab), is_muted(tab), has_help(tab)) == before
-    expect not has_album(tab)
+    expect not has_album(tab) and not says_still_air(tab)
+    if has_help(tab) { tab.press("escape") }
   }
 }
 
