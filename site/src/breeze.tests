@@ -1,11 +1,12 @@
 // The breeze's switch. rules/still_air.tests measures what it does to the tree.
 import test_tabs { BrowserTab, becomes_true, css, role, wait }
 
-import ./commentary { opening }
+import ./commentary { opening, replay_opening }
 import ./looking {
-  is_kid_at, lose_first_tree, open_game, places, pull, remark, saved_portrait, says_still_air,
-  stand_for, tap_yard, throw, throws, wait_for_portrait,
+  is_kid_at, is_replaying, lose_first_tree, open_game, places, portrait, pull, remark,
+  saved_portrait, says_still_air, stand_for, storage_of, tap_yard, throw, throws, wait_for_portrait,
 }
+import ./rules/codes { loss_code, still_win_code }
 import ./rules/vector { xy }
 
 with test_tabs
@@ -225,4 +226,86 @@ test "the sign and the help fit a phone, held either way" {
     for _ in 0..2 { tab.click(checkbox) }
     tab.click("Back to the tree")
   }
+}
+
+test "a replay switches the breeze as I did, even in a wait that's cut, and ends as my round did" {
+  set_time_limit(3m)
+  tab = after_standing(5s)
+  tab.press("b")
+  wait(8s)
+  tab.click(css("#lunchbox"))
+  throw(tab, 14.0, 84.0)
+
+  // This is while it's in the air, and before the narrator has a hit to speak of.
+  wait(200ms)
+  tab.press("b")
+  wait_for_portrait(tab)
+  mine = saved_portrait(tab)
+  tab.click("Watch")
+  wait(500ms)
+  expect is_replaying(tab) and not says_still_air(tab)
+  expect becomes_true(1s, () => says_still_air(tab)) and remark(tab) == "The wind drops."
+  expect becomes_true(2s, () => not says_still_air(tab)) and throws(tab) == "1 throw"
+  expect remark(tab) == "The breeze picks up."
+  wait_for_portrait(tab)
+  expect saved_portrait(tab) == mine
+}
+
+test "a round that began in still air is kept that way" {
+  set_time_limit(2m)
+  tab = open_game()
+  tab.press("b")
+  tab.click("Start over")
+  wait(2s)
+  tab.click(css("#lunchbox"))
+  throw(tab, 14.0, 84.0)
+  wait_for_portrait(tab)
+  expect tab.stored(:local, "album/1/win/1") == still_win_code
+}
+
+test "a link to a round in still air plays in still air, and leaves my breeze on" {
+  set_time_limit(2m)
+  tab = open_game("/#replay={still_win_code}")
+  wait(500ms)
+  expect says_still_air(tab) and remark(tab) == replay_opening and is_ticked(tab)
+  wait_for_portrait(tab)
+  expect portrait(tab) == "Everything Recovered. Child with both shoes on. Tree no. 1, in 1 throw."
+  tab.click("Close")
+  expect not says_still_air(tab) and storage_of(tab) == []
+}
+
+test "B does nothing in a replay, and the help's Breeze switches my round and not the replay" {
+  set_time_limit(3m)
+  tab = after_standing(2s)
+  tab.store(:local, "album/1/loss", loss_code)
+  tab.click("Album")
+  tab.click("Watch loss on tree 1")
+  wait(1s)
+  tab.press("b")
+  expect is_ticked(tab)
+  tab.click("How to play")
+  tab.click(checkbox)
+  tab.press("escape")
+  expect is_replaying(tab) and not says_still_air(tab) and not is_ticked(tab)
+  wait_for_portrait(tab)
+  expect portrait(tab)?.starts_with("The Apple Tree, Fully Decorated.") == true
+  tab.click("Close")
+  tab.click("Close the album")
+  expect says_still_air(tab) and remark(tab) == "The wind drops."
+  wait(8s)
+  expect after_telling_throw(tab) == shoe_stuck
+}
+
+test "Show me still wins, in the breeze, while mine is off" {
+  set_time_limit(2m)
+  tab = open_game()
+  tab.store(:local, "losses", `{"trees":[6]}`)
+  tab.press("b")
+  tab.click("Album")
+  tab.click("Show me on tree 6")
+  wait_for_portrait(tab)
+  expect portrait(tab) == "Everything Recovered. Child with both shoes on. Tree no. 6, in 3 throws."
+  expect not says_still_air(tab)
+  tab.click("Close")
+  expect says_still_air(tab)
 }

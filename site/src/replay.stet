@@ -88,7 +88,14 @@ pub fn advance(elapsed: F64) {
     @spare_seconds += elapsed
     while @spare_seconds >= step_seconds {
       var events = List<Event>()
+      (has_begun, had_breeze) = (playback.round.steps > 0, playback.round.has_breeze)
       reel.show_next(edit playback, edit events)
+
+      // The switch may have been in a cut. A round that began in still air had no wind to drop.
+      if has_begun and playback.round.has_breeze != had_breeze {
+        @show.remark = commentary.change_of_air(playback.round.has_breeze)
+      }
+
       for event in events {
         @show.react_to(event, playback.round)
         if replay_remark_on(event, playback) is some(words) { @show.remark = words }
