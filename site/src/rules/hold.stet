@@ -65,7 +65,7 @@ pub fn Hold.carry(edit self, edit body: Body, edit tree: Tree, is_only_wind: Boo
   require tree.has(@perch.limb())
 
   claim never panics except [out_of_numbers]
-  claim if (old self).is_still_in(tree) { identical(@grip, old @grip) }
+  claim if is_only_wind or (old self).is_still_in(tree) { identical(@grip, old @grip) }
 
   spot = @spot()
   @steps = one_more(@steps)

@@ -49,6 +49,11 @@ pub spec fn Item.is_undisturbed(self, before: Item, tree: Tree) -> Bool {
   }
 }
 
+// If it was in the tree `before` and still is, it has lost none of its grip.
+pub spec fn Item.has_grip_of(self, before: Item) -> Bool {
+  if before.place is :in_tree(hold) and @place is :in_tree(now) { identical(now.grip, hold.grip) }
+}
+
 // Whether this is the same thing as `before`, in a place that it could have got to by itself.
 pub spec fn Item.follows(self, before: Item) -> Bool {
   @body.thing == before.body.thing and match before.place {

@@ -33,6 +33,7 @@ fn make_move(edit round: Round, move: Move) -> List<Event> {
   claim never panics except [out_of_numbers]
   claim round.number == old round.number and round.steps == old round.steps
   claim round.outcome() == old round.outcome()
+  claim round.has_breeze == if move is :set_breeze(is_on) { is_on } else { old round.has_breeze }
   claim if old round.outcome() is not none { looks_like(round, old round) }
 
   var events = List<Event>()
@@ -117,6 +118,8 @@ pub fn Recorder.make(edit self, move: Move, edit events: List<Event>) {
 
 // Records a move only if this changes the air.
 pub fn Recorder.set_breeze(edit self, is_on: Bool) {
+  claim @round.has_breeze == is_on
+
   var events = List<Event>()
   if is_on != @round.has_breeze { @make(:set_breeze(is_on), edit events) }
 }

@@ -53,6 +53,7 @@ pub type Round {
   // What's on the ground is lying on the lawn, between the houses.
   claim every item in @items { item.is_down_if_on_ground() }
   claim @kid.is_in_yard()
+  claim @has_breeze or @was_ever_still
   // No fork holds two things.
   claim has_one_to_a_fork(@items)
   // Once nothing has been in the air for two seconds, the things in the tree are spread out.
@@ -166,6 +167,12 @@ pub fn Round.walk_to(edit self, x: F64) {
 }
 
 pub fn Round.set_breeze(edit self, is_on: Bool) {
+  claim never panics
+
+  // It changes the air and nothing else: no count, no clock, no errand and nothing's place.
+  claim identical(self, Round { ..old self, has_breeze: is_on, was_ever_still: @was_ever_still })
+  claim @was_ever_still == (old @was_ever_still or not is_on)
+
   @has_breeze = is_on
   if not is_on { @was_ever_still = true }
 }
@@ -181,6 +188,26 @@ pub fn Round.step(edit self, edit events: List<Event>) {
   claim never panics except [out_of_numbers]
   claim if old @outcome() is not none { identical(self, old self) }
   claim @throws == old @throws
+  claim @has_breeze == old @has_breeze and @was_ever_still == old @was_ever_still
+
+  // The tree sways once. In still air no wind moves it, and otherwise the wind depends on nothing
+  // but how old the round is.
+  claim if old @outcome() is none { move_all.calls.size == 1 }
+  claim never uses Tree.sway except [move_all]
+  claim before move_all(_, _, wind, _, _) {
+    identical(wind, if old @has_breeze { breeze(F64(old @steps + 1) * step_seconds) } else { 0.0 })
+  }
+
+  // Shaking wears things loose as usual in a round whose breeze was left on.
+  claim before move_all(_, _, _, is_only_wind, _) { old @was_ever_still or not is_only_wind }
+
+  // However the breeze is switched, nothing loses any grip before the first throw, or once nothing
+  // has been in the air for ten seconds.
+  claim if old @was_ever_still
+      and (old @throws == 0 or old @calm_steps >= 10 * steps_per_second)
+      and not old @items.any(item => item.is_in_flight()) {
+    every index, item in @items { item.has_grip_of((old @items)[index]) }
+  }
 
   // Nothing leaves her hands unless she throws it, and nothing gets to them but from the ground.
   claim every thing: Thing {
@@ -252,9 +279,10 @@ pub fn Round.step(edit self, edit events: List<Event>) {
   @choose_from_hand()
 
   wind = if @has_breeze { breeze(@seconds()) } else { 0.0 }
+  is_only_wind = @is_rocked_by_wind_alone()
   if @calm_steps >= steps_to_settle { steady_touching(edit @items) }
   prove has_one_to_a_fork(@items)
-  move_all(edit @items, edit @tree, wind, @is_rocked_by_wind_alone(), edit events)
+  move_all(edit @items, edit @tree, wind, is_only_wind, edit events)
   @calm_steps = one_more(@calm_steps)
   if @calm_steps >= steps_to_settle { drop_one_if_crowded(edit @items, @tree, edit events) }
   if @items.any(item => item.is_in_flight()) { @calm_steps = 0 }
@@ -281,6 +309,8 @@ fn move_all(
   proved require every item in items { item.is_perched_in(tree) }
 
   claim never panics except [out_of_numbers]
+  claim Tree.sway.calls.size == 1
+  claim before Tree.sway(_, blown) { identical(blown, wind) }
   claim every index, item in items { item.follows((old items)[index]) }
   claim every item in items {
     item.is_supported_if_up(tree) and item.is_down_if_on_ground()
@@ -290,6 +320,10 @@ fn move_all(
   claim if has_one_to_a_fork(old items) { has_one_to_a_fork(items) }
   claim if every item in old items { item.has_grip_if_up() and not item.is_in_flight() } {
     every index, item in items { item.is_undisturbed((old items)[index], tree) }
+  }
+
+  claim if is_only_wind and every item in old items { not item.is_in_flight() } {
+    every index, item in items { item.has_grip_of((old items)[index]) }
   }
 
   tree.sway(wind)
