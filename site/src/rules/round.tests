@@ -141,11 +141,11 @@ test "a fair player wins some rounds and loses some, and nothing hovers on the w
 }
 
 type Stand = Int where -600 <= it <= 600
-type Move = throw(Aim) | choose(Thing) | walk(Stand)
+type Move = throw(Aim) | choose(Thing) | walk(Stand) | breeze(Bool)
 
 test "however hurriedly it's played, nothing hovers, sinks, leaves the yard or gets out of reach" (
   number: TreeNumber,
-  moves: [(Move, u8); 8],
+  moves: [(Move, u8); 11],
 ) {
   set_time_limit(3m)
   var round = Round(number), events = List<Event>()
@@ -154,6 +154,7 @@ test "however hurriedly it's played, nothing hovers, sinks, leaves the yard or g
       :throw(aim) => round.throw(aim, edit events)
       :choose(thing) => round.choose(thing)
       :walk(x) => round.walk_to(F64(x))
+      :breeze(is_on) => round.set_breeze(is_on)
     }
 
     for _ in 0..Int(pause) {
