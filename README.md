@@ -55,9 +55,9 @@ Switching costs no throw, and calls off no aim, walk or fetch. A round in still 
 other, toward the same record. The switch holds for every tree and every open tab. If the browser won't
 store it, it still works until a reload.
 
-A switch jolts the branches a little, but you can't rock the shoe down with it. Once you've switched,
-a moving branch loosens nothing before your first throw, or when nothing has been in the air for ten
-seconds.
+A switch jolts the branches a little, but you can't rock the shoe down with it. In a round that has had
+still air, a moving branch loosens nothing before your first throw, or once nothing has been in the air
+for ten seconds. Sooner after a throw, the jolt is part of whatever shaking there is.
 
 A replay has the air that its round had, switch for switch, whatever yours is, and its sign and narrator
 follow that. Show me's wins all have the breeze. B does nothing during a replay, and the help's Breeze
@@ -135,8 +135,17 @@ the result, is only tested.
 - **A full tree does end the round,** after four seconds and no sooner, unless something falls first.
   Nothing that you do meanwhile hurries or delays that (promises.stet). That the portrait then opens
   is only tested.
-- **No step of a round hangs or panics,** and no throw, pick or walk panics, short of a count that
-  overflows 64 bits. Growing a tree isn't covered, but the tests grow all 999.
+- **In still air no wind moves the tree.** With the breeze on, the wind depends only on how old the
+  round is, so it comes back as if it had never stopped. That your round follows the checkbox, the B
+  key and other tabs is only tested, as is that a breeze left on gives the rounds that it always did.
+- **A switch changes nothing but the air,** and a note that the round has had still air. It moves no
+  branch or thing, and leaves her errand, the count and the clock as they were. That it leaves your
+  aim is only tested.
+- **Switching alone wears nothing loose.** In a round that has had still air, while nothing is in the
+  air, whatever stays in the tree keeps all of its grip before the first throw, and from ten seconds
+  after the last flight. As in any breeze, a thing can still fall for want of support or room.
+- **No step of a round hangs or panics,** and no throw, pick, walk or switch panics, short of a count
+  that overflows 64 bits. Growing a tree isn't covered, but the tests grow all 999.
 - **Each throw adds one to the count,** and nothing else changes it. **A win never makes a record
   worse,** or changes another tree's (records.stet).
 - **A replay is the round that was played.** A finished round and its recording's ending have the same
@@ -152,8 +161,9 @@ the result, is only tested.
 - **A win is stored only if it beats every readable win that was found for its tree,** and one is
   removed only after a better one has been stored (kept.stet). Finding them is only tested, as is
   that each count of throws has its own key, which is what makes two tabs safe.
-- **Watching stores nothing.** The compiler checks that only Mute and the end of your own round write
-  to the browser's storage (app.stet). That your paused round is left as it was is only tested.
+- **Watching stores nothing.** The compiler checks that only Mute, Breeze and the end of your own round
+  write to the browser's storage (app.stet). That your paused round is left as it was, but for a switch
+  of the breeze, is only tested.
 
 These are only tested.
 
@@ -179,6 +189,8 @@ These are only tested.
   don't show that a tree is easy. A simulated player wins some of the first twelve and loses some.
 - One press of Space never both presses a button and throws or pauses. It never presses a button just
   because that was clicked last, and every button can be reached and pressed with the keys alone.
+- The shoe comes to rest in still air, and one winning throw wins there at each of three moments. The
+  switch outlasts a reload, and works if it can't be stored. A replay or a link has its round's air.
 - A replay's cuts take out waiting and nothing else, and its portrait is the original, pixel for pixel.
 - The album: what's kept and shown, ties, other tabs, rounds that are too long and refused storage.
   Links that are cut short, damaged or forged, and a refusal to copy one.
@@ -197,9 +209,9 @@ link of 2 MB. That link held it up longest, for a third of a second.
   back, reel.stet checks a recording and cuts its waits, codes.stet writes it as text, and wins.stet
   has Show me's wins.
 - site/src/paint draws a round. It has no pictures to load.
-- site/src has the page. game.stet holds your round, replay.stet the one that you're watching, and
-  stage.stet says which is in the yard. controls.stet and keys.stet take the input. kept.stet stores
-  what album.stet shows, and links.stet makes and follows links.
+- site/src has the page. game.stet holds your round and the breeze's switch, replay.stet the round that
+  you're watching, and stage.stet says which is in the yard. controls.stet and keys.stet take the input.
+  kept.stet stores what album.stet shows, and links.stet makes and follows links.
 
 The page uses Stet's look, icons, dialog and shortcuts. It leaves extra/data_table, since the album is
 a page of pictures with nothing to sort or filter. It leaves toasts too, since what a portrait says
@@ -207,6 +219,6 @@ about storing or copying has to stay beside its buttons. None of the other parts
 
 The tests that win, lose or crowd a round use throws that were found by a search, in looking.tests,
 masthead.tests, space.tests, album.tests, players.tests, crowding.tests, left_alone.tests,
-recording.tests and wins.txt. A change to the physics will need new ones, and wins.tests says how to
-find those for wins.txt. It would also spoil every kept round and link, so raise the version in
-codes.stet.
+recording.tests, still_air.tests, breeze.tests and wins.txt. A change to the physics will need new
+ones, and wins.tests says how to find those for wins.txt. It would also spoil every kept round and link,
+so raise the version in codes.stet.
