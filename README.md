@@ -49,7 +49,8 @@ The breeze moves the branches, so the same throw doesn't always end the same way
 out a tree. The wind stops at once, even with something in the air, and the branches come to rest by
 themselves. The narrator says so, unless the round is over, and the sign says "still air" for as long
 as it's off. Clouds and fluttering leaves are only for show, and carry on. When it's back on, the
-breeze blows just as it would have at that moment of the round.
+breeze blows just as it would have at that moment of the round. Even a round that begins in still air
+can take twenty seconds to come to rest. Until then, a few throws still depend on their moment.
 
 Switching costs no throw, and calls off no aim, walk or fetch. A round in still air counts like any
 other, toward the same record. The switch holds for every tree and every open tab. If the browser won't
@@ -96,9 +97,16 @@ round on tree 1 and "That replay can't be played."
 
 ## The rules that it keeps
 
-These are proved, by the claims in site/src/rules, most of them in round.stet. The proofs are about
-a round's rules. That a throw goes where you aim it, and that the page passes on your moves and draws
-the result, is only tested.
+These are proved, by the claims in site/src/rules, most of them in round.stet. The proofs leave out
+three things, which are only tested:
+
+- The page: that it passes on your moves and the breeze's switch, draws the result, opens the portrait
+  and saves your records.
+- The physics: that a throw goes where you aim it, that branches slow down, and that no position or
+  angle ever blows up into NaN ("not a number").
+- The measuring of distances, directions and speeds.
+
+Each rule says where else its proof stops.
 
 - **Every thing is in exactly one place:** in hand, in flight, in the tree or on the ground. A throw
   moves only the chosen thing, and only out of your hand. As time passes, nothing leaves your hand,
@@ -109,12 +117,10 @@ the result, is only tested.
   ball never hangs. It needn't be below that branch, so it can be tipped up over it for a few seconds.
   Touching means within 6 units, where the ball is 46 across. The rule is checked on every step, and
   whatever fails it falls. What's proved is that the check is exactly this rule, and that no round can
-  be left with something that fails it. The measuring of distances and directions, which the rule and
-  the check share, is only tested.
+  be left with something that fails it.
 - **What's left alone stays up.** While nothing is in the air, a thing whose branch is moving at no
   more than 30 units a second keeps all of its grip. It falls only if it has lost its support, or is
-  too near another thing. That branches do slow down, and that their speed is read rightly, is only
-  tested.
+  too near another thing.
 - **No fork ever holds two things,** and that goes for the rake too. Nothing gets from one perch to
   another but by flying there.
 - **Once nothing has been in the air for two seconds, the middles of any two things in the tree are
@@ -126,28 +132,26 @@ the result, is only tested.
 - **What's on the ground is down there, and can be reached.** It lies on the lawn, between the houses.
   Once you pick it, she runs at least 2 units toward it on every step until she has it, or is told
   to do something else. She picks a thing up just when its middle is within 42 units of her, and sets
-  off unasked if she's standing with empty hands. The proofs about the houses and her running leave
-  out a position or an angle that has blown up into NaN. That none ever does, and that a rolling ball
-  stops for her, is only tested.
+  off unasked if she's standing with empty hands. That a rolling ball stops for her is only tested.
 - **The round is lost only when all five things are in the tree,** so never while one is in hand, in
   the air or on the ground. It's won exactly when all five are in hand. Once it's over, she stands
   still, and nothing more can be thrown or can fall.
 - **A full tree does end the round,** after four seconds and no sooner, unless something falls first.
-  Nothing that you do meanwhile hurries or delays that (promises.stet). That the portrait then opens
-  is only tested.
+  Nothing that you do meanwhile hurries or delays that (promises.stet).
 - **In still air no wind moves the tree.** With the breeze on, the wind depends only on how old the
-  round is, so it comes back as if it had never stopped. That your round follows the checkbox, the B
-  key and other tabs is only tested, as is that a breeze left on gives the rounds that it always did.
-- **A switch changes nothing but the air,** and a note that the round has had still air. It moves no
-  branch or thing, and leaves her errand, the count and the clock as they were. That it leaves your
-  aim is only tested.
-- **Switching alone wears nothing loose.** In a round that has had still air, while nothing is in the
-  air, whatever stays in the tree keeps all of its grip before the first throw, and from ten seconds
-  after the last flight. As in any breeze, a thing can still fall for want of support or room.
+  round is, so it comes back as if it had never stopped. That a breeze left on gives the rounds that it
+  always did is only tested. That the same throw ends the same way in still air isn't proved, and isn't
+  always so until the tree has come to rest.
+- **A switch changes only the air.** It moves no branch or thing, and leaves her walk or fetch, the count
+  and the clock as they were. The round also remembers that it has had still air, for the next rule.
+- **You can't rock the shoe down with the switch.** Only part of this is proved: once a round has had
+  still air, whatever stays in the tree loses no grip before the first throw, or once nothing has been
+  in the air for ten seconds. That nothing falls at those times is only tested, on one tree. The ten
+  seconds after a throw aren't covered, and switching then can loosen things (see REVIEWS.md).
 - **No step of a round hangs or panics,** and no throw, pick, walk or switch panics, short of a count
   that overflows 64 bits. Growing a tree isn't covered, but the tests grow all 999.
-- **Each throw adds one to the count,** and nothing else changes it. **A win never makes a record
-  worse,** or changes another tree's (records.stet).
+- **Each throw adds one to the count,** and nothing else changes it.
+- **A win never makes a record worse,** or changes another tree's (records.stet).
 - **A replay is the round that was played.** A finished round and its recording's ending have the same
   count and outcome, with every branch, every thing and the kid in the same spot (recording.stet). Each
   step that a replay shows, even after a cut, is the round that its moves so far give (reel.stet). So
@@ -157,10 +161,11 @@ the result, is only tested.
 - **A round has a recording just if it's over and took at most 20 minutes,** and nothing is replayed
   unless it's a finished round within that limit.
 - **No link hangs or panics the code that reads it,** leaving out one function of Stet's base32
-  library, and none can send her to NaN (codes.stet). No step of a replay hangs or panics either.
+  library. A link that tells her to walk to NaN or infinity is refused (codes.stet). No step of a replay
+  hangs or panics either.
 - **A win is stored only if it beats every readable win that was found for its tree,** and one is
-  removed only after a better one has been stored (kept.stet). Finding them is only tested, as is
-  that each count of throws has its own key, which is what makes two tabs safe.
+  removed only after a better one has been stored (kept.stet). That the kept wins are all found, that a
+  better win does get stored, and that two tabs can't overwrite each other's, is only tested.
 - **Watching stores nothing.** The compiler checks that only Mute, Breeze and the end of your own round
   write to the browser's storage (app.stet). That your paused round is left as it was, but for a switch
   of the breeze, is only tested.
@@ -184,13 +189,15 @@ These are only tested.
   and the tools fade while something is stuck behind them.
 - A flight stays in the yard and ends, so nothing stays up by lying on a branch while "in flight".
   Whatever has fallen is fetched within three seconds, and can be thrown again.
-- Each of the 999 trees fits the yard, starts with the shoe in it, and can be cleared. The tests
-  replay Show me's win for every one. Those wins were found by a search and are timed to the step, so they
-  don't show that a tree is easy. A simulated player wins some of the first twelve and loses some.
+- Each of the 999 trees fits the yard, starts with the shoe in it, and can be cleared in the breeze.
+  The tests replay Show me's win for every one. Those wins were found by a search and are timed to the
+  step, so they don't show that a tree is easy, or that it can be cleared in still air. A simulated
+  player wins some of the first twelve and loses some.
 - One press of Space never both presses a button and throws or pauses. It never presses a button just
   because that was clicked last, and every button can be reached and pressed with the keys alone.
 - The shoe comes to rest in still air, and one winning throw wins there at each of three moments. The
-  switch outlasts a reload, and works if it can't be stored. A replay or a link has its round's air.
+  switch leaves your aim, outlasts a reload, and works if it can't be stored. A replay or a link has its
+  round's air.
 - A replay's cuts take out waiting and nothing else, and its portrait is the original, pixel for pixel.
 - The album: what's kept and shown, ties, other tabs, rounds that are too long and refused storage.
   Links that are cut short, damaged or forged, and a refusal to copy one.
