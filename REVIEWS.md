@@ -54,3 +54,61 @@ Two small bugs. I found no lost data, panic, hang or wrong replay.
   trees. 10,000 rounds of spaced throws, half in still air, had no NaN and no endless flight, and
   those in still air all came to rest.
 - Not tried: any other browser, a real phone or keyboard, or the sound.
+
+## 2027-01-09, a second look at the same code (d1651b3)
+
+Two more small bugs, both seen in Chromium. I found no lost record, panic, hang or wrong replay. I
+didn't try the findings above again.
+
+### Bugs
+
+1. **The rake's head can hide a shoe.**
+   - Input: open `?tree=6` with the breeze off, and wait a few seconds. Press 4, the right arrow once,
+     the up arrow 13 times, and Space. That throws the rake at 22° right and 96%.
+   - Right answer: the shoe is still in sight. README.md says that "everything in the tree can be made
+     out", and that the rake "hides nothing".
+   - What it did: the rake lodged head down, right over the left shoe, and stayed there. Only the shoe's
+     edges and laces showed, and a third of its red. On tree 49, 20° and 84% left 18% of the red in the
+     breeze, and 27% in still air. The project's own measure agrees: with tree 6's throw made at once in
+     the breeze, `is_in_sight` in scene.tests finds red at 3 of 69 points, where it asks for 14.
+   - It reaches portraits too, such as that of
+     `#replay=AGGADHA6ABZ6AAZUAB2BYMHMAEZQA5BIZIAJAAJVAB2CQNUAAEZAA5BEHSSAGNAAOQEDRKAGGMAHICGUADQAGM4QAF2CZSAAKJTZBOQ`.
+     It's rare: the head was within 12 units of a shoe's middle in 14 of 5,163 lost rounds.
+2. **Unmuting a link's replay with the keys gives no sound.**
+   - Input: with Mute on, open a replay's link in a new tab. Press Shift+Tab twice to reach Mute, and
+     then Enter or Space.
+   - Right answer: the rest of the replay has sound. README.md says that Mute works in a replay, and
+     that a link is silent until "a click or a key".
+   - What it did: Mute went off, and no sound was started from then to the portrait. A click on Mute in
+     the same replay started 25. With Mute off all along, A and Enter leave it silent too.
+
+### For the owner to decide
+
+- **Back during a replay or the album throws away the round that's waiting.** Go from tree 1 to tree 2,
+  throw, open the album, watch tree 1's win, and press Back. That gives a fresh round on tree 1, and
+  Forward a fresh one on tree 2. README.md says that Back closes both, and its list of what ends a round
+  leaves Back out. On a phone, Back is a natural way to leave a replay.
+- **On an upright phone, the tools change places between trees 1 and 2.** At 390 by 700, tapping the
+  next tree's arrow again and again goes to 2, 1, 2, 1, since the previous tree's arrow takes its spot.
+  The spot that opened the album on tree 1 becomes Start over, which ends a round without asking.
+- **If the connection drops after the page has loaded, the first Watch fails.** A round that I had just
+  won got "That replay can't be played.", which is what a damaged link gets, and the album had no
+  portraits. The round was kept, and it played once the connection was back.
+- **On a short phone held sideways, the help's button runs off the screen** from tree 2 on. Half of it
+  shows at 740 by 280, and next to none at 568 by 260. It's a finger's only way to the breeze's switch.
+- **Space does nothing on a won portrait's Next tree,** which has the focus and looks like a button.
+  Enter presses it, and Space does press Try again after a loss.
+
+### What I tried
+
+- The built site in Chromium, with a mouse and by touch: held Enter and double clicks on the buttons;
+  drags that leave the yard, or that a dialog or a right click interrupts; odd numbers in the album;
+  Copy link without HTTPS; dark mode; and six screens at 18 window sizes. About 4,900 random taps, keys,
+  links, turns of the screen and presses of Back threw no error, and always left a game that could be
+  played. Show me's replay began on all 999 trees.
+- The rules, built as a native program: 30,000 random rounds, half of them hurried and a third in still
+  air. Nothing lost grip after ten quiet seconds, hung down to the lawn, or stayed tipped over its branch
+  for more than three seconds, and no portrait had a thing tipped up. No flight lasted nine seconds.
+- Still air, where README.md doesn't promise a win: a search cleared all 999 trees, with only the angles
+  and powers that the keys can give.
+- Not tried: any other browser, or a real phone or keyboard. I counted sounds, and didn't hear them.
