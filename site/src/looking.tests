@@ -139,3 +139,19 @@ pub fn leaf(tab: BrowserTab, tree: Int) -> Text {
 pub fn storage_of(tab: BrowserTab) -> List<(Text, Text?)> {
   tab.stored_keys(:local).map(key => (key, tab.stored(:local, key)))
 }
+
+pub fn has_album(tab: BrowserTab) -> Bool { tab.is_visible("Close the album") }
+
+pub const right_shoe_thrown = "in the tree, in flight, in hand, in hand, in hand"
+
+// Wins the first tree, goes on to the second, and leaves the right shoe in the air there.
+pub fn throw_on_second_tree() -> BrowserTab {
+  tab = open_game()
+  win_first_tree(tab)
+  wait_for_portrait(tab)
+  tab.click("Next tree")
+  wait(200ms)
+  throw(tab, -5.0, 100.0)
+  wait(300ms)
+  tab
+}

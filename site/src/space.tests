@@ -3,16 +3,13 @@ import test_tabs { BrowserTab, becomes_true, css, wait }
 
 import ./commentary { opening }
 import ./looking {
-  chosen, has_portrait, lose_first_tree, open_game, places, remark, says_still_air, throw, throws,
+  chosen, has_album, has_portrait, lose_first_tree, open_game, places, remark, right_shoe_thrown, says_still_air, throw, throws,
 }
 
 with test_tabs
 
-const right_shoe_thrown = "in the tree, in flight, in hand, in hand, in hand"
-
 fn is_muted(tab: BrowserTab) -> Bool { tab.attribute("Mute", "aria-pressed") == "true" }
 fn has_help(tab: BrowserTab) -> Bool { tab.is_visible("Back to the tree") }
-fn has_album(tab: BrowserTab) -> Bool { tab.is_visible("Close the album") }
 
 fn lose_and_wait_for_portrait(tab: BrowserTab) {
   lose_first_tree(tab)
