@@ -1,4 +1,5 @@
 // What the browser's Back and Forward do.
+import random
 import test_tabs { BrowserTab, css, wait }
 
 import ./looking {
@@ -9,11 +10,13 @@ import ./rules/codes { loss_code, quick_win_code }
 
 with test_tabs
 
-fn is_playing(tab: BrowserTab, tree: Int, count: Int) -> Bool {
-  not is_replaying(tab)
-    and tab.count(css("dialog")) == 0
-    and tab.texts(css("#tree"))[0].starts_with("No. {tree},")
+fn is_on(tab: BrowserTab, tree: Int, count: Int) -> Bool {
+  tab.texts(css("#tree"))[0].starts_with("No. {tree},")
     and throws(tab) == count.with_noun("throw", "throws")
+}
+
+fn is_playing(tab: BrowserTab, tree: Int, count: Int) -> Bool {
+  not is_replaying(tab) and tab.count(css("dialog")) == 0 and is_on(tab, tree, count)
 }
 
 test "Back ends a replay and then closes the album, and my throw lands where it would have" {
@@ -108,4 +111,92 @@ test "Back from a link that was pasted over a replay returns to my round, with n
   expect is_playing(tab, 2, 1) and tab.address() == "/?tree=2"
   tab.back()
   expect is_playing(tab, 1, 0)
+}
+
+type Step =
+  | throw
+  | next_tree
+  | open_album
+  | play
+  | watch
+  | button
+  | escape
+  | back
+  | forward
+  | reload
+
+// What a player expects of a visit: the history is the trees that she went to, and nothing else.
+data Visit {
+  trees: List<Int> = [1],
+  trees_ahead: List<Int> = [],
+  throws: Int = 0,
+  has_album: Bool = false,
+  is_watching: Bool = false,
+  has_just_gone_back: Bool = false,
+}
+
+fn Visit.tree(self) -> Int { @trees[@trees.size - 1] }
+
+fn Visit.allows(self, step: Step) -> Bool {
+  match step {
+    :throw => not @has_album and @throws < 4
+    :next_tree | :open_album => not @has_album
+    :play | :watch => @has_album and not @is_watching
+    :button | :escape | :reload => @has_album
+    :back => @has_album or @trees.size > 1
+    :forward => @has_just_gone_back or not @trees_ahead.is_empty()
+  }
+}
+
+fn Visit.take_step(edit self, step: Step) {
+  match step {
+    :throw => @throws += 1
+    :next_tree | :play => self = Visit { trees: @trees + [@tree() + 1] }
+    :open_album => (@has_album, @trees_ahead) = (true, [])
+    :watch => @is_watching = true
+    :button | :escape | :back if @is_watching => @is_watching = false
+    :button | :escape | :back if @has_album => @has_album = false
+    :button | :escape => {}
+    :back => {
+      @trees_ahead.push(@trees.pop() else return)
+      @throws = 0
+    }
+    :forward => {
+      @trees.push(@trees_ahead.pop() else return)
+      @throws = 0
+    }
+    :reload => (@throws, @has_album, @is_watching) = (0, false, false)
+  }
+
+  @has_just_gone_back = step == :back
+}
+
+fn take_step(tab: BrowserTab, step: Step, visit: Visit) {
+  match step {
+    :throw => for key in ["up", "space"] { tab.press(key) }
+    :next_tree => tab.click("Skip to the next tree")
+    :open_album => tab.click("Album")
+    :play => tab.click("Play tree {visit.tree() + 1}")
+    :watch => tab.click("Watch win on tree 1")
+    :button => tab.click(if visit.is_watching { "Stop" } else { "Close the album" })
+    :escape => tab.press("escape")
+    :back => tab.back()
+    :forward => tab.forward()
+    :reload => tab.reload()
+  }
+}
+
+test "in any visit, only a reload or going to another tree ends my round" {
+  set_time_limit(3m)
+  var rng = random.new(each(1..=6)), visit = Visit {}
+  tab = open_game()
+  tab.store(:local, "album/1/win/1", quick_win_code)
+  for _ in 0..40 {
+    step = rng.choice(Step.all.filter(step => visit.allows(step))) else panic("there's a way on")
+    take_step(tab, step, visit)
+    visit.take_step(step)
+    expect is_replaying(tab) == visit.is_watching
+    expect has_album(tab) == (visit.has_album and not visit.is_watching)
+    if not visit.is_watching { expect is_on(tab, visit.tree(), visit.throws) }
+  }
 }
