@@ -80,7 +80,13 @@ refuses to store a round, its portrait says so, and you can still watch it or co
 angle and power, and a wait with her standing and nothing in the air is cut to about two seconds.
 Pause or Space pauses and resumes, and Stop or Escape ends it. Mute and the help work, and nothing else
 does. It ends with its portrait, and closing that takes you back to where you began. Your own round is
-paused for as long as the album or a replay is open. The browser's Back and Forward close both.
+paused for as long as the album or a replay is open.
+
+**The browser's Back** closes the album, and does what Stop does in a replay that you began here, so
+your round is still waiting. While they're open, the address ends in `#album` or `watching`. Neither
+Forward nor a reload reopens them, and once they're closed, one Back goes to the page before. Opening
+one drops whatever Forward led to, as following a link does. Back from a link's replay goes to the page
+before the link, even after Watch or Show me in its portrait.
 
 Only a round's moves are kept, so it's played through out of sight before a replay or a small portrait
 appears. That's usually a moment, and about four seconds on a desktop for a round of 20 minutes. The
@@ -201,6 +207,8 @@ These are only tested.
 - A replay's cuts take out waiting and nothing else, and its portrait is the original, pixel for pixel.
 - The album: what's kept and shown, ties, other tabs, rounds that are too long and refused storage.
   Links that are cut short, damaged or forged, and a refusal to copy one.
+- Leaving the album or a replay that you began here, by Back, Escape or a button, keeps your round.
+  Drawn visits, with Forward and reloads too, are compared with a model of the history.
 - The page: drags, taps and keys, interrupted gestures, the tray, the narrator, records, the saved
   picture, the layout on a phone, and a few pixels of the drawing.
 
@@ -218,7 +226,8 @@ link of 2 MB. That link held it up longest, for a third of a second.
 - site/src/paint draws a round. It has no pictures to load.
 - site/src has the page. game.stet holds your round and the breeze's switch, replay.stet the round that
   you're watching, and stage.stet says which is in the yard. controls.stet and keys.stet take the input.
-  kept.stet stores what album.stet shows, and links.stet makes and follows links.
+  kept.stet stores what album.stet shows, links.stet makes and follows links, and layers.stet gives the
+  album and a replay their steps in the browser's history.
 
 The page uses Stet's look, icons, dialog and shortcuts. It leaves extra/data_table, since the album is
 a page of pictures with nothing to sort or filter. It leaves toasts too, since what a portrait says

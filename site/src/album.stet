@@ -6,6 +6,7 @@ import widgets/dialog
 
 import ./game
 import ./kept
+import ./layers
 import ./replay { Subject }
 import ./rules/codes { code_of }
 import ./rules/pages { page_of }
@@ -29,10 +30,14 @@ pub fn open() {
 
 pub fn close() { @is_open = false }
 
-fn play(tree: TreeNumber) {
+action play(tree: TreeNumber) {
+  restart if running
+
   close()
   Window.focus("yard")
   if tree != game.tree {
+    // Otherwise the album's step would be left in the history, between the two trees.
+    await until not layers.are_in_address
     router.push("?tree={tree}")
   } else if game.outcome is not none {
     game.restart()

@@ -180,12 +180,15 @@ test "Play on my own tree goes back to my round, and Space is then the game's" {
   expect throws(tab) == "2 throws"
 }
 
-test "Back ends a replay and closes the album" {
+test "Back ends a replay, then closes the album, and then goes to the tree before" {
   tab = open_game()
   tab.store(:local, "album/1/loss", loss_code)
   tab.click("Skip to the next tree")
   tab.click("Album")
   tab.click("Watch loss on tree 1")
+  tab.back()
+  expect not is_replaying(tab) and tab.is_focused("Watch loss on tree 1")
+  tab.back()
   tab.back()
   expect not is_replaying(tab) and tab.count(css("dialog")) == 0 and tab.address() == "/"
 }

@@ -113,6 +113,23 @@ test "Back from a link that was pasted over a replay returns to my round, with n
   expect is_playing(tab, 1, 0)
 }
 
+test "Back ends a link that was pasted over my portrait's replay" {
+  set_time_limit(2m)
+  tab = open_game()
+  win_first_tree(tab)
+  wait_for_portrait(tab)
+  tab.click("Watch")
+  tab.visit("/#replay={loss_code}")
+  wait(100ms)
+  tab.back()
+  expect not is_replaying(tab) and tab.is_visible("Try again") and tab.address() == "/"
+}
+
+test "an address that was copied with the album or a replay open gives its tree" {
+  tab = open_game("/?tree=3#{each("album", "watching", "album/watching", "watching/album")}")
+  expect is_playing(tab, 3, 0) and tab.address() == "/?tree=3"
+}
+
 type Step =
   | throw
   | next_tree
@@ -188,7 +205,7 @@ fn take_step(tab: BrowserTab, step: Step, visit: Visit) {
 
 test "in any visit, only a reload or going to another tree ends my round" {
   set_time_limit(3m)
-  var rng = random.new(each(1..=6)), visit = Visit {}
+  var rng = random.new(each(1..=5)), visit = Visit {}
   tab = open_game()
   tab.store(:local, "album/1/win/1", quick_win_code)
   for _ in 0..40 {

@@ -39,7 +39,7 @@ pub view Help(on.close) {
       </li>
       <li>
         <strong>"Watch"</strong>
-        " a round again, from its portrait or the album. It has the air that it was played in. Pause or Space pauses it, and Stop or Escape ends it."
+        " a round again, from its portrait or the album. It has the air that it was played in. Pause or Space pauses it, and Stop, Escape or Back ends it."
       </li>
       <li><strong>"Show me"</strong> " replays a win on any tree where you’ve lost."</li>
       <li>

@@ -2,9 +2,9 @@
 import browser
 import router
 
-import ./album
 import ./commentary
 import ./game
+import ./layers
 import ./replay
 import ./rules/codes { code_of, read_code }
 import ./rules/recording { Recording }
@@ -40,11 +40,12 @@ expect code_in("") is none and code_in("yard") is none
 task follow_address {
   restart on router.url
 
-  // Back and Forward lead to a round, and not to whatever was open over the last one.
-  replay.stop()
-  album.close()
+  layers.close_unnamed()
+  code = code_in(router.fragment()) else return await layers.correct_address()
+  recording = read_code(code) else return refuse()
 
-  recording = read_code(code_in(router.fragment()) else return) else return refuse()
+  // A link's replay ends with its address, even if Back leads to one that names another replay.
+  on_exit(() => replay.stop())
   replay.load(:played(recording))
   await until not replay.is_on or replay.is_unplayable
   if replay.is_unplayable { refuse() } else { leave_for(recording.tree) }

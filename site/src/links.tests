@@ -98,6 +98,12 @@ test "a link that's pasted over my round plays, and Back returns to that round" 
   expect not is_replaying(tab) and tab.address() == "/" and throws(tab) == "1 throw"
 }
 
+test "a link that's pasted over another one plays" {
+  tab = visitor("/#replay={loss_code}")
+  tab.visit("/#replay={quick_win_code}")
+  expect becomes_true(2s, () => remark(tab) == "Up goes the lunchbox, 15° right, at 88% power.")
+}
+
 data RefusingCopier {}
 
 RefusingCopier is Copier {

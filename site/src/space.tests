@@ -3,7 +3,8 @@ import test_tabs { BrowserTab, becomes_true, css, wait }
 
 import ./commentary { opening }
 import ./looking {
-  chosen, has_album, has_portrait, lose_first_tree, open_game, places, remark, right_shoe_thrown, says_still_air, throw, throws,
+  chosen, has_album, has_portrait, lose_first_tree, open_game, places, remark, right_shoe_thrown,
+  says_still_air, throw, throws,
 }
 
 with test_tabs
