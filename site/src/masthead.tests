@@ -1,6 +1,6 @@
-import test_tabs { BoundingBox, BrowserTab, css, wait }
+import test_tabs { BoundingBox, BrowserTab, css, open_blank_tab, wait }
 
-import ./looking { color_in_yard, lob_aside, open_game, places, pull, throw, throws }
+import ./looking { color_in_yard, has_album, lob_aside, open_game, places, pull, throw, throws }
 import ./paint/camera { Camera }
 import ./rules/aim { Aim }
 import ./rules/players { throw_in_turn }
@@ -60,6 +60,39 @@ test "muting is remembered" {
   tab.click("Mute")
   tab.reload()
   expect tab.attribute("Mute", "aria-pressed") == "true"
+}
+
+// A touch screen's buttons are a little taller.
+fn open_on_device(address: Str, is_touch: Bool = true) -> BrowserTab {
+  tab = open_blank_tab()
+  if is_touch { tab.add_touch_screen() }
+  tab.set_frame_rate(10)
+  tab.visit(address)
+  tab
+}
+
+fn tap_spot(tab: BrowserTab, spot: BoundingBox) {
+  tab.finger_down(css("main"), spot.x + spot.width / 2.0, spot.y + spot.height / 2.0)
+  tab.finger_up()
+  wait(600ms)
+}
+
+test "on a phone, tapping one spot goes on from tree to tree, and the album's spot opens it" {
+  tab = open_on_device("/")
+  tab.resize(390, 700)
+  (next, album) = (tab.bounding_box("Skip to the next tree"), tab.bounding_box("Album"))
+  for _ in 0..4 { tap_spot(tab, next) }
+  expect tree(tab) == "No. 5, The Apple Tree"
+  tap_spot(tab, album)
+  expect has_album(tab)
+}
+
+test "the help's button is all on the screen of a short phone that's held sideways" {
+  (width, height) = each((740, 280), (568, 260))
+  tab = open_on_device("/?tree=2")
+  tab.resize(width, height)
+  help = tab.bounding_box("How to play")
+  expect help.y + help.height <= F64(height)
 }
 
 // Whether the sign or the tools lie over the middle of something that's stuck, and are solid.
