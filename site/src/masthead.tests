@@ -3,6 +3,7 @@ import test_tabs { BoundingBox, BrowserTab, css, open_blank_tab, wait }
 import ./looking { color_in_yard, has_album, lob_aside, open_game, places, pull, throw, throws }
 import ./paint/camera { Camera }
 import ./rules/aim { Aim }
+import ./rules/codes { loss_code }
 import ./rules/players { throw_in_turn }
 import ./rules/round { Round }
 import ./rules/vector { xy }
@@ -93,6 +94,44 @@ test "the help's button is all on the screen of a short phone that's held sidewa
   tab.resize(width, height)
   help = tab.bounding_box("How to play")
   expect help.y + help.height <= F64(height)
+}
+
+fn windows() -> List<(Int, Int)> {
+  var sizes: List<(Int, Int)> = [(320, 480), (320, 568), (349, 640), (350, 640), (390, 700)]
+  for width in [480, 568, 740, 821, 1200] {
+    for height in [260, 280, 309, 310, 520, 560, 800] { sizes.push((width, height)) }
+  }
+
+  sizes
+}
+
+test "in any window, each tool keeps its spot and its size, and is in sight and clear of the rest" {
+  set_time_limit(3m)
+  is_touch = each(false, true)
+  var spots = Map<(Int, Int, Text), BoundingBox>()
+
+  // The first tree has one arrow, the last has the widest sign, and a replay has tools of its own.
+  for address in ["/", "/?tree=2", "/?tree=999", "/#replay={loss_code}"] {
+    tab = open_on_device(address, is_touch: is_touch)
+    names = List.filled_by(tab.count(css(".tools > *")), at => {
+      tab.name_of(css(".tools > :nth-child({at + 1})"))
+    })
+
+    for (width, height) in windows() {
+      tab.resize(width, height)
+      boxes = tab.bounding_boxes(css("header hgroup, .tools > *, .dock"))
+      for at, name in names {
+        box = boxes[at + 1]
+        expect box == spots.get_or_insert((width, height, name), box)
+        expect box.width >= 40.0 and box.height >= if is_touch { 44.0 } else { 40.0 }
+        expect box.x >= 0.0 and box.x + box.width <= F64(width)
+        expect box.y >= 0.0 and box.y + box.height <= F64(height)
+        expect boxes.count(other => other.overlaps(box)) == 1
+      }
+    }
+
+    tab.close()
+  }
 }
 
 // Whether the sign or the tools lie over the middle of something that's stuck, and are solid.
