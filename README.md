@@ -209,6 +209,8 @@ These are only tested.
   Links that are cut short, damaged or forged, and a refusal to copy one.
 - Leaving the album or a replay that you began here, by Back, Escape or a button, keeps your round.
   Drawn visits, with Forward and reloads too, are compared with a model of the history.
+- In forty windows from 320 pixels wide or 260 high, each tool has the same spot on trees 1, 2 and 999,
+  and Mute and the help have theirs in a replay too. Every tool is whole, on the screen and uncovered.
 - The page: drags, taps and keys, interrupted gestures, the tray, the narrator, records, the saved
   picture, the layout on a phone, and a few pixels of the drawing.
 

@@ -34,7 +34,15 @@ p { margin: 0; color: var(--ink); font-size: 0.85rem; line-height: 1.35 }
   color: var(--paper);
 }
 
-.tools { display: flex; flex-wrap: wrap; justify-content: end; gap: 6px }
+/* Each tool has a spot that depends only on the window, and stays empty while the tool is away. */
+.tools {
+  display: grid;
+  flex: none;
+  grid-template-areas: "previous next restart album mute help";
+  grid-auto-columns: 40px;
+  grid-auto-rows: 1fr;
+  gap: 6px;
+}
 
 .tools > * {
   width: 40px;
@@ -46,6 +54,13 @@ p { margin: 0; color: var(--ink); font-size: 0.85rem; line-height: 1.35 }
   pointer-events: auto;
 }
 
+.previous { grid-area: previous }
+.next { grid-area: next }
+.restart, .pause { grid-area: restart }
+.open-album, .stop { grid-area: album }
+.mute { grid-area: mute }
+.open-help { grid-area: help }
+
 .tools > :hover { background: #ffc933 }
 
 header > * { transition: opacity 0.4s }
@@ -53,15 +68,20 @@ header > * { transition: opacity 0.4s }
 
 @media (max-width: 820px), (max-height: 560px) {
   header { padding: 8px }
-  hgroup { flex: none; padding: 6px 10px }
+  hgroup { padding: 6px 10px }
   h1 { margin-bottom: 2px; font-size: 1.1rem }
   p { font-size: 0.75rem }
-  .tools { max-width: 132px }
+  .tools { grid-template-areas: "previous next restart" "album mute help" }
 }
 
 @media (max-height: 520px) and (orientation: landscape) {
   hgroup { max-width: 112px; padding: 5px 8px }
   h1 { font-size: 0.85rem }
   p { font-size: 0.68rem }
-  .tools { max-width: 40px }
+  .tools { grid-template-areas: "previous" "next" "restart" "album" "mute" "help" }
+}
+
+/* Three across would squeeze the sign, and six down need 310 pixels on a touch screen. */
+@media (width < 350px), (height < 310px) {
+  .tools { grid-template-areas: "previous next" "restart album" "mute help" }
 }

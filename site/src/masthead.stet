@@ -43,7 +43,7 @@ pub view Masthead(on.help) {
     <div class="tools" class.faint={@are_tools_in_the_way}>
       if replay.is_on { <ReplayTools/> } else { <RoundTools number={@number}/> }
       <button
-        class="icon"
+        class="icon mute"
         aria-label="Mute"
         title="Mute"
         aria-pressed={sounds.is_muted}
@@ -51,7 +51,12 @@ pub view Masthead(on.help) {
       >
         <Icon name={if sounds.is_muted { icons.volume_x } else { icons.volume_2 }}/>
       </button>
-      <button class="icon" aria-label="How to play" title="How to play" on.click={on.help()}>
+      <button
+        class="icon open-help"
+        aria-label="How to play"
+        title="How to play"
+        on.click={on.help()}
+      >
         <Icon name={icons.circle_question_mark}/>
       </button>
     </div>
@@ -61,7 +66,7 @@ pub view Masthead(on.help) {
 view RoundTools(number: TreeNumber) {
   if number > 1 {
     <a
-      class="button icon"
+      class="button icon previous"
       href="?tree={number - 1}"
       aria-label="Previous tree"
       title="Previous tree"
@@ -70,24 +75,24 @@ view RoundTools(number: TreeNumber) {
     </a>
   }
   <a
-    class="button icon"
+    class="button icon next"
     href="?tree={tree_after(number)}"
     aria-label="Skip to the next tree"
     title="Next tree"
   >
     <Icon name={icons.chevron_right}/>
   </a>
-  <button class="icon" aria-label="Start over" title="Start over" on.click={game.restart()}>
+  <button class="icon restart" aria-label="Start over" title="Start over" on.click={game.restart()}>
     <Icon name={icons.rotate_ccw}/>
   </button>
-  <button class="icon" aria-label="Album" title="Album" on.click={album.open()}>
+  <button class="icon open-album" aria-label="Album" title="Album" on.click={album.open()}>
     <Icon name={icons.book_image}/>
   </button>
 }
 
 view ReplayTools() {
   <button
-    class="icon"
+    class="icon pause"
     aria-label="Pause"
     title="Pause"
     aria-pressed={replay.is_paused}
@@ -95,7 +100,7 @@ view ReplayTools() {
   >
     <Icon name={if replay.is_paused { icons.play } else { icons.pause }}/>
   </button>
-  <button class="icon" aria-label="Stop" title="Stop" on.click={replay.stop()}>
+  <button class="icon stop" aria-label="Stop" title="Stop" on.click={replay.stop()}>
     <Icon name={icons.square}/>
   </button>
 }
