@@ -1,10 +1,14 @@
 // Whether each thing that's in the tree can be made out, in the yard and in the portrait.
 import test_tabs { BrowserTab, becomes_true, css, wait }
 
-import ../looking { color_in_yard, open_game, places, throw }
+import ../looking { color_in_yard, open_game, places, throw, wait_for_portrait }
 import ../rules/aim { Aim }
 import ../rules/body { Body }
+import ../rules/codes { read_code }
+import ../rules/events { Event }
 import ../rules/players { crowded_loss, each_pile_up, run_for, throw_in_turn }
+import ../rules/reel { rehearse }
+import ../rules/round { Round }
 import ../rules/species { TreeNumber }
 import ../rules/things { Thing }
 import ../rules/vector { Vector }
@@ -80,4 +84,57 @@ test "the portrait of a lost round has all five things in sight" {
   for item in round.items {
     expect is_in_sight(item.body, point => color_in_portrait(tab, point))
   }
+}
+
+fn expect_all_in_sight(round: Round, color_at: fn(Vector) -> Color) {
+  for item in round.items {
+    if item.is_in_tree() { expect is_in_sight(item.body, color_at) }
+  }
+}
+
+test "the shoe and the rake are both in sight when the rake lodges head down over it" {
+  set_time_limit(2m)
+  var round = Round(6), events = List<Event>()
+  round.set_breeze(false)
+  _ = run_for(3, edit round)
+  round.choose(:rake)
+  round.throw(Aim { lean: 22, power: 96 }, edit events)
+  _ = run_for(4, edit round)
+
+  tab = open_game("/?tree=6")
+  tab.press("b")
+  wait(3s)
+  for key in ["4", "right"] + List.filled(13, "up") + ["space"] { tab.press(key) }
+  wait(4s)
+  expect places(tab) == "in the tree, in hand, in hand, in the tree, in hand"
+  expect tab.attribute(css("#left_shoe meter"), "value") == "75"
+  expect_all_in_sight(round, point => color_in_yard(tab, point))
+}
+
+test "they're both in sight in the breeze too" {
+  throws: List<(Thing, Aim)> = [(:rake, Aim { lean: 20, power: 84 })]
+  tab = play(49, throws)
+  expect places(tab) == "in the tree, in hand, in hand, in the tree, in hand"
+  expect_all_in_sight(throw_in_turn(49, throws), point => color_in_yard(tab, point))
+}
+
+// Watches a lost round's link to its portrait, in a tiny window since that's quicker.
+fn watch_to_portrait(code: Str) -> (BrowserTab, Round) {
+  reel = rehearse(read_code(code) else panic("it can be read")) else panic("it's a whole round")
+  tab = open_game("/#replay={code}")
+  tab.resize(60, 160)
+  wait_for_portrait(tab)
+  tab.resize(1200, 800)
+  wait(1s)
+  (tab, reel.ending)
+}
+
+test "all five things are in sight in a portrait where the rake's head is over a shoe" {
+  set_time_limit(2m)
+  (tab, round) = watch_to_portrait(
+    "AGGADHA6ABZ6AAZUAB2BYMHMAEZQA5BIZIAJAAJVAB2CQNUAAEZAA5BEHSSAGNAAOQEDRKAGGMAHICGUADQAGM4QAF2CZSAAKJTZBOQ"
+  )
+
+  expect (round.number, round.throws, round.outcome()) == (140, 7, some(:decorated))
+  expect_all_in_sight(round, point => color_in_portrait(tab, point))
 }
