@@ -138,3 +138,43 @@ test "all five things are in sight in a portrait where the rake's head is over a
   expect (round.number, round.throws, round.outcome()) == (140, 7, some(:decorated))
   expect_all_in_sight(round, point => color_in_portrait(tab, point))
 }
+
+// Most of the bar and the tines show the rake's purple. They're thin, so it may be a little
+// blended.
+fn is_head_in_sight(rake: Body, color_at: fn(Vector) -> Color) -> Bool {
+  points = List.filled_by(15, index => xy(F64(index % 5 - 2) * 12.5, -56.0 - F64(index / 5) * 7.0))
+  purple = points.count(point => {
+    (red, green, blue) = color_at(rake.position + point.turned(rake.angle))
+    (red - 165).abs() + (green - 107).abs() + (blue - 224).abs() <= 60
+  })
+
+  3 * purple >= 2 * points.size
+}
+
+// Of 4,850 lost rounds that a search drew, these had the worst overlap of each kind.
+const tangles: List<Text> = [
+  // The rake's head is on the left shoe, the right shoe, the ball, the lunchbox, and two at once.
+  "AESLGDYAGQAHIEGGACWAEMQAOQKMGAFMAIZQA5AZY4AKYARVAB2BRRIA5XNYKGY",
+  "AHUAHEYPAA2AA5AKGOWAENIAOQDC3LACGMAHIARQVQBDEADUAQUHUIQDDM",
+  "AGEQNBQQAA2AA5AXYEAKYARVAB2BHRIAVQBDGADUCLGQBLACGIAHIEGUACCAIVHL",
+  "AH2ALIAQAAZAA5AR3YAKYARUAB2BNXYAVQBDKADUDPNQBLACGMAHIGHDAB242NRM",
+  "AGMQLJQQAAZQA5A3HGWAENAAOQLT3LACGIAHIFR3VQBDKADUCIZXB5KD2A",
+
+  // Its handle is across a shoe, the ball, and three things at once.
+  "AERMQEAAGUAHIJPEACWAEMYAOQQN2AFMAIZAA5A32YAKYARUAB2B3UQAKWRMHLY",
+  "AH2QH2IOAA2AA5BDYYAKYARTAB2CJSAAVQBDKADUD7AABLACGIAHIH6EACCF4MZQ",
+  "AG4QFNQQAA2AA5AQ2MAKYARVAB2BBUQAVQBDGADUCPHQBLACGIAHIF6PAAPTXCW7",
+]
+
+test "whatever the rake overlaps is in sight, and so are the rake's head and handle" {
+  set_time_limit(5m)
+  (tab, round) = watch_to_portrait(each(tangles))
+  rake = round.item(:rake).body
+  tangled = round.items.filter(item => rake.gap(item.body.position) <= 25.0)
+  expect tangled.size >= 2
+  for item in tangled {
+    expect is_in_sight(item.body, point => color_in_portrait(tab, point))
+  }
+
+  expect is_head_in_sight(rake, point => color_in_portrait(tab, point))
+}
