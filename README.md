@@ -37,6 +37,7 @@ fall past or be caught somewhere else. A struck fork may fire out what it holds,
 throw could go, since there's no cap on speed. Stuck things can touch, share a branch and swing past
 each other, and they nudge each other aside. If two still have no room once the tree has settled, the
 one that came last falls. That's checked on every step from then on, so the breeze may drop one late.
+The rake needs no room. It's drawn behind whatever it overlaps, and traced thinly over it, so both show.
 
 There are 999 trees, in four seasons. A number always grows the same tree, so `?tree=12` is a link to
 share. The browser keeps your fewest throws for each, the album, and whether you muted the sound or
@@ -130,8 +131,8 @@ Each rule says where else its proof stops.
 - **No fork ever holds two things,** and that goes for the rake too. Nothing gets from one perch to
   another but by flying there.
 - **Once nothing has been in the air for two seconds, the middles of any two things in the tree are
-  at least 30 units apart,** and so they are in the portrait of a lost round. The rake is thin and
-  hides nothing, so it's left out. The distance is checked on every step from then on, and something
+  at least 30 units apart,** and so they are in the portrait of a lost round. The rake is left out,
+  and can lodge across anything. The distance is checked on every step from then on, and something
   falls if it's too small. What's proved is that no settled round can be left with two that are nearer.
 - **A nudge from another stuck thing is only ever sideways,** so it bears no weight, though it can
   hold a hanging thing out at a slant. The check for support never looks at other things.
@@ -190,9 +191,10 @@ These are only tested.
 - Things that overlap nudge each other apart, and a hard swing carries past. Once the tree has
   settled, those that touch are slowed until they rest. Of two that stay too near, it's the newer that
   falls. Five throws that come near nothing else stick at recorded spots.
-- Everything in the tree can be made out. That's read from the pixels of four pile-ups and one
-  portrait, where each thing is drawn at the place that the rules give. In a small window, the title
-  and the tools fade while something is stuck behind them.
+- Everything in the tree can be made out. That's read from the pixels of six pile-ups and ten
+  portraits, where each thing is drawn at the place that the rules give. Eight of those are the rake's
+  worst overlaps in 4,850 lost rounds. In a small window, the title and the tools fade while something
+  is stuck behind them.
 - A flight stays in the yard and ends, so nothing stays up by lying on a branch while "in flight".
   Whatever has fallen is fetched within three seconds, and can be thrown again.
 - Each of the 999 trees fits the yard, starts with the shoe in it, and can be cleared in the breeze.

@@ -4,14 +4,46 @@ import browser
 import math { pi }
 
 import ../rules/item { Item }
+import ../rules/round { Round }
 import ../rules/things { Thing }
 import ../rules/vector { Vector, xy }
 import ./pen { Pen, ink, paper }
 
 pub const shoe_red = "#e0392f"
 const edge = 2.4
+const rake_wood = "#e2b26b"
+const rake_grip = "#8a4fc0"
+const rake_purple = "#a56be0"
 
-pub fn paint_item(pen: Pen, item: Item) {
+// The rules keep stuck things apart, except for the rake, which can lodge across any of them. So it
+// goes behind them all, and is traced again in front, thinly enough that they show through.
+pub fn paint_items(pen: Pen, round: Round) {
+  rake = round.item(:rake)
+  if rake.is_in_tree() { paint_item(pen, rake) }
+  for item in round.items {
+    is_painted = item.body.thing == :rake and item.is_in_tree()
+    if not item.is_in_hand() and not is_painted { paint_item(pen, item) }
+  }
+
+  if rake.is_in_tree() { paint_rake_in_front(pen, round) }
+}
+
+// A shoe has too little red to spare, so the tracing leaves its middle alone.
+fn paint_rake_in_front(pen: Pen, round: Round) {
+  rake = round.item(:rake).body
+  pen.context.save()
+  for shoe in [Thing.left_shoe, Thing.right_shoe] {
+    pen.context.begin_path()
+    pen.trace_oval(rake.position, 1000.0, 1000.0)
+    pen.trace_oval(round.item(shoe).body.position, 15.0, 15.0)
+    pen.context.clip(:evenodd)
+  }
+
+  pen.at(rake.position, angle: rake.angle, () => paint_thin_rake(pen))
+  pen.context.restore()
+}
+
+fn paint_item(pen: Pen, item: Item) {
   is_dangling = item.is_in_flight() or (item.place is :in_tree(hold) and hold.perch is :hook(_))
   body = item.body
   pen.at(body.position, angle: body.angle, () => paint_thing(pen, body.thing, is_dangling))
@@ -100,17 +132,25 @@ fn paint_ball(pen: Pen) {
 
 fn paint_rake(pen: Pen) {
   pen.line(ink, 10.0, [xy(0.0, 68.0), xy(0.0, -50.0)])
-  pen.outline("#e2b26b", 5.4)
-  pen.line("#8a4fc0", 5.4, [xy(0.0, 68.0), xy(0.0, 48.0)])
-  pen.stroke(ink, 8.2, () => {
-    pen.trace_line([xy(-15.0, -55.0), xy(0.0, -40.0), xy(15.0, -55.0)])
-    pen.trace_line([xy(-25.0, -56.0), xy(25.0, -56.0)])
-    for tine in -2..=2 {
-      pen.trace_line([xy(F64(tine) * 12.5, -56.0), xy(F64(tine) * 12.5, -73.0)])
-    }
-  })
+  pen.outline(rake_wood, 5.4)
+  pen.line(rake_grip, 5.4, [xy(0.0, 68.0), xy(0.0, 48.0)])
+  pen.stroke(ink, 8.2, () => trace_rake_head(pen))
+  pen.outline(rake_purple, 4.0)
+}
 
-  pen.outline("#a56be0", 4.0)
+// This lies within the rake's own colors, so it shows only where something has covered them.
+fn paint_thin_rake(pen: Pen) {
+  pen.line(rake_wood, 3.6, [xy(0.0, 48.0), xy(0.0, -33.5)])
+  pen.line(rake_grip, 3.6, [xy(0.0, 68.0), xy(0.0, 48.0)])
+  pen.stroke(rake_purple, 2.8, () => trace_rake_head(pen))
+}
+
+fn trace_rake_head(pen: Pen) {
+  pen.trace_line([xy(-15.0, -55.0), xy(0.0, -40.0), xy(15.0, -55.0)])
+  pen.trace_line([xy(-25.0, -56.0), xy(25.0, -56.0)])
+  for tine in -2..=2 {
+    pen.trace_line([xy(F64(tine) * 12.5, -56.0), xy(F64(tine) * 12.5, -73.0)])
+  }
 }
 
 fn paint_lunchbox(pen: Pen) {

@@ -2,7 +2,7 @@
 import ../rules/round { Round }
 import ../rules/species { species_of }
 import ../rules/vector { xy }
-import ./belongings { paint_item }
+import ./belongings { paint_items }
 import ./camera { Camera }
 import ./dusk { paint_evening, paint_lights }
 import ./effects { Effects }
@@ -33,10 +33,7 @@ pub fn paint_scene(
 
     paint_shadows(pen, round)
     paint_kid(pen, round, seconds)
-    for item in round.items {
-      if not item.is_in_hand() { paint_item(pen, item) }
-    }
-
+    paint_items(pen, round)
     effects.paint_in_front(pen, camera, round)
   })
 }

@@ -139,8 +139,8 @@ test "all five things are in sight in a portrait where the rake's head is over a
   expect_all_in_sight(round, point => color_in_portrait(tab, point))
 }
 
-// Most of the bar and the tines show the rake's purple. They're thin, so it may be a little
-// blended.
+// The head is in sight if a third of its bar and tines show purple, which leaves room for a shoe
+// to show at the same spot. They're thin, so the color may be a little blended.
 fn is_head_in_sight(rake: Body, color_at: fn(Vector) -> Color) -> Bool {
   points = List.filled_by(15, index => xy(F64(index % 5 - 2) * 12.5, -56.0 - F64(index / 5) * 7.0))
   purple = points.count(point => {
@@ -148,7 +148,7 @@ fn is_head_in_sight(rake: Body, color_at: fn(Vector) -> Color) -> Bool {
     (red - 165).abs() + (green - 107).abs() + (blue - 224).abs() <= 60
   })
 
-  3 * purple >= 2 * points.size
+  3 * purple >= points.size
 }
 
 // Of 4,850 lost rounds that a search drew, these had the worst overlap of each kind.

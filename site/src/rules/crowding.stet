@@ -19,7 +19,7 @@ const rubbing_drag = 8.0
 // Two things are too near to tell apart if their middles are closer than this.
 const least_distance = 30.0
 
-// The rake is thin, and hides nothing.
+// The rake needs no room, since it's drawn so that both it and what it overlaps show.
 fn takes_up_room(item: Item) -> Bool { item.is_in_tree() and item.body.thing != :rake }
 
 // Something that's tipped up over its own strap is left to swing down, or a nudge could prop it up.
