@@ -5,6 +5,7 @@ import ./looking {
   has_album, is_replaying, open_game, places, right_shoe_thrown, throw_on_second_tree, throws,
   wait_for_portrait, win_first_tree,
 }
+import ./rules/codes { loss_code }
 
 with test_tabs
 
@@ -46,4 +47,38 @@ test "a held Escape closes the help or the album, and leaves my aim" {
   hold(tab, "escape")
   tab.press("space")
   expect throws(tab) == "1 throw"
+}
+
+type Scene = yard | on_arrow | on_mute | help | album | on_watch | replay | help_over_replay
+
+// What shows after a press, and after a Space that follows it, which tells whether the aim is
+// there.
+fn screens_after(scene: Scene, key: Str, repeats: Int) -> (Text, Text) {
+  tab = open_game("/?tree=2")
+  tab.store(:local, "album/1/loss", loss_code)
+  tab.press("up")
+  if scene is :album | :on_watch | :replay | :help_over_replay { tab.click("Album") }
+  if scene is :replay | :help_over_replay { tab.click("Watch loss on tree 1") }
+  match scene {
+    :on_arrow => tab.focus("Skip to the next tree")
+    :on_mute => tab.focus("Mute")
+    :on_watch => tab.focus("Watch loss on tree 1")
+    :help | :help_over_replay => tab.press("?")
+    :yard | :album | :replay => {}
+  }
+
+  hold(tab, key, repeats: repeats)
+  after_key = tab.screen()
+  tab.press("space")
+  after_space = tab.screen()
+  for stored in tab.stored_keys(:local) { tab.store(:local, stored, none) }
+  tab.close()
+  (after_key, after_space)
+}
+
+// These are the keys that can press a button, or close something.
+test "wherever a key is held, it does just what a short press does" {
+  set_time_limit(8m)
+  (scene, key) = (each(Scene.all), each("escape", "enter", "space"))
+  expect screens_after(scene, key, 3) == screens_after(scene, key, 0)
 }
