@@ -25,7 +25,8 @@ been tried in Chromium.
 Space and Enter press a button that you've reached by Tab. After you click or tap a button, Space is
 still the game's: it shows the keys' aim, or throws if that's showing, and in a replay it pauses. That
 also holds once the help, the portrait or the album that the click opened has closed. While one of
-those is open, Space never throws or pauses. One press does one thing, however long it's held.
+those is open, Space never throws or pauses. One press of Space, Enter or Escape does one thing, however
+long it's held.
 
 Hit what's stuck, or shake its branch, until its bar in the tray runs out. Heavy things hit harder.
 Twigs give way and boughs don't, so walk until you can see a gap. You can carry everything at once,
@@ -203,6 +204,8 @@ These are only tested.
   player wins some of the first twelve and loses some.
 - One press of Space never both presses a button and throws or pauses. It never presses a button just
   because that was clicked last, and every button can be reached and pressed with the keys alone.
+- A held Escape, Enter or Space does what a short press does, in the yard, the help, the album and a
+  replay. A held Escape also leaves your own portrait open after a replay.
 - The shoe comes to rest in still air, and one winning throw wins there at each of three moments. The
   switch leaves your aim, outlasts a reload, and works if it can't be stored. A replay or a link has its
   round's air.

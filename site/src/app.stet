@@ -26,7 +26,7 @@ view Page() {
 
   <main
     class="light"
-    on.mount={keys.ignore_held_space()}
+    on.mount={keys.ignore_held_keys()}
     on.keydown={if event.key == "?" { @is_helping = true } else { keys.press(event) }}
     on.mousedown={
       keys.note_click(event)

@@ -89,15 +89,21 @@ pub fn press(event: KeyEvent) {
     :relax => controls.stop_aiming()
     :switch_breeze => if not event.repeat { game.switch_breeze() }
     :pause => if not event.repeat { replay.toggle_pause() }
-    :stop => if not event.repeat { replay.stop() }
+    :stop => replay.stop()
   }
 }
 
-// The focus can come to a button while Space is held, as it does when the portrait opens. A repeat
-// would then press that button too. This listens ahead of the dialogs, which keep their keys.
-pub fn ignore_held_space() {
+// The screen can change while a key is held, and a repeat would then act on what's there now: Escape
+// on whatever it has uncovered, and Space on a button that the focus has come to, as it does when the
+// portrait opens. This listens ahead of the dialogs, which keep their keys.
+pub fn ignore_held_keys() {
   document.on_keydown(event => {
+    if not event.repeat { return }
     is_pressable = document.active_element?.matches("button, [type=checkbox]") == true
-    if event.key == " " and event.repeat and is_pressable { event.prevent_default() }
+    if event.key == " " and is_pressable { event.prevent_default() }
+    if event.key == "Escape" {
+      event.prevent_default()
+      event.stop_propagation()
+    }
   }, capture: true)
 }
