@@ -19,6 +19,7 @@ claim never uses Storage.set except [kept.keep, sounds.toggle, game.switch_breez
 claim never uses kept.keep except [game.finish]
 
 with links.Copier = links.BrowserCopier {}
+with sounds.Speaker = sounds.BrowserSpeaker {}
 
 view Page() {
   var is_helping = false

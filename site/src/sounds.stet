@@ -71,25 +71,46 @@ fn melody(notes: [F64], beat: F64) {
 }
 
 fn tone(from: F64, to: F64, seconds: F64, volume: F64, delay: F64 = 0.0) {
-  if @is_muted { return }
-  context = @audio else return
-  start = context.current_time + delay
-  source = OscillatorNode(context, type: :triangle)
-  source.frequency.set_value_at_time(from, start)
-  source.frequency.exponential_ramp_to_value_at_time(to, start + seconds)
-  source.connect(fading(context, start, seconds, volume))
-  source.start(start)
-  source.stop(start + seconds)
+  emit(:tone(from, to, delay), seconds, volume)
 }
 
-fn hiss(frequency: F64, seconds: F64, volume: F64) {
-  if @is_muted { return }
-  context = @audio else return
-  source = AudioBufferSourceNode(context, buffer: @noise else return)
-  band = BiquadFilterNode(context, type: :bandpass, frequency: frequency)
-  source.connect(band)
-  band.connect(fading(context, context.current_time, seconds, volume))
-  source.start()
+fn hiss(frequency: F64, seconds: F64, volume: F64) { emit(:hiss(frequency), seconds, volume) }
+
+fn emit(voice: Voice, seconds: F64, volume: F64) {
+  if not @is_muted and @audio is not none { Speaker.sound(voice, seconds, volume) }
+}
+
+pub type Voice = tone(from: F64, to: F64, delay: F64) | hiss(frequency: F64)
+
+// The way out for every sound, behind a port so that a test can listen.
+pub port Speaker {
+  sound(voice: Voice, seconds: F64, volume: F64)
+}
+
+pub data BrowserSpeaker {}
+
+pub BrowserSpeaker is Speaker {
+  fn sound(self, voice: Voice, seconds: F64, volume: F64) {
+    context = sounds.audio else return
+    match voice {
+      :tone(from, to, delay) => {
+        start = context.current_time + delay
+        source = OscillatorNode(context, type: :triangle)
+        source.frequency.set_value_at_time(from, start)
+        source.frequency.exponential_ramp_to_value_at_time(to, start + seconds)
+        source.connect(fading(context, start, seconds, volume))
+        source.start(start)
+        source.stop(start + seconds)
+      }
+      :hiss(frequency) => {
+        source = AudioBufferSourceNode(context, buffer: sounds.noise else return)
+        band = BiquadFilterNode(context, type: :bandpass, frequency: frequency)
+        source.connect(band)
+        band.connect(fading(context, context.current_time, seconds, volume))
+        source.start()
+      }
+    }
+  }
 }
 
 // A way to the speakers that opens at `start` and fades out.
