@@ -1,7 +1,7 @@
 // When there's sound. Nothing here says what it sounds like.
-import test_tabs { BrowserTab, becomes_true, open_blank_tab, wait }
+import test_tabs { BrowserTab, becomes_true, css, open_blank_tab, wait }
 
-import ./looking { lob_aside, open_game }
+import ./looking { is_paused, is_replaying, lob_aside, open_game, throws }
 
 data Ear {}
 
@@ -18,5 +18,40 @@ test "a throw has sound, unless Mute is on" {
   tab = open_game()
   if has_muted { tab.click("Mute") }
   lob_aside(tab)
+  expect has_sounded() == not has_muted
+}
+
+// The replay is silent up to here, though something has been thrown.
+fn open_link(has_muted: Bool) -> BrowserTab {
+  tab = open_blank_tab()
+  tab.resize(400, 400)
+  tab.set_frame_rate(10)
+  tab.store(:local, "muted", "{has_muted}")
+  tab.visit("/#replay=AEDPQHNIAR2CNVYA2ACXIIWXADIAK5A624ANABLUDLLQAZSSWC7Q")
+  expect becomes_true(3s, () => throws(tab) == "1 throw") and not has_sounded()
+  tab
+}
+
+fn wait_for_next_throw(tab: BrowserTab) { expect becomes_true(5s, () => throws(tab) == "2 throws") }
+
+test "unmuting a link's replay with the keys gives sound, and doesn't pause it" {
+  set_time_limit(2m)
+  tab = open_link(true)
+  for _ in 0..2 { tab.press("shift+tab") }
+  expect tab.is_focused("Mute")
+  tab.press(each("enter", "space"))
+  expect not is_paused(tab)
+  wait_for_next_throw(tab)
+  expect has_sounded()
+}
+
+test "A starts the sound of a link's replay unless Mute is on, and does nothing else" {
+  set_time_limit(2m)
+  has_muted = each(false, true)
+  tab = open_link(has_muted)
+  before = tab.screen()
+  tab.press("a")
+  expect tab.screen() == before
+  wait_for_next_throw(tab)
   expect has_sounded() == not has_muted
 }
