@@ -55,3 +55,29 @@ test "A starts the sound of a link's replay unless Mute is on, and does nothing 
   wait_for_next_throw(tab)
   expect has_sounded() == not has_muted
 }
+
+type Gesture = click | tap | slide | tap_on_tray | enter | space | letter | capital | help
+
+test "a link's replay has sound from the first gesture, whatever that is" {
+  set_time_limit(4m)
+  tab = open_link(false)
+  gesture = each(Gesture.all)
+  match gesture {
+    :click => tab.click(css("#yard"))
+    :tap => tab.tap(css("#yard"))
+    :slide => {
+      tab.finger_down(css("#yard"), 200.0, 150.0)
+      tab.finger_move(css("#yard"), 150.0, 220.0)
+      tab.finger_up()
+    }
+    :tap_on_tray => tab.tap(css("#lunchbox"))
+    :enter => tab.press("enter")
+    :space => for _ in 0..2 { tab.press("space") }
+    :letter => tab.press("z")
+    :capital => tab.press("shift+q")
+    :help => for key in ["?", "enter"] { tab.press(key) }
+  }
+
+  wait_for_next_throw(tab)
+  expect is_replaying(tab) and has_sounded()
+}
