@@ -99,8 +99,8 @@ any losing portrait of it. Watching never counts as winning or losing.
 
 **Copy link** gives an address that holds the whole round, after its `#`, so no server keeps or even
 sees it. If the browser won't copy it, it's shown for you to select. Whoever opens it watches the
-round, and then has a fresh one on that tree. Browsers allow no sound before a click or a key, so it's
-silent until then. A link that's damaged, or isn't a finished round within the limit, gives a fresh
+round, and then has a fresh one on that tree. Browsers allow no sound before a gesture, so it's
+silent until the first click, tap, Enter, Space or letter key. A link that's damaged, or isn't a finished round within the limit, gives a fresh
 round on tree 1 and "That replay can't be played."
 
 ## The rules that it keeps
@@ -219,7 +219,7 @@ These are only tested.
 - The page: drags, taps and keys, interrupted gestures, the tray, the narrator, records, the saved
   picture, the layout on a phone, and a few pixels of the drawing.
 
-The tests run the code that makes the sounds, but nobody has listened to them. That the page never
+The tests see when there's sound and when there's none, but nobody has listened to it. That the page never
 freezes was only measured by hand, with a full album, twelve rounds of 20 minutes on one page, and a
 link of 2 MB. That link held it up longest, for a third of a second.
 

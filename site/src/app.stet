@@ -27,14 +27,12 @@ view Page() {
 
   <main
     class="light"
-    on.mount={keys.ignore_held_keys()}
-    on.keydown={if event.key == "?" { @is_helping = true } else { keys.press(event) }}
-    on.mousedown={
-      keys.note_click(event)
-
-      // A link's replay begins with no click, so it has no sound until there's one.
-      if replay.is_on { sounds.wake() }
+    on.mount={
+      keys.ignore_held_keys()
+      sounds.wake_at_first_gesture()
     }
+    on.keydown={if event.key == "?" { @is_helping = true } else { keys.press(event) }}
+    on.mousedown={keys.note_click(event)}
   >
     <Masthead on.help={@is_helping = true}/>
     <Yard/>

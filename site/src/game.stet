@@ -58,10 +58,7 @@ pub fn advise(advice: Str) {
 
 pub fn make(move: Move) {
   if @is_paused { return }
-  if move is :throw(_) {
-    sounds.wake()
-    if not @mine.round.can_throw() { advise(commentary.empty_handed) }
-  }
+  if move is :throw(_) and not @mine.round.can_throw() { advise(commentary.empty_handed) }
 
   var events = List<Event>()
   @mine.make(move, edit events)

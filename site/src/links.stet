@@ -46,7 +46,7 @@ task follow_address {
 
   // A link's replay ends with its address, even if Back leads to one that names another replay.
   on_exit(() => replay.stop())
-  replay.load(:played(recording))
+  replay.watch(:played(recording))
   await until not replay.is_on or replay.is_unplayable
   if replay.is_unplayable { refuse() } else { leave_for(recording.tree) }
 }

@@ -9,7 +9,6 @@ import ./rules/reel { Reel, rehearse }
 import ./rules/species { TreeNumber }
 import ./rules/wins { known_win }
 import ./show { Show, curtain_call }
-import ./sounds
 
 pub var playback: Playback? = none
 pub var show = Show { remark: "" }
@@ -21,7 +20,7 @@ var reel: Reel? = none
 var spare_seconds = 0.0
 
 pub live is_on = @playback is not none
-pub live is_unplayable = @is_on and not load.running and @reel is none
+pub live is_unplayable = @is_on and not watch.running and @reel is none
 pub live outcome = @playback?.round.outcome()
 pub live recording = @reel?.recording
 
@@ -42,13 +41,7 @@ fn Subject.reel(self) -> Reel? {
   }
 }
 
-// Call this from a click, so that there can be sound.
-pub fn watch(subject: Subject) {
-  sounds.wake()
-  load(subject)
-}
-
-pub action load(subject: Subject) {
+pub action watch(subject: Subject) {
   restart if running
 
   @reel = none
@@ -58,7 +51,6 @@ pub action load(subject: Subject) {
 }
 
 pub fn watch_again() {
-  sounds.wake()
   if @recording is some(recording) { begin(recording.tree, commentary.replay_opening) }
 }
 
@@ -70,13 +62,10 @@ fn begin(tree: TreeNumber, remark: Str) {
   Window.focus("yard")
 }
 
-pub fn toggle_pause() {
-  sounds.wake()
-  @is_paused = not @is_paused
-}
+pub fn toggle_pause() { @is_paused = not @is_paused }
 
 pub fn stop() {
-  load.stop()
+  watch.stop()
   @playback = none
   @reel = none
   @is_showing_portrait = false

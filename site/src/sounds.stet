@@ -18,9 +18,19 @@ var last_rustle = 0.0
 
 pub fn toggle() { @muted.set(not @is_muted) }
 
-// A browser allows sound only after a click or a key press, so call this from one of those.
-pub fn wake() {
+// A browser allows sound only after a gesture. This hears them all, ahead of whatever they're for.
+pub fn wake_at_first_gesture() {
+  document.on_keydown(_ => wake(), capture: true)
+  document.on_pointerdown(_ => wake(), capture: true)
+  document.on_pointerup(_ => wake(), capture: true)
+  document.on_click(_ => wake(), capture: true)
+}
+
+fn wake() {
   if @audio is not none or not window.supports("AudioContext") { return }
+
+  // Escape doesn't count, nor does a finger until it's lifted. Sound would be blocked after those.
+  if not navigator.user_activation.is_active { return }
   context = AudioContext()
   buffer = context.create_buffer(1, 22050, 44100)
   samples = List.filled_by(22050, _ => F32(F64(Random.below(2001) - 1000) / 1000.0))
