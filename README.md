@@ -22,11 +22,11 @@ been tried in Chromium.
 | Pick or fetch something | Tap it in the tray, or on the ground | 1 to 5 |
 | Switch the breeze off or on | Breeze, in the help | B |
 
-Space and Enter press a button that you've reached by Tab. After you click or tap a button, Space is
-still the game's: it shows the keys' aim, or throws if that's showing, and in a replay it pauses. That
-also holds once the help, the portrait or the album that the click opened has closed. While one of
-those is open, Space never throws or pauses. One press of Space, Enter or Escape does one thing, however
-long it's held.
+Enter presses whatever you've reached by Tab, and so does Space, unless it leads to another tree. After
+you click or tap a button, Space is still the game's: it shows the keys' aim, or throws if that's
+showing, and in a replay it pauses. That also holds once the help, the portrait or the album that the
+click opened has closed. While one of those is open, Space never throws or pauses. One press of Space,
+Enter or Escape does one thing, however long it's held.
 
 Hit what's stuck, or shake its branch, until its bar in the tray runs out. Heavy things hit harder.
 Twigs give way and boughs don't, so walk until you can see a gap. You can carry everything at once,
@@ -42,8 +42,8 @@ The rake needs no room. It's drawn behind whatever it overlaps, and traced thinl
 
 There are 999 trees, in four seasons. A number always grows the same tree, so `?tree=12` is a link to
 share. The browser keeps your fewest throws for each, the album, and whether you muted the sound or
-turned off the breeze. A round in progress isn't saved: a reload, Start over, a tree's arrow or Play on
-another tree ends it without asking.
+turned off the breeze. A round in progress isn't saved: a reload, Start over, a pasted link, or going to
+another tree by an arrow, Play, Back or Forward ends it without asking.
 
 ## The breeze
 
@@ -54,17 +54,17 @@ as it's off. Clouds and fluttering leaves are only for show, and carry on. When 
 breeze blows just as it would have at that moment of the round. Even a round that begins in still air
 can take twenty seconds to come to rest. Until then, a few throws still depend on their moment.
 
-Switching costs no throw, and calls off no aim, walk or fetch. A round in still air counts like any
-other, toward the same record. The switch holds for every tree and every open tab. If the browser won't
-store it, it still works until a reload.
+Switching costs no throw, and calls off no aim, fetch or walk to a spot that you tapped. A round in
+still air counts like any other, toward the same record. The switch holds for every tree and every open
+tab. If the browser won't store it, it still works until a reload.
 
-A switch jolts the branches a little, but you can't rock the shoe down with it. In a round that has had
-still air, a moving branch loosens nothing before your first throw, or once nothing has been in the air
-for ten seconds. Sooner after a throw, the jolt is part of whatever shaking there is.
+A switch jolts the branches a little. In a round that has had still air, a moving branch loosens nothing
+before your first throw, or once nothing has been in the air for ten seconds. Sooner after a throw, the
+jolt can loosen things, as any shaking does.
 
 A replay has the air that its round had, switch for switch, whatever yours is, and its sign and narrator
-follow that. Show me's wins all have the breeze. B does nothing during a replay, and the help's Breeze
-then switches your own round, which is waiting.
+follow that. Show me's wins all have the breeze. B does nothing in a replay or a dialog. In a replay,
+the help's Breeze switches your own round, which is waiting.
 
 ## The album and replays
 
@@ -85,7 +85,7 @@ does. It ends with its portrait, and closing that takes you back to where you be
 paused for as long as the album or a replay is open.
 
 **The browser's Back** closes the album, and does what Stop does in a replay that you began here, so
-your round is still waiting. While they're open, the address ends in `#album` or `watching`. Neither
+your round is still waiting. While they're open, the address names them, as in `#album`. Neither
 Forward nor a reload reopens them, and once they're closed, one Back goes to the page before. Opening
 one drops whatever Forward led to, as following a link does. Back from a link's replay goes to the page
 before the link, even after Watch or Show me in its portrait.
@@ -98,10 +98,22 @@ page isn't held up meanwhile.
 any losing portrait of it. Watching never counts as winning or losing.
 
 **Copy link** gives an address that holds the whole round, after its `#`, so no server keeps or even
-sees it. If the browser won't copy it, it's shown for you to select. Whoever opens it watches the
-round, and then has a fresh one on that tree. Browsers allow no sound before a gesture, so it's
-silent until the first click, tap, Enter, Space or letter key. A link that's damaged, or isn't a finished round within the limit, gives a fresh
-round on tree 1 and "That replay can't be played."
+sees it. If the browser won't copy it, it's shown for you to select. Whoever opens it watches the round,
+and then has a fresh one on that tree. Browsers allow no sound before a gesture, so it's silent until
+the first click, tap, Enter, Space or letter key. A link that's damaged, or isn't a finished round
+within the limit, gives a fresh round on tree 1 and "That replay can't be played."
+
+## Limits
+
+- For ten seconds after any throw, even a lob that touches nothing, switching the breeze can loosen
+  things, and enough of that brings the shoe down.
+- Still air takes a while to come to rest, and until then the same throw can end differently.
+- B may end a walk by a held A or D.
+- The letter keys need a keyboard layout that types those letters.
+- A pasted link, or Back to another tree, ends your round.
+- A first replay needs the connection, and without it says "That replay can't be played."
+- The notice about storage may cover the tray until it's dismissed.
+- Enter follows Next tree, and Space doesn't.
 
 ## The rules that it keeps
 
@@ -150,12 +162,12 @@ Each rule says where else its proof stops.
   round is, so it comes back as if it had never stopped. That a breeze left on gives the rounds that it
   always did is only tested. That the same throw ends the same way in still air isn't proved, and isn't
   always so until the tree has come to rest.
-- **A switch changes only the air.** It moves no branch or thing, and leaves her walk or fetch, the count
-  and the clock as they were. The round also remembers that it has had still air, for the next rule.
-- **You can't rock the shoe down with the switch.** Only part of this is proved: once a round has had
-  still air, whatever stays in the tree loses no grip before the first throw, or once nothing has been
-  in the air for ten seconds. That nothing falls at those times is only tested, on one tree. The ten
-  seconds after a throw aren't covered, and switching then can loosen things (see REVIEWS.md).
+- **A switch changes only the air.** It moves no branch or thing, and leaves the spot that she's heading
+  for, the count and the clock as they were. The round also remembers that it has had still air, for the
+  next rule.
+- **Once a round has had still air, whatever stays in the tree loses no grip before the first throw, or
+  once nothing has been in the air for ten seconds.** That nothing falls at those times is only tested,
+  on one tree. In the ten seconds after a throw, switching can loosen things.
 - **No step of a round hangs or panics,** and no throw, pick, walk or switch panics, short of a count
   that overflows 64 bits. Growing a tree isn't covered, but the tests grow all 999.
 - **Each throw adds one to the count,** and nothing else changes it.
@@ -183,8 +195,8 @@ These are only tested.
 - The check for support agrees with measurements that share none of its geometry, at points all
   round the limbs of straight and battered trees. Drawn rounds are measured in the same way.
 - Branches bend, whip back, pass the shaking along and come to rest, even with something in a fork.
-  A thing weighs its branch down, hits and shaking loosen it, and neither a neighbor's weight nor the
-  breeze does. The breeze is tried on every tree's first shoe.
+  A thing weighs its branch down, hits and shaking loosen it, and neither a neighbor's weight nor a
+  steady breeze does. The breeze is tried on every tree's first shoe.
 - In rounds that are left alone, every fall and every loss of grip has a cause that shows in the
   positions. So something can still fall a few seconds late: its branch may still be bouncing, or the
   breeze may tip a fork whose arm was all but level, or bring two things too near. After ten seconds
@@ -219,9 +231,9 @@ These are only tested.
 - The page: drags, taps and keys, interrupted gestures, the tray, the narrator, records, the saved
   picture, the layout on a phone, and a few pixels of the drawing.
 
-The tests see when there's sound and when there's none, but nobody has listened to it. That the page never
-freezes was only measured by hand, with a full album, twelve rounds of 20 minutes on one page, and a
-link of 2 MB. That link held it up longest, for a third of a second.
+The tests see when there's sound and when there's none, but nobody has listened to it. That the page
+never freezes was only measured by hand, with a full album, twelve rounds of 20 minutes on one page, and
+a link of 2 MB. That link held it up longest, for a third of a second.
 
 ## The code
 

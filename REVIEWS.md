@@ -1,5 +1,8 @@
 # Reviews
 
+These describe the code as it was when each was written. Since then, Back, the tools, the rake, a held
+Escape and a link's sound have been mended. README.md gives the other findings as limits.
+
 ## 2027-01-09, after the breeze's switch (c2fad92)
 
 Two small bugs. I found no lost data, panic, hang or wrong replay.
