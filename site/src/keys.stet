@@ -93,9 +93,9 @@ pub fn press(event: KeyEvent) {
   }
 }
 
-// The screen can change while a key is held, and a repeat would then act on what's there now: Escape
-// on whatever it has uncovered, and Space on a button that the focus has come to, as it does when the
-// portrait opens. This listens ahead of the dialogs, which keep their keys.
+// The screen can change while a key is held, and a repeat would then act on what's there now:
+// Escape on whatever it has uncovered, and Space on a button that the focus has come to, as it does
+// when the portrait opens. This listens ahead of the dialogs, which keep their keys.
 pub fn ignore_held_keys() {
   document.on_keydown(event => {
     if not event.repeat { return }
