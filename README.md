@@ -111,6 +111,8 @@ within the limit, gives a fresh round on tree 1 and "That replay can't be played
 - B may end a walk by a held A or D.
 - The letter keys need a keyboard layout that types those letters.
 - A pasted link, or Back to another tree, ends your round.
+- Forward may not return to a link or a site that you went to with the album or a replay open.
+- Back leaves the help open when it ends a replay, under the album if the replay began there.
 - A first replay needs the connection, and without it says "That replay can't be played."
 - The notice about storage may cover the tray until it's dismissed.
 - Enter follows Next tree, and Space doesn't.
