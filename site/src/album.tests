@@ -1,11 +1,14 @@
 import test_tabs { BrowserTab, becomes_true, css, role, wait }
 
-import ./looking {
-  cleared, color_in_yard, has_portrait, is_paused, is_replaying, leaf, lob_aside, lose_first_tree,
-  open_game, places, portrait, remark, saved_portrait, storage_of, throw, throws, wait_for_portrait,
-  win_first_tree, win_first_tree_in, yard_colors,
-}
 import ./rules/codes { loss_code, quick_win_code }
+import ./testing/gestures { lob_aside, throw }
+import ./testing/pixels { yard_colors }
+import ./testing/reading {
+  cleared, has_portrait, is_paused, is_replaying, leaf, places, portrait, remark, saved_portrait,
+  storage_of, throws, wait_for_portrait,
+}
+import ./testing/rounds { lose_first_tree, win_first_tree_in }
+import ./testing/tabs { open_game }
 
 with test_tabs
 

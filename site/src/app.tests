@@ -1,10 +1,12 @@
 import test_tabs { css, wait }
 
-import ./looking { color_in_yard, lob_aside, open_game, throw }
 import ./rules/aim { Aim }
 import ./rules/players { run_for, throw_and_watch }
 import ./rules/round { Round }
 import ./rules/vector { xy }
+import ./testing/gestures { lob_aside, throw }
+import ./testing/pixels { color_in_yard }
+import ./testing/tabs { open_game }
 
 with test_tabs
 

@@ -2,11 +2,14 @@
 import random
 import test_tabs { BrowserTab, css, wait }
 
-import ./looking {
-  has_album, is_replaying, lob_aside, open_game, places, remark, right_shoe_thrown,
-  throw_on_second_tree, throws, wait_for_portrait, win_first_tree, yard_colors,
-}
 import ./rules/codes { loss_code, quick_win_code }
+import ./testing/gestures { lob_aside }
+import ./testing/pixels { yard_colors }
+import ./testing/reading {
+  has_album, is_replaying, places, remark, right_shoe_thrown, throws, wait_for_portrait,
+}
+import ./testing/rounds { throw_on_second_tree, win_first_tree }
+import ./testing/tabs { open_game }
 
 with test_tabs
 

@@ -2,12 +2,16 @@
 import test_tabs { BrowserTab, becomes_true, css, role, wait }
 
 import ./commentary { opening, replay_opening }
-import ./looking {
-  is_kid_at, is_replaying, lose_first_tree, open_game, places, portrait, pull, remark,
-  saved_portrait, says_still_air, stand_for, storage_of, tap_yard, throw, throws, wait_for_portrait,
-}
 import ./rules/codes { loss_code, still_win_code }
 import ./rules/vector { xy }
+import ./testing/gestures { pull, tap_yard, throw }
+import ./testing/pixels { is_kid_at }
+import ./testing/reading {
+  is_replaying, places, portrait, remark, saved_portrait, says_still_air, storage_of, throws,
+  wait_for_portrait,
+}
+import ./testing/rounds { lose_first_tree }
+import ./testing/tabs { open_game, stand_for }
 
 with test_tabs
 

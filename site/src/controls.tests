@@ -1,13 +1,13 @@
 import test_tabs { BrowserTab, css, open_blank_tab, wait }
 
-import ./looking {
-  chosen, color_in_yard, is_kid_at, lob_aside, open_game, places, pull, remark, tap_yard, throws,
-}
-import ./rules/aim { Aim }
 import ./rules/body { Body }
 import ./rules/players { run_for, throw_and_watch }
 import ./rules/round { Round }
 import ./rules/things { Thing }
+import ./testing/gestures { lob_aside, pull, tap_yard }
+import ./testing/pixels { color_in_yard, is_kid_at }
+import ./testing/reading { chosen, places, remark, throws }
+import ./testing/tabs { open_game }
 import ./words { title }
 
 with test_tabs

@@ -1,10 +1,11 @@
-import test_tabs { BrowserTab, becomes_true, css, role, wait }
+import test_tabs { BrowserTab, becomes_true, css, wait }
 
-import ./looking {
-  color_in_yard, has_portrait, is_kid_at, lob_aside, lose_first_tree, open_game, places, portrait,
-  remark, tap_yard, throw, throws, win_first_tree,
-}
 import ./rules/vector { xy }
+import ./testing/gestures { lob_aside, tap_yard, throw }
+import ./testing/pixels { color_in_yard, is_kid_at }
+import ./testing/reading { has_portrait, places, portrait, remark, throws }
+import ./testing/rounds { lose_first_tree, win_first_tree }
+import ./testing/tabs { open_game }
 
 with test_tabs
 

@@ -1,11 +1,12 @@
 // One press of a key does one thing, however long it's held. space.tests has more about Space.
 import test_tabs { BrowserTab, wait }
 
-import ./looking {
-  has_album, is_replaying, open_game, places, right_shoe_thrown, throw_on_second_tree, throws,
-  wait_for_portrait, win_first_tree,
-}
 import ./rules/codes { loss_code }
+import ./testing/reading {
+  has_album, is_replaying, places, right_shoe_thrown, throws, wait_for_portrait,
+}
+import ./testing/rounds { throw_on_second_tree, win_first_tree }
+import ./testing/tabs { open_game }
 
 with test_tabs
 

@@ -1,9 +1,10 @@
 import test_tabs { BrowserTab, css, wait }
 
-import ./looking {
-  leaf, lose_first_tree, open_game, stand_for, wait_for_portrait, win_first_tree, win_first_tree_in,
-}
 import ./rules/codes { loss_code, quick_win_code }
+import ./testing/gestures { throw }
+import ./testing/reading { leaf, wait_for_portrait }
+import ./testing/rounds { lose_first_tree, win_first_tree, win_first_tree_in }
+import ./testing/tabs { open_game, stand_for }
 
 with test_tabs
 
@@ -55,7 +56,7 @@ test "of two tabs that win in the same moment, the better is kept" {
   (one, other) = (open_game(), open_game())
   worse = if each(false, true) { one } else { other }
   worse.click(css("#lunchbox"))
-  looking.throw(worse, 0.0, 10.0)
+  throw(worse, 0.0, 10.0)
   wait(1500ms)
   for tab in [one, other] { win_first_tree(tab) }
   for tab in [one, other] { wait_for_portrait(tab) }

@@ -1,7 +1,11 @@
 import test_tabs { becomes_true, css, wait }
 
-import ./looking { chosen, is_kid_at, lose_first_tree, open_game, places, pull, remark, throws }
 import ./rules/codes { quick_win_code }
+import ./testing/gestures { pull }
+import ./testing/pixels { is_kid_at }
+import ./testing/reading { chosen, places, remark, throws }
+import ./testing/rounds { lose_first_tree }
+import ./testing/tabs { open_game }
 
 with test_tabs
 

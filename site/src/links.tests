@@ -1,11 +1,13 @@
 import test_tabs { BrowserTab, becomes_true, css, open_tab, wait }
 
-import ./looking {
-  cleared, has_portrait, is_replaying, lob_aside, lose_first_tree, open_game, places, portrait,
-  remark, saved_portrait, storage_of, throws, wait_for_portrait, win_first_tree,
-}
 import ./rules/codes { loss_code, quick_win_code }
 import ./rules/wins { known_win }
+import ./testing/gestures { lob_aside }
+import ./testing/reading {
+  cleared, is_replaying, places, remark, saved_portrait, storage_of, throws, wait_for_portrait,
+}
+import ./testing/rounds { lose_first_tree, win_first_tree }
+import ./testing/tabs { open_game }
 
 with test_tabs
 

@@ -1,12 +1,14 @@
 import test_tabs { BoundingBox, BrowserTab, css, open_blank_tab, wait }
 
-import ./looking { color_in_yard, has_album, lob_aside, open_game, places, pull, throw, throws }
 import ./paint/camera { Camera }
 import ./rules/aim { Aim }
 import ./rules/codes { loss_code }
 import ./rules/players { throw_in_turn }
 import ./rules/round { Round }
-import ./rules/vector { xy }
+import ./testing/gestures { lob_aside, throw }
+import ./testing/pixels { color_in_yard }
+import ./testing/reading { has_album, places, throws }
+import ./testing/tabs { open_game }
 
 with test_tabs
 

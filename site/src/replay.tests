@@ -1,11 +1,14 @@
 import test_tabs { BrowserTab, becomes_true, css, wait }
 
-import ./looking {
-  chosen, has_portrait, is_paused, is_replaying, lob_aside, lose_first_tree, open_game, places,
-  portrait, remark, saved_portrait, stand_for, tap_yard, throws, wait_for_portrait, win_first_tree,
-  yard_colors,
-}
 import ./rules/vector { xy }
+import ./testing/gestures { lob_aside, tap_yard }
+import ./testing/pixels { yard_colors }
+import ./testing/reading {
+  chosen, has_portrait, is_paused, is_replaying, places, portrait, remark, saved_portrait, throws,
+  wait_for_portrait,
+}
+import ./testing/rounds { lose_first_tree, win_first_tree }
+import ./testing/tabs { open_game, stand_for }
 
 with test_tabs
 

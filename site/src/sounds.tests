@@ -1,7 +1,9 @@
 // When there's sound. Nothing here says what it sounds like.
-import test_tabs { BrowserTab, becomes_true, css, open_blank_tab, wait }
+import test_tabs { BrowserTab, becomes_true, css, open_blank_tab }
 
-import ./looking { is_paused, is_replaying, lob_aside, open_game, throws }
+import ./testing/gestures { lob_aside }
+import ./testing/reading { is_paused, is_replaying, throws }
+import ./testing/tabs { open_game }
 
 data Ear {}
 

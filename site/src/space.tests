@@ -2,10 +2,12 @@
 import test_tabs { BrowserTab, becomes_true, css, wait }
 
 import ./commentary { opening }
-import ./looking {
-  chosen, has_album, has_portrait, lose_first_tree, open_game, places, remark, right_shoe_thrown,
-  says_still_air, throw, throws,
+import ./testing/gestures { throw }
+import ./testing/reading {
+  chosen, has_album, has_portrait, places, remark, right_shoe_thrown, says_still_air, throws,
 }
+import ./testing/rounds { lose_first_tree }
+import ./testing/tabs { open_game }
 
 with test_tabs
 

@@ -1,7 +1,9 @@
 import test_tabs { BrowserTab, css, wait }
 
-import ./looking { chosen, color_in_yard, lob_aside, open_game, remark, throw }
-import ./rules/vector { xy }
+import ./testing/gestures { throw }
+import ./testing/pixels { color_in_yard }
+import ./testing/reading { chosen, remark }
+import ./testing/tabs { open_game }
 
 with test_tabs
 

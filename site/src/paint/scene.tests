@@ -1,17 +1,19 @@
 // Whether each thing that's in the tree can be made out, in the yard and in the portrait.
 import test_tabs { BrowserTab, becomes_true, css, wait }
 
-import ../looking { color_in_yard, open_game, places, throw, wait_for_portrait }
 import ../rules/aim { Aim }
 import ../rules/body { Body }
 import ../rules/codes { read_code }
 import ../rules/events { Event }
 import ../rules/players { crowded_loss, each_pile_up, run_for, throw_in_turn }
 import ../rules/reel { rehearse }
-import ../rules/round { Round }
 import ../rules/species { TreeNumber }
 import ../rules/things { Thing }
 import ../rules/vector { Vector }
+import ../testing/gestures { throw }
+import ../testing/pixels { color_in_yard }
+import ../testing/reading { places, wait_for_portrait }
+import ../testing/tabs { open_game }
 import ../words { place_name }
 
 with test_tabs
