@@ -2,10 +2,10 @@ import test_tabs { BrowserTab, becomes_true, css, role, wait }
 
 import ./rules/codes { loss_code, quick_win_code }
 import ./testing/gestures { lob_aside, throw }
-import ./testing/pixels { yard_colors }
+import ./testing/pixels { expect_on_screen, phones, yard_colors }
 import ./testing/reading {
-  cleared, has_portrait, is_paused, is_replaying, leaf, places, portrait, remark, saved_portrait,
-  storage_of, throws, wait_for_portrait,
+  best, cleared, has_dialog, has_portrait, is_paused, is_replaying, leaf, places, portrait, remark,
+  right_shoe_thrown, saved_portrait, storage_of, throws, tree_on_sign, wait_for_portrait,
 }
 import ./testing/rounds { lose_first_tree, win_first_tree_in }
 import ./testing/tabs { open_game }
@@ -53,8 +53,8 @@ test "the album opens at my tree's page, turns, goes to a number and plays a tre
   tab.press_in("Next page", "enter")
   expect numbers(tab) == numbered(997, 999)
   tab.click("Play tree 998")
-  expect tab.count(css("dialog")) == 0 and tab.address() == "/?tree=998"
-  expect tab.texts(css("#tree")) == ["No. 998, The Old Oak"]
+  expect not has_dialog(tab) and tab.address() == "/?tree=998"
+  expect tree_on_sign(tab) == "No. 998, The Old Oak"
 }
 
 test "a win is in the album after a reload before its portrait, and its replay returns there" {
@@ -141,7 +141,7 @@ test "my throw hangs in the air behind the album and a replay, and then flies on
   wait(1s)
   tab.click("Watch loss on tree 1")
   wait(1s)
-  expect tab.texts(css("#tree")) == ["No. 1, The Apple Tree"]
+  expect tree_on_sign(tab) == "No. 1, The Apple Tree"
   lob_aside(tab)
   for key in ["3", "a", "up"] { tab.press(key) }
   wait(3s)
@@ -150,8 +150,8 @@ test "my throw hangs in the air behind the album and a replay, and then flies on
   wait(500ms)
   expect yard_colors(tab) == in_the_air
   tab.click("Close the album")
-  expect tab.texts(css("#tree")) == ["No. 2, The Old Oak"] and throws(tab) == "1 throw"
-  expect places(tab) == "in the tree, in flight, in hand, in hand, in hand"
+  expect tree_on_sign(tab) == "No. 2, The Old Oak" and throws(tab) == "1 throw"
+  expect places(tab) == right_shoe_thrown
   wait(2s)
   expect (places(tab), remark(tab), yard_colors(tab)) == settled and storage_of(tab) == before
 }
@@ -178,7 +178,7 @@ test "Play on my own tree goes back to my round, and Space is then the game's" {
   tab.press("space")
   expect throws(tab) == "1 throw" and cleared(tab) == "0 of 999 cleared"
   tab.press_in("Play tree 1", "space")
-  expect throws(tab) == "1 throw" and tab.count(css("dialog")) == 0
+  expect throws(tab) == "1 throw" and not has_dialog(tab)
   tab.press("space")
   expect throws(tab) == "2 throws"
 }
@@ -193,7 +193,7 @@ test "Back ends a replay, then closes the album, and then goes to the tree befor
   expect not is_replaying(tab) and tab.is_focused("Watch loss on tree 1")
   tab.back()
   tab.back()
-  expect not is_replaying(tab) and tab.count(css("dialog")) == 0 and tab.address() == "/"
+  expect not is_replaying(tab) and not has_dialog(tab) and tab.address() == "/"
 }
 
 test "the album fits a phone, held either way" {
@@ -202,16 +202,13 @@ test "the album fits a phone, held either way" {
   tab.store(:local, "album/1/loss", loss_code)
   tab.store(:local, "album/1/win/1", quick_win_code)
   tab.click("Album")
-  for (width, height) in [(320, 560), (390, 700), (568, 320), (740, 340)] {
+  for (width, height) in phones {
     tab.resize(width, height)
     for part in [".album", "#leaves", "#leaves li", "#leaves button"] {
       expect not tab.overflows_horizontally(css(part))
     }
 
-    for box in tab.bounding_boxes(css(".album > :is(header, footer) :is(button, input)")) {
-      expect box.x >= 0.0 and box.x + box.width <= F64(width)
-      expect box.y >= 0.0 and box.y + box.height <= F64(height)
-    }
+    expect_on_screen(tab, ".album > :is(header, footer) :is(button, input)", width, height)
   }
 }
 
@@ -237,7 +234,7 @@ test "Show me comes once I've lost there, replays a win, and doesn't count as mi
     tab.click("Show me")
   }
 
-  expect is_replaying(tab) and tab.texts(css("#tree")) == ["No. 6, The Old Oak"]
+  expect is_replaying(tab) and tree_on_sign(tab) == "No. 6, The Old Oak"
   wait_for_portrait(tab)
   expect portrait(tab) == "Everything Recovered. Child with both shoes on. Tree no. 6, in 3 throws."
   expect not tab.is_visible("Show me")
@@ -248,7 +245,7 @@ test "Show me comes once I've lost there, replays a win, and doesn't count as mi
     tab.click("Album")
   }
 
-  expect cleared(tab) == "0 of 999 cleared" and tab.count(css("#best")) == 0
+  expect cleared(tab) == "0 of 999 cleared" and best(tab) == []
   expect leaf(tab, 6) == "No. 6, decorated, The Old Oak, Play, Watch loss, Show me"
   expect leaf(tab, 5) == "No. 5, The Apple Tree, Play" and storage_of(tab) == before
 }

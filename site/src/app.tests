@@ -1,11 +1,10 @@
 import test_tabs { css, wait }
 
-import ./rules/aim { Aim }
-import ./rules/players { run_for, throw_and_watch }
 import ./rules/round { Round }
 import ./rules/vector { xy }
-import ./testing/gestures { lob_aside, throw }
-import ./testing/pixels { color_in_yard }
+import ./testing/gestures { throw }
+import ./testing/pixels { color_in_yard, expect_on_screen, paper, rake_purple, rake_wood, shoe_red }
+import ./testing/rounds { drop_aside }
 import ./testing/tabs { open_game }
 
 with test_tabs
@@ -19,28 +18,19 @@ test "the yard has a trunk in the middle, and a lawn beside it" {
 test "the stuck shoe is drawn where the rules say that it hangs" {
   tab = open_game()
   shoe = Round(1).item(:left_shoe).body.position
-  expect color_in_yard(tab, shoe + xy(4.0, 2.0)) == (224, 57, 47)
+  expect color_in_yard(tab, shoe + xy(4.0, 2.0)) == shoe_red
 }
 
 test "a fallen rake is drawn where the rules put it, with its head at the right end" {
-  var round = Round(1)
-  round.choose(:rake)
-  _ = throw_and_watch(Aim { lean: -17, power: 10 }, edit round)
-  _ = run_for(2, edit round)
-  rake = round.item(:rake).body
-
   tab = open_game()
-  tab.click(css("#rake"))
-  lob_aside(tab)
-  wait(4s)
-  expect color_in_yard(tab, rake.position + rake.up() * 56.0) == (165, 107, 224)
-  expect color_in_yard(tab, rake.position) == (226, 178, 107)
+  rake = drop_aside(tab, :rake)
+  expect color_in_yard(tab, rake.position + rake.up() * 56.0) == rake_purple
+  expect color_in_yard(tab, rake.position) == rake_wood
 }
 
 test "she speaks up when the second shoe sticks, and starting over hushes her" {
   tab = open_game()
   bubble = xy(-200.0, -165.0)
-  paper = (255, 250, 240)
   throw(tab, 44.0, 80.0)
   wait(1500ms)
   expect color_in_yard(tab, bubble) == paper
@@ -57,10 +47,8 @@ test "the whole tray is on the screen of a phone, held either way" {
     expect not tab.overflows_horizontally(css("html"))
     yard = tab.bounding_box(css("#yard"))
     expect yard.width >= 340.0 and yard.height >= 340.0
-    for slot in tab.bounding_boxes(css(".slot")) {
-      expect slot.x + slot.width <= F64(width) and slot.y + slot.height <= F64(height)
-      expect not slot.overlaps(yard)
-    }
+    expect_on_screen(tab, ".slot", width, height)
+    for slot in tab.bounding_boxes(css(".slot")) { expect not slot.overlaps(yard) }
   }
 }
 

@@ -1,26 +1,17 @@
 // What the browser's Back and Forward do.
 import random
-import test_tabs { BrowserTab, css, wait }
+import test_tabs { BrowserTab, wait }
 
 import ./rules/codes { loss_code, quick_win_code }
 import ./testing/gestures { lob_aside }
 import ./testing/pixels { yard_colors }
 import ./testing/reading {
-  has_album, is_replaying, places, remark, right_shoe_thrown, throws, wait_for_portrait,
+  has_album, is_on, is_playing, is_replaying, places, remark, right_shoe_thrown, wait_for_portrait,
 }
-import ./testing/rounds { throw_on_second_tree, win_first_tree }
+import ./testing/rounds { after_quick_win, throw_on_second_tree, win_first_tree }
 import ./testing/tabs { open_game }
 
 with test_tabs
-
-fn is_on(tab: BrowserTab, tree: Int, count: Int) -> Bool {
-  tab.texts(css("#tree"))[0].starts_with("No. {tree},")
-    and throws(tab) == count.with_noun("throw", "throws")
-}
-
-fn is_playing(tab: BrowserTab, tree: Int, count: Int) -> Bool {
-  not is_replaying(tab) and tab.count(css("dialog")) == 0 and is_on(tab, tree, count)
-}
 
 test "Back ends a replay and then closes the album, and my throw lands where it would have" {
   set_time_limit(3m)
@@ -118,9 +109,7 @@ test "Back from a link that was pasted over a replay returns to my round, with n
 
 test "Back ends a link that was pasted over my portrait's replay" {
   set_time_limit(2m)
-  tab = open_game()
-  win_first_tree(tab)
-  wait_for_portrait(tab)
+  tab = after_quick_win()
   tab.click("Watch")
   tab.visit("/#replay={loss_code}")
   wait(100ms)

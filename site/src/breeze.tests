@@ -4,11 +4,11 @@ import test_tabs { BrowserTab, becomes_true, css, role, wait }
 import ./commentary { opening, replay_opening }
 import ./rules/codes { loss_code, still_win_code }
 import ./rules/vector { xy }
-import ./testing/gestures { pull, tap_yard, throw }
-import ./testing/pixels { is_kid_at }
+import ./testing/gestures { hold, hold_while, pull, tap_yard, throw }
+import ./testing/pixels { expect_on_screen, is_kid_at, phones }
 import ./testing/reading {
-  is_replaying, places, portrait, remark, saved_portrait, says_still_air, storage_of, throws,
-  wait_for_portrait,
+  best, is_replaying, places, portrait, remark, right_shoe_thrown, saved_portrait, says_still_air,
+  storage_of, throws, tree_on_sign, untouched, wait_for_portrait, wait_for_win,
 }
 import ./testing/rounds { lose_first_tree }
 import ./testing/tabs { open_game, stand_for }
@@ -68,15 +68,15 @@ test "unticking Breeze outlasts a reload, and the same throw then wins whenever 
   stand_for(tab, each(2s, 10s, 1m))
   tab.click(css("#lunchbox"))
   throw(tab, 14.0, 84.0)
-  expect becomes_true(15s, () => remark(tab) == "Everything is back, and both shoes are on.")
-  expect tab.texts(css("#best")) == ["· best 1"]
+  wait_for_win(tab)
+  expect best(tab) == ["· best 1"]
 
   // It's the tree's one record, whatever the air.
   tab.click("How to play")
   tab.click(checkbox)
   tab.press("escape")
   tab.click("Start over")
-  expect not says_still_air(tab) and tab.texts(css("#best")) == ["· best 1"]
+  expect not says_still_air(tab) and best(tab) == ["· best 1"]
   wait(2s)
   tab.click(css("#lunchbox"))
   throw(tab, 14.0, 84.0)
@@ -97,19 +97,13 @@ test "a second B brings the breeze back, as if it had never stopped" {
 test "a held B switches once and leaves the aim, and new rounds begin in still air" {
   tab = open_game()
   tab.press("up")
-  tab.key_down("b")
-  for _ in 0..3 {
-    tab.key_repeat("b")
-    expect says_still_air(tab)
-  }
-
-  tab.key_up("b")
+  hold_while(tab, "b", () => { expect says_still_air(tab) }, repeats: 3)
   tab.press("space")
   expect says_still_air(tab) and throws(tab) == "1 throw"
   tab.click("Start over")
   expect says_still_air(tab) and throws(tab) == "0 throws" and remark(tab) == opening
   tab.click("Skip to the next tree")
-  expect says_still_air(tab) and tab.texts(css("#tree")) == ["No. 2, The Old Oak"]
+  expect says_still_air(tab) and tree_on_sign(tab) == "No. 2, The Old Oak"
   expect remark(tab) == opening
 }
 
@@ -120,7 +114,7 @@ test "B doesn't call off a drag, a flight, a walk or a fetch" {
   tab.press("b")
   tab.pointer_up()
   tab.press("b")
-  expect places(tab) == "in the tree, in flight, in hand, in hand, in hand"
+  expect places(tab) == right_shoe_thrown
   tap_yard(tab, xy(200.0, 10.0))
   wait(200ms)
   tab.press("b")
@@ -130,7 +124,7 @@ test "B doesn't call off a drag, a flight, a walk or a fetch" {
   wait(200ms)
   tab.press("b")
   wait(3s)
-  expect places(tab) == "in the tree, in hand, in hand, in hand, in hand"
+  expect places(tab) == untouched
   expect throws(tab) == "1 throw" and not says_still_air(tab)
 }
 
@@ -201,9 +195,7 @@ test "the help lists B, and a held Space ticks Breeze once" {
   listed = tab.texts(css(".keys dt")).find("Breeze") else panic("the key should be listed")
   expect tab.texts(css(".keys dd"))[listed] == "B"
   tab.press("tab")
-  tab.key_down("space")
-  for _ in 0..3 { tab.key_repeat("space") }
-  tab.key_up("space")
+  hold(tab, "space", repeats: 3)
   expect not tab.is_checked(checkbox) and says_still_air(tab) and throws(tab) == "0 throws"
 }
 
@@ -212,7 +204,7 @@ test "the sign and the help fit a phone, held either way" {
   tab = open_game("/?tree=999")
   tab.store(:local, "records", `{"fewest":[[999,16]]}`)
   tab.press("b")
-  for (width, height) in [(320, 560), (390, 700), (568, 320), (740, 340)] {
+  for (width, height) in phones {
     tab.resize(width, height)
     sign = tab.bounding_box(css("hgroup"))
     expect tab.is_visible("still air") and not tab.overflows_horizontally(css("hgroup"))
@@ -222,10 +214,7 @@ test "the sign and the help fit a phone, held either way" {
     tab.press("?")
     wait(300ms)
     for part in ["html", ".help"] { expect not tab.overflows_horizontally(css(part)) }
-    for box in tab.bounding_boxes(css("hgroup, .tools > *, .help")) {
-      expect box.x >= 0.0 and box.x + box.width <= F64(width)
-      expect box.y >= 0.0 and box.y + box.height <= F64(height)
-    }
+    expect_on_screen(tab, "hgroup, .tools > *, .help", width, height)
 
     for _ in 0..2 { tab.click(checkbox) }
     tab.click("Back to the tree")

@@ -1,18 +1,14 @@
-import test_tabs { BrowserTab, css, open_blank_tab, wait }
+import test_tabs { css, open_blank_tab, wait }
 
-import ./rules/body { Body }
-import ./rules/players { run_for, throw_and_watch }
-import ./rules/round { Round }
 import ./rules/things { Thing }
 import ./testing/gestures { lob_aside, pull, tap_yard }
-import ./testing/pixels { color_in_yard, is_kid_at }
-import ./testing/reading { chosen, places, remark, throws }
+import ./testing/pixels { color_in_yard, colors_of, is_kid_at, paper, rake_grip, rake_purple }
+import ./testing/reading { chosen, places, remark, throws, untouched }
+import ./testing/rounds { drop_aside }
 import ./testing/tabs { open_game }
 import ./words { title }
 
 with test_tabs
-
-const untouched = "in the tree, in hand, in hand, in hand, in hand"
 
 test "a drag throws the chosen thing, which lands and can be fetched and thrown again" {
   tab = open_game()
@@ -37,10 +33,10 @@ test "the dots show the way that a pull will throw" {
 
   // Half power straight up is 1000 units a second. After 0.096 seconds that has risen 90 units.
   dot = xy(-330.0, -165.0 - 90.0)
-  expect color_in_yard(tab, dot) != (255, 250, 240)
+  expect color_in_yard(tab, dot) != paper
   pull(tab, 0.0, 100.0)
   wait(200ms)
-  expect color_in_yard(tab, dot) == (255, 250, 240)
+  expect color_in_yard(tab, dot) == paper
 }
 
 test "a drag that comes back to its start does nothing" {
@@ -73,23 +69,10 @@ test "a tap on something that has fallen fetches it" {
   expect places(tab) == untouched and chosen(tab) == ["Right shoe"]
 }
 
-// Lobs a thing toward the left house, and returns it as it lies there.
-fn drop_aside(tab: BrowserTab, thing: Thing) -> Body {
-  tab.click(css("#{thing.name}"))
-  lob_aside(tab)
-  wait(4s)
-
-  var round = Round(1)
-  round.choose(thing)
-  _ = throw_and_watch(Aim { lean: -17, power: 10 }, edit round)
-  _ = run_for(2, edit round)
-  copy round.item(thing).body
-}
-
 test "a tap on either end of the fallen rake fetches it" {
   tab = open_game()
   rake = drop_aside(tab, :rake)
-  (along, color) = each((-65.0, (138, 79, 192)), (65.0, (165, 107, 224)))
+  (along, color) = each((-65.0, rake_grip), (65.0, rake_purple))
   end = rake.position + rake.up() * along
   expect color_in_yard(tab, end) == color
   tap_yard(tab, end)
@@ -106,20 +89,13 @@ test "a tap on the lunchbox picks it, though it's lying on the rake" {
   expect chosen(tab) == ["Lunchbox"]
 }
 
-table paints(thing: Thing) -> List<(Int, Int, Int)> {
-  :left_shoe or :right_shoe => [(224, 57, 47)]
-  :ball                     => [(47, 116, 208)]
-  :rake                     => [(226, 178, 107), (138, 79, 192), (165, 107, 224)]
-  :lunchbox                 => [(23, 163, 152)]
-}
-
 test "a tap wherever a fallen thing is drawn picks that thing" {
   set_time_limit(3m)
   thing = each(Thing.right_shoe, :ball, :rake, :lunchbox)
   tab = open_game()
   middle = drop_aside(tab, thing).position
   grid = List.filled_by(63, index => middle + xy(F64(index % 21 - 10), F64(index / 21 - 1)) * 8.0)
-  points = grid.filter(point => paints(thing).has(color_in_yard(tab, point)))
+  points = grid.filter(point => colors_of(thing).has(color_in_yard(tab, point)))
   expect points.size >= 3
   for point in points {
     tap_yard(tab, point)

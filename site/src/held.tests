@@ -1,20 +1,15 @@
 // One press of a key does one thing, however long it's held. space.tests has more about Space.
-import test_tabs { BrowserTab, wait }
+import test_tabs { wait }
 
 import ./rules/codes { loss_code }
+import ./testing/gestures { hold }
 import ./testing/reading {
   has_album, is_replaying, places, right_shoe_thrown, throws, wait_for_portrait,
 }
-import ./testing/rounds { throw_on_second_tree, win_first_tree }
+import ./testing/rounds { after_quick_win, throw_on_second_tree }
 import ./testing/tabs { open_game }
 
 with test_tabs
-
-fn hold(tab: BrowserTab, key: Str, repeats: Int = 5) {
-  tab.key_down(key)
-  for _ in 0..repeats { tab.key_repeat(key) }
-  tab.key_up(key)
-}
 
 test "a held Escape ends a replay, and leaves the album open and my round paused" {
   set_time_limit(2m)
@@ -30,9 +25,7 @@ test "a held Escape ends a replay, and leaves the album open and my round paused
 
 test "a held Escape ends a replay or its portrait, and leaves my own portrait open" {
   set_time_limit(3m)
-  tab = open_game()
-  win_first_tree(tab)
-  wait_for_portrait(tab)
+  tab = after_quick_win()
   for waits_for_its_end in [false, true] {
     tab.click("Watch")
     if waits_for_its_end { wait_for_portrait(tab) }

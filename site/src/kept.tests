@@ -2,19 +2,17 @@ import test_tabs { BrowserTab, css, wait }
 
 import ./rules/codes { loss_code, quick_win_code }
 import ./testing/gestures { throw }
-import ./testing/reading { leaf, wait_for_portrait }
+import ./testing/reading { best, leaf, storage_of, wait_for_portrait }
 import ./testing/rounds { lose_first_tree, win_first_tree, win_first_tree_in }
 import ./testing/tabs { open_game, stand_for }
 
 with test_tabs
 
 // The key and the code of every round that's stored.
-pub fn rounds_stored(tab: BrowserTab) -> List<(Text, Text?)> {
-  keys = tab.stored_keys(:local).filter(key => key.starts_with("album/"))
-  keys.map(key => (key, tab.stored(:local, key)))
+fn rounds_stored(tab: BrowserTab) -> List<(Text, Text?)> {
+  storage_of(tab).filter(((key, _)) => key.starts_with("album/"))
 }
 
-fn best(tab: BrowserTab) -> List<Text> { tab.texts(css("#best")) }
 fn notes(tab: BrowserTab) -> List<Text> { tab.texts(css(".ending footer p:not(:empty)")) }
 
 test "the win with the fewest throws is kept, and the older of two that tie" {

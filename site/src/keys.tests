@@ -1,9 +1,9 @@
-import test_tabs { becomes_true, css, wait }
+import test_tabs { css, wait }
 
 import ./rules/codes { quick_win_code }
-import ./testing/gestures { pull }
+import ./testing/gestures { hold, pull }
 import ./testing/pixels { is_kid_at }
-import ./testing/reading { chosen, places, remark, throws }
+import ./testing/reading { chosen, places, remark, throws, wait_for_portrait }
 import ./testing/rounds { lose_first_tree }
 import ./testing/tabs { open_game }
 
@@ -12,9 +12,7 @@ with test_tabs
 test "the arrows aim, even while they're held, and Space throws" {
   tab = open_game()
   tab.press("3")
-  tab.key_down("left")
-  for _ in 0..11 { tab.key_repeat("left") }
-  tab.key_up("left")
+  hold(tab, "left", repeats: 11)
   tab.press("down")
   expect remark(tab) == "Aiming 4° left, at 68% power. Space throws." and chosen(tab) == ["Ball"]
   tab.press("space")
@@ -26,9 +24,7 @@ test "the first Space only shows the aim, and holding Space throws just once" {
   tab.press("space")
   expect throws(tab) == "0 throws"
     and remark(tab) == "Aiming 20° right, at 70% power. Space throws."
-  tab.key_down("space")
-  for _ in 0..4 { tab.key_repeat("space") }
-  tab.key_up("space")
+  hold(tab, "space", repeats: 4)
   expect throws(tab) == "1 throw"
 }
 
@@ -73,7 +69,7 @@ test "Space throws after the control that had the focus has gone" {
   tab.press_in("Previous tree", "enter")
   if each(false, true) {
     lose_first_tree(tab)
-    expect becomes_true(8s, () => tab.count(css("#portrait")) == 1)
+    wait_for_portrait(tab, within: 8s)
     tab.press("escape")
     tab.press_in("See the portrait", "space")
     tab.press_in("Try again", "space")

@@ -3,10 +3,12 @@ import test_tabs { BrowserTab, becomes_true, css, open_tab, wait }
 import ./rules/codes { loss_code, quick_win_code }
 import ./rules/wins { known_win }
 import ./testing/gestures { lob_aside }
+import ./testing/pixels { expect_on_screen, phones }
 import ./testing/reading {
-  cleared, is_replaying, places, remark, saved_portrait, storage_of, throws, wait_for_portrait,
+  best, cleared, is_playing, is_replaying, places, remark, saved_portrait, storage_of, throws,
+  untouched, wait_for_portrait,
 }
-import ./testing/rounds { lose_first_tree, win_first_tree }
+import ./testing/rounds { after_quick_win, lose_first_tree }
 import ./testing/tabs { open_game }
 
 with test_tabs
@@ -19,19 +21,15 @@ fn visitor(address: Str) -> BrowserTab {
 }
 
 fn is_fresh_on(tab: BrowserTab, tree: Int) -> Bool {
-  not is_replaying(tab)
-    and tab.count(css("dialog, #best")) == 0
+  is_playing(tab, tree, 0)
     and tab.address() == "/?tree={tree}"
-    and tab.texts(css("#tree"))[0].starts_with("No. {tree},")
-    and throws(tab) == "0 throws"
-    and places(tab) == "in the tree, in hand, in hand, in hand, in hand"
+    and best(tab) == []
+    and places(tab) == untouched
 }
 
 test "a link plays the round in another browser, and leaves a fresh round and nothing kept" {
   set_time_limit(3m)
-  mine = open_game()
-  win_first_tree(mine)
-  wait_for_portrait(mine)
+  mine = after_quick_win()
   saved = saved_portrait(mine)
   mine.click("Copy link")
   expect becomes_true(1s, () => mine.is_visible("Link copied."))
@@ -120,11 +118,8 @@ test "a link that can't be copied is shown, and fits a phone" with Copier = Refu
   tab.click("Copy link")
   expect becomes_true(1s, () => tab.is_focused("Link"))
   expect tab.value("Link").ends_with("/#replay={loss_code}") and not tab.is_visible("Link copied.")
-  for (width, height) in [(320, 560), (390, 700), (568, 320), (740, 340), (1280, 720)] {
+  for (width, height) in phones + [(1280, 720)] {
     tab.resize(width, height)
-    for box in tab.bounding_boxes(css(".ending :is(canvas, button, a, input)")) {
-      expect box.x >= 0.0 and box.x + box.width <= F64(width)
-      expect box.y >= 0.0 and box.y + box.height <= F64(height)
-    }
+    expect_on_screen(tab, ".ending :is(canvas, button, a, input)", width, height)
   }
 }

@@ -6,35 +6,31 @@ import ./rules/codes { loss_code }
 import ./rules/players { throw_in_turn }
 import ./rules/round { Round }
 import ./testing/gestures { lob_aside, throw }
-import ./testing/pixels { color_in_yard }
-import ./testing/reading { has_album, places, throws }
+import ./testing/pixels { color_in_yard, expect_on_screen }
+import ./testing/reading { best, has_album, is_muted, places, throws, tree_on_sign, untouched }
 import ./testing/tabs { open_game }
 
 with test_tabs
 
-const untouched = "in the tree, in hand, in hand, in hand, in hand"
-
-fn tree(tab: BrowserTab) -> Text { tab.texts(css("#tree")).join("") }
-
 test "the address names the tree, and the arrows and Back move between trees" {
   tab = open_game(address: "/?tree=3")
-  expect tree(tab) == "No. 3, The Golden Maple"
+  expect tree_on_sign(tab) == "No. 3, The Golden Maple"
   lob_aside(tab)
   tab.click("Skip to the next tree")
   wait(200ms)
-  expect tree(tab) == "No. 4, The Winter Birch" and tab.address() == "/?tree=4"
+  expect tree_on_sign(tab) == "No. 4, The Winter Birch" and tab.address() == "/?tree=4"
   expect places(tab) == untouched and throws(tab) == "0 throws"
 
   // There's snow on the lawn.
   expect color_in_yard(tab, xy(400.0, -18.0)) == (243, 246, 251)
   tab.back()
   tab.click("Previous tree")
-  expect tree(tab) == "No. 2, The Old Oak"
+  expect tree_on_sign(tab) == "No. 2, The Old Oak"
 }
 
 test "an address that names no tree gets the first, which has none before it" {
   tab = open_game(address: "/?tree=banana")
-  expect tree(tab) == "No. 1, The Apple Tree" and not tab.is_visible("Previous tree")
+  expect tree_on_sign(tab) == "No. 1, The Apple Tree" and not tab.is_visible("Previous tree")
 }
 
 test "starting over in the middle of a throw puts everything back" {
@@ -44,25 +40,25 @@ test "starting over in the middle of a throw puts everything back" {
   wait(2s)
   expect places(tab) == untouched
     and throws(tab) == "0 throws"
-    and tree(tab) == "No. 2, The Old Oak"
+    and tree_on_sign(tab) == "No. 2, The Old Oak"
 }
 
 test "records that can't be read are no obstacle" {
   tab = open_game()
   tab.store(:local, "records", `{"fewest":[[1,6]]}`)
   tab.reload()
-  expect tab.texts(css("#best")) == ["· best 6"]
+  expect best(tab) == ["· best 6"]
   tab.store(:local, "records", "nonsense")
   tab.reload()
-  expect tab.count(css("#best")) == 0 and places(tab) == untouched
+  expect best(tab) == [] and places(tab) == untouched
 }
 
 test "muting is remembered" {
   tab = open_game()
-  expect tab.attribute("Mute", "aria-pressed") == "false"
+  expect not is_muted(tab)
   tab.click("Mute")
   tab.reload()
-  expect tab.attribute("Mute", "aria-pressed") == "true"
+  expect is_muted(tab)
 }
 
 // A touch screen's buttons are a little taller.
@@ -85,7 +81,7 @@ test "on a phone, tapping one spot goes on from tree to tree, and the album's sp
   tab.resize(390, 700)
   (next, album) = (tab.bounding_box("Skip to the next tree"), tab.bounding_box("Album"))
   for _ in 0..4 { tap_spot(tab, next) }
-  expect tree(tab) == "No. 5, The Apple Tree"
+  expect tree_on_sign(tab) == "No. 5, The Apple Tree"
   tap_spot(tab, album)
   expect has_album(tab)
 }
@@ -94,8 +90,7 @@ test "the help's button is all on the screen of a short phone that's held sidewa
   (width, height) = each((740, 280), (568, 260))
   tab = open_on_device("/?tree=2")
   tab.resize(width, height)
-  help = tab.bounding_box("How to play")
-  expect help.y + help.height <= F64(height)
+  expect_on_screen(tab, "[aria-label='How to play']", width, height)
 }
 
 fn windows() -> List<(Int, Int)> {
@@ -121,13 +116,12 @@ test "in any window, each tool keeps its spot and its size, and is in sight and 
 
     for (width, height) in windows() {
       tab.resize(width, height)
+      expect_on_screen(tab, ".tools > *", width, height)
       boxes = tab.bounding_boxes(css("header hgroup, .tools > *, .dock"))
       for at, name in names {
         box = boxes[at + 1]
         expect box == spots.get_or_insert((width, height, name), box)
         expect box.width >= 40.0 and box.height >= if is_touch { 44.0 } else { 40.0 }
-        expect box.x >= 0.0 and box.x + box.width <= F64(width)
-        expect box.y >= 0.0 and box.y + box.height <= F64(height)
         expect boxes.count(other => other.overlaps(box)) == 1
       }
     }

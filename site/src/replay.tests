@@ -1,23 +1,16 @@
 import test_tabs { BrowserTab, becomes_true, css, wait }
 
 import ./rules/vector { xy }
-import ./testing/gestures { lob_aside, tap_yard }
+import ./testing/gestures { hold, lob_aside, tap_yard }
 import ./testing/pixels { yard_colors }
 import ./testing/reading {
-  chosen, has_portrait, is_paused, is_replaying, places, portrait, remark, saved_portrait, throws,
-  wait_for_portrait,
+  chosen, has_help, has_portrait, is_muted, is_paused, is_replaying, places, portrait, remark,
+  saved_portrait, throws, untouched, wait_for_portrait,
 }
-import ./testing/rounds { lose_first_tree, win_first_tree }
+import ./testing/rounds { after_quick_win, lose_first_tree }
 import ./testing/tabs { open_game, stand_for }
 
 with test_tabs
-
-fn after_quick_win() -> BrowserTab {
-  tab = open_game()
-  win_first_tree(tab)
-  wait_for_portrait(tab)
-  tab
-}
 
 fn names(tab: BrowserTab, selector: Str) -> List<Text> {
   List.filled_by(tab.count(css(selector)), at => tab.name_of(css("{selector}:nth-child({at + 1})")))
@@ -29,7 +22,7 @@ test "a replay plays from the start, ends in the same portrait, and returns to m
   mine = saved_portrait(tab)
   tab.click("Watch")
   expect is_replaying(tab) and not has_portrait(tab) and throws(tab) == "0 throws"
-  expect places(tab) == "in the tree, in hand, in hand, in hand, in hand"
+  expect places(tab) == untouched
   expect names(tab, ".tools > *") == ["Pause", "Stop", "Mute", "How to play"]
   expect not tab.is_visible("See the portrait")
 
@@ -95,15 +88,13 @@ test "one press of Space in a replay pauses or presses a button, and never both"
   expect is_replaying(tab) and not is_paused(tab)
 
   // However long it's held.
-  tab.key_down("space")
-  for _ in 0..3 { tab.key_repeat("space") }
-  tab.key_up("space")
+  hold(tab, "space", repeats: 3)
   expect is_paused(tab)
 
   // After a click, it's the replay's.
   tab.click("Mute")
   tab.press("space")
-  expect not is_paused(tab) and tab.attribute("Mute", "aria-pressed") == "true"
+  expect not is_paused(tab) and is_muted(tab)
   tab.click("Pause")
   tab.press("space")
   expect not is_paused(tab)
@@ -114,12 +105,12 @@ test "one press of Space in a replay pauses or presses a button, and never both"
   tab.press("tab")
   tab.press("tab")
   tab.press("space")
-  expect is_paused(tab) and tab.attribute("Mute", "aria-pressed") == "false"
+  expect is_paused(tab) and not is_muted(tab)
 
   // The help keeps its keys.
   tab.press("?")
   tab.press("space")
-  expect is_paused(tab) and tab.is_visible("Back to the tree")
+  expect is_paused(tab) and has_help(tab)
   tab.press("escape")
   expect is_replaying(tab)
   tab.press_in("Stop", "space")

@@ -1,22 +1,20 @@
 // Whether Space is the game's, or presses a button.
-import test_tabs { BrowserTab, becomes_true, css, wait }
+import test_tabs { BrowserTab, css, wait }
 
 import ./commentary { opening }
-import ./testing/gestures { throw }
+import ./testing/gestures { hold, hold_while, throw }
 import ./testing/reading {
-  chosen, has_album, has_portrait, places, remark, right_shoe_thrown, says_still_air, throws,
+  chosen, has_album, has_help, has_portrait, is_muted, places, remark, right_shoe_thrown,
+  says_still_air, throws, wait_for_portrait,
 }
 import ./testing/rounds { lose_first_tree }
 import ./testing/tabs { open_game }
 
 with test_tabs
 
-fn is_muted(tab: BrowserTab) -> Bool { tab.attribute("Mute", "aria-pressed") == "true" }
-fn has_help(tab: BrowserTab) -> Bool { tab.is_visible("Back to the tree") }
-
 fn lose_and_wait_for_portrait(tab: BrowserTab) {
   lose_first_tree(tab)
-  expect becomes_true(8s, () => has_portrait(tab))
+  wait_for_portrait(tab, within: 8s)
 }
 
 test "Space throws what was picked by a click" {
@@ -201,7 +199,7 @@ test "however the portrait is closed, Space doesn't press what was clicked befor
   tab = open_game()
   lose_first_tree(tab)
   tab.click("Mute")
-  expect becomes_true(8s, () => has_portrait(tab))
+  wait_for_portrait(tab, within: 8s)
   tab.press("escape")
   tab.press("space")
   expect is_muted(tab)
@@ -270,10 +268,7 @@ test "a Space that made the last throw doesn't also press Try again when it's le
   }
 
   tab.press("left")
-  tab.key_down("space")
-  expect becomes_true(12s, () => has_portrait(tab))
-  tab.key_repeat("space")
-  tab.key_up("space")
+  hold_while(tab, "space", () => wait_for_portrait(tab, within: 12s))
   expect has_portrait(tab) and throws(tab) == "4 throws"
 }
 
@@ -283,13 +278,14 @@ test "a held Space that has thrown presses no button that the focus then comes t
   for button in buttons + ["dialog button", "dialog input"] {
     tab.press_in("Start over", "enter")
     tab.press("up")
-    tab.key_down("space")
-    if button.starts_with("dialog") { tab.press("?") }
-    before = (chosen(tab), is_muted(tab), has_help(tab))
-    tab.focus(css(button))
-    tab.key_repeat("space")
-    tab.key_up("space")
-    expect throws(tab) == "1 throw" and (chosen(tab), is_muted(tab), has_help(tab)) == before
+    is_in_help = button.starts_with("dialog")
+    hold_while(tab, "space", () => {
+      if is_in_help { tab.press("?") }
+      tab.focus(css(button))
+    })
+
+    expect throws(tab) == "1 throw" and chosen(tab) == ["Ball"] and not is_muted(tab)
+    expect has_help(tab) == is_in_help
     expect not has_album(tab) and not says_still_air(tab)
     if has_help(tab) { tab.press("escape") }
   }
@@ -299,8 +295,6 @@ test "a held Space that began on a button presses it once, and doesn't throw" {
   tab = open_game()
   tab.press("up")
   tab.focus("Mute")
-  tab.key_down("space")
-  for _ in 0..3 { tab.key_repeat("space") }
-  tab.key_up("space")
+  hold(tab, "space", repeats: 3)
   expect is_muted(tab) and throws(tab) == "0 throws"
 }

@@ -1,7 +1,7 @@
 import test_tabs { BrowserTab, css, wait }
 
 import ./testing/gestures { throw }
-import ./testing/pixels { color_in_yard }
+import ./testing/pixels { color_in_yard, lunchbox_teal }
 import ./testing/reading { chosen, remark }
 import ./testing/tabs { open_game }
 
@@ -25,5 +25,5 @@ test "the chosen thing is the one that she holds up" {
   tab.click(css("#lunchbox"))
   wait(200ms)
   expect chosen(tab) == ["Lunchbox"]
-  expect color_in_yard(tab, xy(-330.0 + 19.0, -165.0 + 12.0)) == (23, 163, 152)
+  expect color_in_yard(tab, xy(-330.0 + 19.0, -165.0 + 12.0)) == lunchbox_teal
 }

@@ -1,5 +1,5 @@
 // Whether each thing that's in the tree can be made out, in the yard and in the portrait.
-import test_tabs { BrowserTab, becomes_true, css, wait }
+import test_tabs { BrowserTab, css, wait }
 
 import ../rules/aim { Aim }
 import ../rules/body { Body }
@@ -11,21 +11,12 @@ import ../rules/species { TreeNumber }
 import ../rules/things { Thing }
 import ../rules/vector { Vector }
 import ../testing/gestures { throw }
-import ../testing/pixels { color_in_yard }
+import ../testing/pixels { Color, color_in_yard, color_on_canvas, colors_of, rake_purple }
 import ../testing/reading { places, wait_for_portrait }
 import ../testing/tabs { open_game }
 import ../words { place_name }
 
 with test_tabs
-
-type Color = (Int, Int, Int)
-
-table main_color(thing: Thing) -> Color {
-  :left_shoe or :right_shoe => (224, 57, 47)
-  :ball                     => (47, 116, 208)
-  :rake                     => (226, 178, 107)
-  :lunchbox                 => (23, 163, 152)
-}
 
 // Points along the rake's handle, or within 18 units of the middle of anything else.
 fn points_on(body: Body) -> List<Vector> {
@@ -41,7 +32,13 @@ fn points_on(body: Body) -> List<Vector> {
 // That's twice what the red apple on the lunchbox could add to a hidden shoe.
 fn is_in_sight(body: Body, color_at: fn(Vector) -> Color) -> Bool {
   points = points_on(body)
-  5 * points.count(point => color_at(point) == main_color(body.thing)) >= points.size
+  5 * points.count(point => color_at(point) == colors_of(body.thing)[0]) >= points.size
+}
+
+fn expect_all_in_sight(round: Round, color_at: fn(Vector) -> Color) {
+  for item in round.items {
+    if item.is_in_tree() { expect is_in_sight(item.body, color_at) }
+  }
 }
 
 fn play(number: TreeNumber, throws: [(Thing, Aim)]) -> BrowserTab {
@@ -61,19 +58,14 @@ test "everything in the tree is in sight after two throws at one spot" {
   round = throw_in_turn(number, throws)
   tab = play(number, throws)
   expect places(tab) == round.items.map(item => "{place_name(item.place)}").join(", ")
-  for item in round.items {
-    if item.is_in_tree() {
-      expect is_in_sight(item.body, point => color_in_yard(tab, point))
-    }
-  }
+  expect_all_in_sight(round, point => color_in_yard(tab, point))
 }
 
 // The picture is 1412 by 1062, inside a margin of 44, on a canvas that's scaled from 1500 across.
 fn color_in_portrait(tab: BrowserTab, point: Vector) -> Color {
   scale = tab.bounding_box(css("#portrait")).width / 1500.0
   pixel = (Camera(xy(1412.0, 1062.0), 0.0).to_pixel(point) + xy(44.0, 44.0)) * scale
-  color = tab.color_at(css("#portrait"), pixel.x, pixel.y)
-  (color.r, color.g, color.b)
+  color_on_canvas(tab, "portrait", pixel)
 }
 
 test "the portrait of a lost round has all five things in sight" {
@@ -81,16 +73,10 @@ test "the portrait of a lost round has all five things in sight" {
   var round = throw_in_turn(1, crowded_loss)
   _ = run_for(4, edit round)
   tab = play(1, crowded_loss)
-  expect becomes_true(8s, () => tab.count(css("#portrait")) == 1)
+  wait_for_portrait(tab, within: 8s)
   wait(1s)
   for item in round.items {
     expect is_in_sight(item.body, point => color_in_portrait(tab, point))
-  }
-}
-
-fn expect_all_in_sight(round: Round, color_at: fn(Vector) -> Color) {
-  for item in round.items {
-    if item.is_in_tree() { expect is_in_sight(item.body, color_at) }
   }
 }
 
@@ -147,7 +133,7 @@ fn is_head_in_sight(rake: Body, color_at: fn(Vector) -> Color) -> Bool {
   points = List.filled_by(15, index => xy(F64(index % 5 - 2) * 12.5, -56.0 - F64(index / 5) * 7.0))
   purple = points.count(point => {
     (red, green, blue) = color_at(rake.position + point.turned(rake.angle))
-    (red - 165).abs() + (green - 107).abs() + (blue - 224).abs() <= 60
+    (red - rake_purple.0).abs() + (green - rake_purple.1).abs() + (blue - rake_purple.2).abs() <= 60
   })
 
   3 * purple >= points.size

@@ -34,3 +34,18 @@ pub fn lob_aside(tab: BrowserTab) {
   pull(tab, 6.0, 20.0)
   tab.pointer_up()
 }
+
+pub fn hold(tab: BrowserTab, key: Str, repeats: Int = 5) {
+  hold_while(tab, key, () => {}, repeats: repeats)
+}
+
+// Holds a key down, and calls `meanwhile` before each time that it repeats.
+pub fn hold_while(tab: BrowserTab, key: Str, meanwhile: fn(), repeats: Int = 1) {
+  tab.key_down(key)
+  for _ in 0..repeats {
+    meanwhile()
+    tab.key_repeat(key)
+  }
+
+  tab.key_up(key)
+}

@@ -1,15 +1,28 @@
 // Plays rounds on the page. The throws that win or lose were found by a search, so a change to the
 // physics will need new ones.
-import test_tabs { BrowserTab, becomes_true, css, wait }
+import test_tabs { BrowserTab, css, wait }
 
-import ./gestures { throw }
-import ./reading { remark, throws, wait_for_portrait }
+import ../rules/aim { Aim }
+import ../rules/body { Body }
+import ../rules/players { run_for, throw_and_watch }
+import ../rules/round { Round }
+import ../rules/things { Thing }
+import ./gestures { lob_aside, throw }
+import ./reading { throws, wait_for_portrait, wait_for_win }
 import ./tabs { open_game }
 
 // This only works at the start of the round.
 pub fn win_first_tree(tab: BrowserTab) {
   tab.click(css("#lunchbox"))
   throw(tab, 15.0, 88.0)
+}
+
+// Wins the first tree, and waits for its portrait.
+pub fn after_quick_win() -> BrowserTab {
+  tab = open_game()
+  win_first_tree(tab)
+  wait_for_portrait(tab)
+  tab
 }
 
 // Wastes all but one of its throws on lobs that come straight back to her.
@@ -21,7 +34,7 @@ pub fn win_first_tree_in(tab: BrowserTab, count: Int) {
   }
 
   win_first_tree(tab)
-  expect becomes_true(15s, () => remark(tab) == "Everything is back, and both shoes are on.")
+  wait_for_win(tab)
   expect throws(tab) == count.with_noun("throw", "throws")
 }
 
@@ -35,12 +48,23 @@ pub fn lose_first_tree(tab: BrowserTab) {
 
 // Wins the first tree, goes on to the second, and leaves the right shoe in the air there.
 pub fn throw_on_second_tree() -> BrowserTab {
-  tab = open_game()
-  win_first_tree(tab)
-  wait_for_portrait(tab)
+  tab = after_quick_win()
   tab.click("Next tree")
   wait(200ms)
   throw(tab, -5.0, 100.0)
   wait(300ms)
   tab
+}
+
+// Lobs a thing toward the left house, and returns it as it lies there.
+pub fn drop_aside(tab: BrowserTab, thing: Thing) -> Body {
+  tab.click(css("#{thing.name}"))
+  lob_aside(tab)
+  wait(4s)
+
+  var round = Round(1)
+  round.choose(thing)
+  _ = throw_and_watch(Aim { lean: -17, power: 10 }, edit round)
+  _ = run_for(2, edit round)
+  copy round.item(thing).body
 }
