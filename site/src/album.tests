@@ -4,8 +4,9 @@ import ./rules/codes { loss_code, quick_win_code }
 import ./testing/gestures { lob_aside, throw }
 import ./testing/pixels { expect_on_screen, phones, yard_colors }
 import ./testing/reading {
-  best, cleared, has_dialog, has_portrait, is_paused, is_replaying, leaf, places, portrait, remark,
-  right_shoe_thrown, saved_portrait, storage_of, throws, tree_on_sign, wait_for_portrait,
+  best, cleared, has_dialog, has_portrait, is_paused, is_playing, is_replaying, leaf, places,
+  portrait, remark, right_shoe_thrown, saved_portrait, storage_of, throws, tree_on_sign,
+  wait_for_portrait,
 }
 import ./testing/rounds { lose_first_tree, win_first_tree_in }
 import ./testing/tabs { open_game }
@@ -170,17 +171,12 @@ test "an old record counts as cleared with nothing to watch, and another tab's r
   expect thumbnail(tab, 1) == ("The Apple Tree, Fully Decorated", true)
 }
 
-test "Play on my own tree goes back to my round, and Space is then the game's" {
+test "Play on my own tree goes back to my round" {
   tab = open_game()
-  tab.press("up")
-  tab.press("space")
-  tab.press_in("Album", "space")
-  tab.press("space")
-  expect throws(tab) == "1 throw" and cleared(tab) == "0 of 999 cleared"
-  tab.press_in("Play tree 1", "space")
-  expect throws(tab) == "1 throw" and not has_dialog(tab)
-  tab.press("space")
-  expect throws(tab) == "2 throws"
+  lob_aside(tab)
+  tab.click("Album")
+  tab.click("Play tree 1")
+  expect is_playing(tab, 1, 1)
 }
 
 test "Back ends a replay, then closes the album, and then goes to the tree before" {

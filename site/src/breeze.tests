@@ -1,14 +1,14 @@
 // The breeze's switch. rules/still_air.tests measures what it does to the tree.
-import test_tabs { BrowserTab, becomes_true, css, role, wait }
+import test_tabs { BrowserTab, becomes_true, css, wait }
 
 import ./commentary { opening, replay_opening }
 import ./rules/codes { loss_code, still_win_code }
 import ./rules/vector { xy }
-import ./testing/gestures { hold, hold_while, pull, tap_yard, throw }
+import ./testing/gestures { pull, tap_yard, throw }
 import ./testing/pixels { expect_on_screen, is_kid_at, phones }
 import ./testing/reading {
-  best, is_replaying, places, portrait, remark, right_shoe_thrown, saved_portrait, says_still_air,
-  storage_of, throws, tree_on_sign, untouched, wait_for_portrait, wait_for_win,
+  best, breeze_box, is_replaying, places, portrait, remark, right_shoe_thrown, saved_portrait,
+  says_still_air, storage_of, throws, tree_on_sign, untouched, wait_for_portrait, wait_for_win,
 }
 import ./testing/rounds { lose_first_tree }
 import ./testing/tabs { open_game, stand_for }
@@ -32,11 +32,9 @@ fn after_telling_throw(tab: BrowserTab) -> Text {
   places(tab)
 }
 
-const checkbox = role(:checkbox, "Breeze")
-
 fn is_ticked(tab: BrowserTab) -> Bool {
   tab.click("How to play")
-  was_ticked = tab.is_checked(checkbox)
+  was_ticked = tab.is_checked(breeze_box)
   tab.press("escape")
   was_ticked
 }
@@ -60,8 +58,8 @@ test "unticking Breeze outlasts a reload, and the same throw then wins whenever 
   set_time_limit(4m)
   tab = open_game()
   tab.click("How to play")
-  tab.click(checkbox)
-  expect remark(tab) == "The wind drops." and not tab.is_checked(checkbox)
+  tab.click(breeze_box)
+  expect remark(tab) == "The wind drops." and not tab.is_checked(breeze_box)
   tab.reload()
   tab.set_frame_rate(10)
   expect says_still_air(tab)
@@ -73,7 +71,7 @@ test "unticking Breeze outlasts a reload, and the same throw then wins whenever 
 
   // It's the tree's one record, whatever the air.
   tab.click("How to play")
-  tab.click(checkbox)
+  tab.click(breeze_box)
   tab.press("escape")
   tab.click("Start over")
   expect not says_still_air(tab) and best(tab) == ["· best 1"]
@@ -94,11 +92,9 @@ test "a second B brings the breeze back, as if it had never stopped" {
   expect after_telling_throw(tab) == shoe_fell
 }
 
-test "a held B switches once and leaves the aim, and new rounds begin in still air" {
+test "new rounds begin in still air" {
   tab = open_game()
-  tab.press("up")
-  hold_while(tab, "b", () => { expect says_still_air(tab) }, repeats: 3)
-  tab.press("space")
+  for key in ["up", "b", "space"] { tab.press(key) }
   expect says_still_air(tab) and throws(tab) == "1 throw"
   tab.click("Start over")
   expect says_still_air(tab) and throws(tab) == "0 throws" and remark(tab) == opening
@@ -189,16 +185,6 @@ test "a stored switch that can't be read leaves the breeze on" {
   expect says_still_air(tab) and remark(tab) == opening
 }
 
-test "the help lists B, and a held Space ticks Breeze once" {
-  tab = open_game()
-  tab.press("?")
-  listed = tab.texts(css(".keys dt")).find("Breeze") else panic("the key should be listed")
-  expect tab.texts(css(".keys dd"))[listed] == "B"
-  tab.press("tab")
-  hold(tab, "space", repeats: 3)
-  expect not tab.is_checked(checkbox) and says_still_air(tab) and throws(tab) == "0 throws"
-}
-
 test "the sign and the help fit a phone, held either way" {
   set_time_limit(2m)
   tab = open_game("/?tree=999")
@@ -216,7 +202,7 @@ test "the sign and the help fit a phone, held either way" {
     for part in ["html", ".help"] { expect not tab.overflows_horizontally(css(part)) }
     expect_on_screen(tab, "hgroup, .tools > *, .help", width, height)
 
-    for _ in 0..2 { tab.click(checkbox) }
+    for _ in 0..2 { tab.click(breeze_box) }
     tab.click("Back to the tree")
   }
 }
@@ -277,7 +263,7 @@ test "B does nothing in a replay, and the help's Breeze switches my round and no
   tab.press("b")
   expect is_ticked(tab)
   tab.click("How to play")
-  tab.click(checkbox)
+  tab.click(breeze_box)
   tab.press("escape")
   expect is_replaying(tab) and not says_still_air(tab) and not is_ticked(tab)
   wait_for_portrait(tab)

@@ -1,13 +1,19 @@
-import test_tabs { css, wait }
+// Every key but Space, which is in space.tests.
+import test_tabs { wait }
 
-import ./rules/codes { quick_win_code }
-import ./testing/gestures { hold, pull }
+import ./rules/codes { loss_code }
+import ./testing/gestures { hold, hold_while, pull }
 import ./testing/pixels { is_kid_at }
-import ./testing/reading { chosen, places, remark, throws, wait_for_portrait }
-import ./testing/rounds { lose_first_tree }
+import ./testing/reading {
+  chosen, has_album, is_muted, is_replaying, places, remark, right_shoe_thrown, says_still_air,
+  throws, wait_for_portrait,
+}
+import ./testing/rounds { after_quick_win, throw_on_second_tree }
 import ./testing/tabs { open_game }
 
 with test_tabs
+
+// What each key does.
 
 test "the arrows aim, even while they're held, and Space throws" {
   tab = open_game()
@@ -17,67 +23,6 @@ test "the arrows aim, even while they're held, and Space throws" {
   expect remark(tab) == "Aiming 4° left, at 68% power. Space throws." and chosen(tab) == ["Ball"]
   tab.press("space")
   expect places(tab) == "in the tree, in hand, in flight, in hand, in hand"
-}
-
-test "the first Space only shows the aim, and holding Space throws just once" {
-  tab = open_game()
-  tab.press("space")
-  expect throws(tab) == "0 throws"
-    and remark(tab) == "Aiming 20° right, at 70% power. Space throws."
-  hold(tab, "space", repeats: 4)
-  expect throws(tab) == "1 throw"
-}
-
-test "Space presses a button that has the focus, but not once the keys have aimed" {
-  tab = open_game()
-  tab.click("Start over")
-  tab.press("up")
-  tab.press("space")
-  expect throws(tab) == "1 throw"
-  tab.press_in("Start over", "space")
-  expect throws(tab) == "0 throws"
-}
-
-test "Space throws on the next tree, after the arrow that led there" {
-  tab = open_game()
-  tab.press("up")
-  tab.press_in("Skip to the next tree", "enter")
-  tab.press("space")
-  expect tab.address() == "/?tree=2" and throws(tab) == "1 throw"
-}
-
-test "wherever Tab leaves the focus, Space presses a button or else throws" {
-  set_time_limit(2m)
-  tab = open_game("/?tree=2")
-
-  // There are two arrows, four tools and five things.
-  for stop in 1..=11 {
-    tab.reload()
-    tab.press("up")
-    tab.focus("Previous tree")
-    for _ in 1..stop { tab.press("tab") }
-    is_on_button = tab.count(css("button:focus")) == 1
-    expect is_on_button == (stop > 2)
-    tab.press("space")
-    expect throws(tab) == if is_on_button { "0 throws" } else { "1 throw" }
-  }
-}
-
-test "Space throws after the control that had the focus has gone" {
-  set_time_limit(2m)
-  tab = open_game("/?tree=2")
-  tab.press_in("Previous tree", "enter")
-  if each(false, true) {
-    lose_first_tree(tab)
-    wait_for_portrait(tab, within: 8s)
-    tab.press("escape")
-    tab.press_in("See the portrait", "space")
-    tab.press_in("Try again", "space")
-  }
-
-  tab.press("space")
-  tab.press("space")
-  expect throws(tab) == "1 throw"
 }
 
 test "Escape calls off a drag" {
@@ -98,14 +43,13 @@ test "D and A walk, and the shoe in the tree can't be picked" {
   expect is_kid_at(tab, -230.0) and chosen(tab) == ["Right shoe"]
 }
 
-test "the help explains the album, and lists a replay's keys while there is one" {
-  tab = open_game("/#replay={quick_win_code}")
-  tab.press("?")
-  for words in ["The album", "Watch", "Show me", "Copy link"] {
-    expect tab.texts(css(".help strong")).has(words)
-  }
-
-  expect tab.texts(css(".keys dt")) == ["Pause", "Stop"]
+test "after a click, Enter still presses that button, and Tab goes on from it" {
+  tab = open_game()
+  tab.click("Mute")
+  tab.press("enter")
+  expect not is_muted(tab)
+  tab.press("tab")
+  expect tab.is_focused("How to play")
 }
 
 test "keys don't reach the game through the help" {
@@ -115,4 +59,83 @@ test "keys don't reach the game through the help" {
   tab.press("4")
   tab.click("Back to the tree")
   expect not tab.is_visible("Aim left") and chosen(tab) == ["Right shoe"]
+}
+
+// What a held key does.
+
+test "a held B switches once and leaves the aim" {
+  tab = open_game()
+  tab.press("up")
+  hold_while(tab, "b", () => { expect says_still_air(tab) }, repeats: 3)
+  tab.press("space")
+  expect says_still_air(tab) and throws(tab) == "1 throw"
+}
+
+test "a held Escape ends a replay, and leaves the album open and my round paused" {
+  set_time_limit(2m)
+  tab = throw_on_second_tree()
+  tab.click("Album")
+  tab.click("Watch win on tree 1")
+  hold(tab, "escape")
+  wait(4s)
+  expect not is_replaying(tab) and has_album(tab) and places(tab) == right_shoe_thrown
+  tab.press("escape")
+  expect not has_album(tab) and throws(tab) == "1 throw"
+}
+
+test "a held Escape ends a replay or its portrait, and leaves my own portrait open" {
+  set_time_limit(3m)
+  tab = after_quick_win()
+  for waits_for_its_end in [false, true] {
+    tab.click("Watch")
+    if waits_for_its_end { wait_for_portrait(tab) }
+    hold(tab, "escape")
+    expect not is_replaying(tab) and tab.is_visible("Try again")
+  }
+}
+
+test "a held Escape closes the help or the album, and leaves my aim" {
+  tab = open_game()
+  tab.press("up")
+  tab.click(each("How to play", "Album"))
+  hold(tab, "escape")
+  tab.press("space")
+  expect throws(tab) == "1 throw"
+}
+
+pub type Scene = yard | on_arrow | on_mute | help | album | on_watch | replay | help_over_replay
+
+// What shows after a press, and after a Space that follows it, which tells whether the aim is
+// there.
+fn screens_after(scene: Scene, key: Str, repeats: Int) -> (Text, Text) {
+  tab = open_game("/?tree=2")
+  tab.store(:local, "album/1/loss", loss_code)
+  tab.press("up")
+  if scene is :album | :on_watch | :replay | :help_over_replay { tab.click("Album") }
+  if scene is :replay | :help_over_replay { tab.click("Watch loss on tree 1") }
+  match scene {
+    :on_arrow => tab.focus("Skip to the next tree")
+    :on_mute => tab.focus("Mute")
+    :on_watch => tab.focus("Watch loss on tree 1")
+    :help | :help_over_replay => tab.press("?")
+    :yard | :album | :replay => {}
+  }
+
+  hold(tab, key, repeats: repeats)
+  after_key = tab.screen()
+  tab.press("space")
+  after_space = tab.screen()
+  for stored in tab.stored_keys(:local) { tab.store(:local, stored, none) }
+  tab.close()
+  (after_key, after_space)
+}
+
+pub fn expect_held_as_pressed(scene: Scene, key: Str) {
+  expect screens_after(scene, key, 3) == screens_after(scene, key, 0)
+}
+
+// With Space, these are the keys that can press a button or close something.
+test "wherever Escape or Enter is held, it does just what a short press does" {
+  set_time_limit(8m)
+  expect_held_as_pressed(each(Scene.all), each("escape", "enter"))
 }

@@ -1,11 +1,11 @@
 import test_tabs { BrowserTab, becomes_true, css, wait }
 
 import ./rules/vector { xy }
-import ./testing/gestures { hold, lob_aside, tap_yard }
+import ./testing/gestures { lob_aside, tap_yard }
 import ./testing/pixels { yard_colors }
 import ./testing/reading {
-  chosen, has_help, has_portrait, is_muted, is_paused, is_replaying, places, portrait, remark,
-  saved_portrait, throws, untouched, wait_for_portrait,
+  chosen, has_portrait, is_paused, is_replaying, places, portrait, remark, saved_portrait, throws,
+  untouched, wait_for_portrait,
 }
 import ./testing/rounds { after_quick_win, lose_first_tree }
 import ./testing/tabs { open_game, stand_for }
@@ -78,42 +78,6 @@ test "Pause and Space hold everything still, and Stop and Escape return to my po
   expect not is_paused(tab) and becomes_true(2s, () => places(tab) != before.0)
   if by_keys { tab.press("escape") } else { tab.click("Stop") }
   wait(500ms)
-  expect not is_replaying(tab) and tab.is_visible("Try again")
-}
-
-test "one press of Space in a replay pauses or presses a button, and never both" {
-  set_time_limit(2m)
-  tab = after_quick_win()
-  tab.press_in("Watch", "space")
-  expect is_replaying(tab) and not is_paused(tab)
-
-  // However long it's held.
-  hold(tab, "space", repeats: 3)
-  expect is_paused(tab)
-
-  // After a click, it's the replay's.
-  tab.click("Mute")
-  tab.press("space")
-  expect not is_paused(tab) and is_muted(tab)
-  tab.click("Pause")
-  tab.press("space")
-  expect not is_paused(tab)
-
-  // On a button that the keys have reached, it's that button's.
-  tab.press_in("Pause", "space")
-  expect is_paused(tab)
-  tab.press("tab")
-  tab.press("tab")
-  tab.press("space")
-  expect is_paused(tab) and not is_muted(tab)
-
-  // The help keeps its keys.
-  tab.press("?")
-  tab.press("space")
-  expect is_paused(tab) and has_help(tab)
-  tab.press("escape")
-  expect is_replaying(tab)
-  tab.press_in("Stop", "space")
   expect not is_replaying(tab) and tab.is_visible("Try again")
 }
 

@@ -1,20 +1,124 @@
-// Whether Space is the game's, or presses a button.
+// Every test of Space: who gets it, and what it does when it's held. keys.tests has the other keys.
 import test_tabs { BrowserTab, css, wait }
 
 import ./commentary { opening }
+import ./keys { Scene, expect_held_as_pressed }
 import ./testing/gestures { hold, hold_while, throw }
 import ./testing/reading {
-  chosen, has_album, has_help, has_portrait, is_muted, places, remark, right_shoe_thrown,
-  says_still_air, throws, wait_for_portrait,
+  breeze_box, chosen, cleared, has_album, has_dialog, has_help, has_portrait, is_muted, is_paused,
+  is_replaying, places, remark, right_shoe_thrown, says_still_air, throws, wait_for_portrait,
 }
-import ./testing/rounds { lose_first_tree }
+import ./testing/rounds { after_quick_win, lose_first_tree }
 import ./testing/tabs { open_game }
 
 with test_tabs
 
-fn lose_and_wait_for_portrait(tab: BrowserTab) {
-  lose_first_tree(tab)
-  wait_for_portrait(tab, within: 8s)
+// What Space does in the game.
+
+test "the first Space only shows the aim, and holding Space throws just once" {
+  tab = open_game()
+  tab.press("space")
+  expect throws(tab) == "0 throws"
+    and remark(tab) == "Aiming 20° right, at 70% power. Space throws."
+  hold(tab, "space", repeats: 4)
+  expect throws(tab) == "1 throw"
+}
+
+test "Space throws on the next tree, after the arrow that led there" {
+  tab = open_game()
+  tab.press("up")
+  tab.press_in("Skip to the next tree", "enter")
+  tab.press("space")
+  expect tab.address() == "/?tree=2" and throws(tab) == "1 throw"
+}
+
+test "Space throws after the control that had the focus has gone" {
+  set_time_limit(2m)
+  tab = open_game("/?tree=2")
+  tab.press_in("Previous tree", "enter")
+  if each(false, true) {
+    lose_first_tree(tab)
+    wait_for_portrait(tab, within: 8s)
+    tab.press("escape")
+    tab.press_in("See the portrait", "space")
+    tab.press_in("Try again", "space")
+  }
+
+  tab.press("space")
+  tab.press("space")
+  expect throws(tab) == "1 throw"
+}
+
+test "one press of Space in a replay pauses or presses a button, and never both" {
+  set_time_limit(2m)
+  tab = after_quick_win()
+  tab.press_in("Watch", "space")
+  expect is_replaying(tab) and not is_paused(tab)
+
+  // However long it's held.
+  hold(tab, "space", repeats: 3)
+  expect is_paused(tab)
+
+  // After a click, it's the replay's.
+  tab.click("Mute")
+  tab.press("space")
+  expect not is_paused(tab) and is_muted(tab)
+  tab.click("Pause")
+  tab.press("space")
+  expect not is_paused(tab)
+
+  // On a button that the keys have reached, it's that button's.
+  tab.press_in("Pause", "space")
+  expect is_paused(tab)
+  tab.press("tab")
+  tab.press("tab")
+  tab.press("space")
+  expect is_paused(tab) and not is_muted(tab)
+
+  // The help keeps its keys.
+  tab.press("?")
+  tab.press("space")
+  expect is_paused(tab) and has_help(tab)
+  tab.press("escape")
+  expect is_replaying(tab)
+  tab.press_in("Stop", "space")
+  expect not is_replaying(tab) and tab.is_visible("Try again")
+}
+
+// After a pointer has come to a button, Space is still the game's.
+
+// Every button outside a dialog, during a round. The first test that uses this sees that none is
+// missing.
+const buttons: List<Text> = [
+  "[title='Start over']",
+  "[title='Album']",
+  "[title='Mute']",
+  "[title='How to play']",
+  "#left_shoe",
+  "#right_shoe",
+  "#ball",
+  "#rake",
+  "#lunchbox",
+]
+
+// The last two don't press the button, but they do give it the focus.
+type Pointing = click | tap | right_click | slide_off
+
+// Unlike `tab.click`, this also presses a thing that can't be picked.
+fn point(tab: BrowserTab, button: Str, way: Pointing) {
+  match way {
+    :click | :slide_off => {
+      tab.point_at(css(button), 20.0, 20.0)
+      tab.pointer_down()
+      if way == :slide_off { tab.point_at(css("#yard"), 600.0, 300.0) }
+      tab.pointer_up()
+    }
+    :tap => {
+      tab.finger_down(css(button), 20.0, 20.0)
+      tab.finger_up()
+    }
+    :right_click => tab.right_click(css(button))
+  }
 }
 
 test "Space throws what was picked by a click" {
@@ -63,75 +167,6 @@ test "Space throws in the new round after a click on Start over" {
   expect places(tab) == right_shoe_thrown and throws(tab) == "1 throw"
 }
 
-test "Space throws once the help that a click opened has closed, and not before" {
-  tab = open_game()
-  tab.press("up")
-  tab.click("How to play")
-  tab.press("space")
-  expect has_help(tab) and throws(tab) == "0 throws"
-  if each(false, true) { tab.press("escape") } else { tab.click("Back to the tree") }
-  tab.press("space")
-  expect not has_help(tab) and throws(tab) == "1 throw"
-}
-
-test "Space presses a button that Tab has reached since a click" {
-  tab = open_game()
-  tab.press("up")
-  tab.click(css("#ball"))
-  tab.press("tab")
-  tab.press("space")
-  expect chosen(tab) == ["Rake"] and tab.is_focused(css("#rake")) and throws(tab) == "0 throws"
-}
-
-test "Space presses Try again in the portrait, but doesn't reopen one that a click opened" {
-  set_time_limit(2m)
-  tab = open_game()
-  lose_and_wait_for_portrait(tab)
-  tab.press("space")
-  expect not has_portrait(tab) and throws(tab) == "0 throws"
-
-  lose_and_wait_for_portrait(tab)
-  tab.press("escape")
-  tab.click("See the portrait")
-  expect has_portrait(tab)
-  tab.press("escape")
-  tab.press("space")
-  expect not has_portrait(tab) and throws(tab) == "4 throws"
-}
-
-// Every button outside a dialog, during a round. The test below sees that none is missing.
-const buttons: List<Text> = [
-  "[title='Start over']",
-  "[title='Album']",
-  "[title='Mute']",
-  "[title='How to play']",
-  "#left_shoe",
-  "#right_shoe",
-  "#ball",
-  "#rake",
-  "#lunchbox",
-]
-
-// The last two don't press the button, but they do give it the focus.
-type Pointing = click | tap | right_click | slide_off
-
-// Unlike `tab.click`, this also presses a thing that can't be picked.
-fn point(tab: BrowserTab, button: Str, way: Pointing) {
-  match way {
-    :click | :slide_off => {
-      tab.point_at(css(button), 20.0, 20.0)
-      tab.pointer_down()
-      if way == :slide_off { tab.point_at(css("#yard"), 600.0, 300.0) }
-      tab.pointer_up()
-    }
-    :tap => {
-      tab.finger_down(css(button), 20.0, 20.0)
-      tab.finger_up()
-    }
-    :right_click => tab.right_click(css(button))
-  }
-}
-
 test "however a pointer comes to any button, the next Space throws and does nothing else" {
   set_time_limit(3m)
   way = each(Pointing.all)
@@ -156,6 +191,104 @@ test "Space doesn't press a clicked button even with another key down" {
     tab.press(keys)
     expect is_muted(tab)
   }
+}
+
+// On a button that the keys have reached, Space is the button's.
+
+test "Space presses a button that has the focus, but not once the keys have aimed" {
+  tab = open_game()
+  tab.click("Start over")
+  tab.press("up")
+  tab.press("space")
+  expect throws(tab) == "1 throw"
+  tab.press_in("Start over", "space")
+  expect throws(tab) == "0 throws"
+}
+
+test "wherever Tab leaves the focus, Space presses a button or else throws" {
+  set_time_limit(2m)
+  tab = open_game("/?tree=2")
+
+  // There are two arrows, four tools and five things.
+  for stop in 1..=11 {
+    tab.reload()
+    tab.press("up")
+    tab.focus("Previous tree")
+    for _ in 1..stop { tab.press("tab") }
+    is_on_button = tab.count(css("button:focus")) == 1
+    expect is_on_button == (stop > 2)
+    tab.press("space")
+    expect throws(tab) == if is_on_button { "0 throws" } else { "1 throw" }
+  }
+}
+
+test "Space presses a button that Tab has reached since a click" {
+  tab = open_game()
+  tab.press("up")
+  tab.click(css("#ball"))
+  tab.press("tab")
+  tab.press("space")
+  expect chosen(tab) == ["Rake"] and tab.is_focused(css("#rake")) and throws(tab) == "0 throws"
+}
+
+test "Space and Enter press each button that Tab reaches, even the one that was clicked last" {
+  set_time_limit(3m)
+  key = each("space", "enter")
+  tab = open_game()
+  for button in buttons {
+    tab.press_in("Start over", "enter")
+    tab.press("up")
+    if button == "#right_shoe" { tab.press("3") }
+
+    // A right click presses nothing, so whatever follows is the key's doing.
+    point(tab, button, :right_click)
+    tab.press("shift+tab")
+    tab.press("tab")
+    was_muted = is_muted(tab)
+    tab.press(key)
+    expect throws(tab) == "0 throws"
+    expect (remark(tab) == opening) == (button == "[title='Start over']")
+    expect (is_muted(tab) != was_muted) == (button == "[title='Mute']")
+    expect has_help(tab) == (button == "[title='How to play']")
+    expect has_album(tab) == (button == "[title='Album']")
+    if has_help(tab) or has_album(tab) { tab.press("escape") }
+    if button is "#right_shoe" | "#ball" | "#rake" | "#lunchbox" {
+      expect tab.attribute(css(button), "aria-pressed") == "true"
+    }
+
+    expect tab.is_focused(css(button))
+  }
+}
+
+// Space in a dialog, and once it has closed.
+
+test "Space throws once the help that a click opened has closed, and not before" {
+  tab = open_game()
+  tab.press("up")
+  tab.click("How to play")
+  tab.press("space")
+  expect has_help(tab) and throws(tab) == "0 throws"
+  if each(false, true) { tab.press("escape") } else { tab.click("Back to the tree") }
+  tab.press("space")
+  expect not has_help(tab) and throws(tab) == "1 throw"
+}
+
+test "Space presses Try again in the portrait, but doesn't reopen one that a click opened" {
+  set_time_limit(2m)
+  tab = open_game()
+  lose_first_tree(tab)
+  wait_for_portrait(tab, within: 8s)
+  tab.press("space")
+  expect not has_portrait(tab) and throws(tab) == "0 throws"
+
+  lose_first_tree(tab)
+  wait_for_portrait(tab, within: 8s)
+  tab.press("escape")
+  tab.click("See the portrait")
+  expect has_portrait(tab)
+  tab.press("escape")
+  tab.press("space")
+  expect not has_portrait(tab) and throws(tab) == "4 throws"
 }
 
 fn click_outside_dialog(tab: BrowserTab) {
@@ -221,43 +354,20 @@ test "however the portrait is closed, Space doesn't press what was clicked befor
   expect places(tab) == right_shoe_thrown and throws(tab) == "1 throw"
 }
 
-test "Space and Enter press each button that Tab reaches, even the one that was clicked last" {
-  set_time_limit(3m)
-  key = each("space", "enter")
+test "Space throws once Play has closed the album, and not before" {
   tab = open_game()
-  for button in buttons {
-    tab.press_in("Start over", "enter")
-    tab.press("up")
-    if button == "#right_shoe" { tab.press("3") }
-
-    // A right click presses nothing, so whatever follows is the key's doing.
-    point(tab, button, :right_click)
-    tab.press("shift+tab")
-    tab.press("tab")
-    was_muted = is_muted(tab)
-    tab.press(key)
-    expect throws(tab) == "0 throws"
-    expect (remark(tab) == opening) == (button == "[title='Start over']")
-    expect (is_muted(tab) != was_muted) == (button == "[title='Mute']")
-    expect has_help(tab) == (button == "[title='How to play']")
-    expect has_album(tab) == (button == "[title='Album']")
-    if has_help(tab) or has_album(tab) { tab.press("escape") }
-    if button is "#right_shoe" | "#ball" | "#rake" | "#lunchbox" {
-      expect tab.attribute(css(button), "aria-pressed") == "true"
-    }
-
-    expect tab.is_focused(css(button))
-  }
+  tab.press("up")
+  tab.press("space")
+  tab.press_in("Album", "space")
+  tab.press("space")
+  expect throws(tab) == "1 throw" and cleared(tab) == "0 of 999 cleared"
+  tab.press_in("Play tree 1", "space")
+  expect throws(tab) == "1 throw" and not has_dialog(tab)
+  tab.press("space")
+  expect throws(tab) == "2 throws"
 }
 
-test "after a click, Enter still presses that button, and Tab goes on from it" {
-  tab = open_game()
-  tab.click("Mute")
-  tab.press("enter")
-  expect not is_muted(tab)
-  tab.press("tab")
-  expect tab.is_focused("How to play")
-}
+// A held Space.
 
 test "a Space that made the last throw doesn't also press Try again when it's let go" {
   set_time_limit(2m)
@@ -297,4 +407,17 @@ test "a held Space that began on a button presses it once, and doesn't throw" {
   tab.focus("Mute")
   hold(tab, "space", repeats: 3)
   expect is_muted(tab) and throws(tab) == "0 throws"
+}
+
+test "a held Space ticks Breeze once" {
+  tab = open_game()
+  tab.press("?")
+  tab.press("tab")
+  hold(tab, "space", repeats: 3)
+  expect not tab.is_checked(breeze_box) and says_still_air(tab) and throws(tab) == "0 throws"
+}
+
+test "wherever Space is held, it does just what a short press does" {
+  set_time_limit(8m)
+  expect_held_as_pressed(each(Scene.all), "space")
 }

@@ -1,5 +1,5 @@
 // Reads back what the page says, what it has open and what it has stored.
-import test_tabs { BrowserTab, becomes_true, css }
+import test_tabs { BrowserTab, becomes_true, css, role }
 
 // The sign and the tools.
 
@@ -44,6 +44,8 @@ pub const right_shoe_thrown = "in the tree, in flight, in hand, in hand, in hand
 pub fn chosen(tab: BrowserTab) -> List<Text> { tab.texts(css(".slot[aria-pressed=true] strong")) }
 
 // The dialogs.
+
+pub const breeze_box = role(:checkbox, "Breeze")
 
 pub fn has_dialog(tab: BrowserTab) -> Bool { tab.count(css("dialog")) > 0 }
 pub fn has_help(tab: BrowserTab) -> Bool { tab.is_visible("Back to the tree") }
