@@ -179,19 +179,6 @@ test "Play on my own tree goes back to my round" {
   expect is_playing(tab, 1, 1)
 }
 
-test "Back ends a replay, then closes the album, and then goes to the tree before" {
-  tab = open_game()
-  tab.store(:local, "album/1/loss", loss_code)
-  tab.click("Skip to the next tree")
-  tab.click("Album")
-  tab.click("Watch loss on tree 1")
-  tab.back()
-  expect not is_replaying(tab) and tab.is_focused("Watch loss on tree 1")
-  tab.back()
-  tab.back()
-  expect not is_replaying(tab) and not has_dialog(tab) and tab.address() == "/"
-}
-
 test "the album fits a phone, held either way" {
   set_time_limit(2m)
   tab = open_game()

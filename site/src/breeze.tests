@@ -5,7 +5,7 @@ import ./commentary { opening, replay_opening }
 import ./rules/codes { loss_code, still_win_code }
 import ./rules/vector { xy }
 import ./testing/gestures { pull, tap_yard, throw }
-import ./testing/pixels { expect_on_screen, is_kid_at, phones }
+import ./testing/pixels { is_kid_at }
 import ./testing/reading {
   best, breeze_box, is_replaying, places, portrait, remark, right_shoe_thrown, saved_portrait,
   says_still_air, storage_of, throws, tree_on_sign, untouched, wait_for_portrait, wait_for_win,
@@ -183,28 +183,6 @@ test "a stored switch that can't be read leaves the breeze on" {
   tab.press("b")
   tab.reload()
   expect says_still_air(tab) and remark(tab) == opening
-}
-
-test "the sign and the help fit a phone, held either way" {
-  set_time_limit(2m)
-  tab = open_game("/?tree=999")
-  tab.store(:local, "records", `{"fewest":[[999,16]]}`)
-  tab.press("b")
-  for (width, height) in phones {
-    tab.resize(width, height)
-    sign = tab.bounding_box(css("hgroup"))
-    expect tab.is_visible("still air") and not tab.overflows_horizontally(css("hgroup"))
-    expect not sign.overlaps(tab.bounding_box(css(".tools")))
-    expect not sign.overlaps(tab.bounding_box(css(".dock")))
-
-    tab.press("?")
-    wait(300ms)
-    for part in ["html", ".help"] { expect not tab.overflows_horizontally(css(part)) }
-    expect_on_screen(tab, "hgroup, .tools > *, .help", width, height)
-
-    for _ in 0..2 { tab.click(breeze_box) }
-    tab.click("Back to the tree")
-  }
 }
 
 test "a replay switches the breeze as I did, even in a wait that's cut, and ends as my round did" {

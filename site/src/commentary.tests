@@ -1,10 +1,23 @@
+import test_tabs { wait }
+
 import ./rules/vector { Vector }
+import ./testing/gestures { throw }
+import ./testing/reading { places, remark }
+import ./testing/tabs { open_game }
 
 test "the narrator says how a thing is stuck" {
   round = Round(1)
   expect remark_on(:stuck(:ball, :fork(1)), round) == "The ball is wedged in a fork."
   expect remark_on(:stuck(:rake, :hook(9)), round) == "The rake is hanging by its tines."
   expect remark_on(:stuck(:lunchbox, :hook(9)), round) == "The lunchbox is hanging by its handle."
+}
+
+test "the page says its own name when the second shoe sticks" with test_tabs {
+  tab = open_game()
+  throw(tab, 44.0, 80.0)
+  wait(2s)
+  expect places(tab) == "in the tree, in the tree, in hand, in hand, in hand"
+  expect remark(tab) == "Now both shoes are stuck."
 }
 
 test "the title isn't spoken while only one shoe is stuck" {

@@ -1,7 +1,7 @@
 import test_tabs { BrowserTab, becomes_true, css, wait }
 
 import ./rules/vector { xy }
-import ./testing/gestures { lob_aside, tap_yard, throw }
+import ./testing/gestures { lob_aside, tap_yard }
 import ./testing/pixels { Color, color_in_yard, is_kid_at }
 import ./testing/reading {
   best, has_portrait, places, portrait, remark, throws, untouched, wait_for_portrait, wait_for_win,
@@ -10,14 +10,6 @@ import ./testing/rounds { lose_first_tree, win_first_tree }
 import ./testing/tabs { open_game }
 
 with test_tabs
-
-test "the page says its own name when the second shoe sticks" {
-  tab = open_game()
-  throw(tab, 44.0, 80.0)
-  wait(2s)
-  expect places(tab) == "in the tree, in the tree, in hand, in hand, in hand"
-  expect remark(tab) == "Now both shoes are stuck."
-}
 
 test "knocking the shoe down and gathering everything wins" {
   set_time_limit(2m)

@@ -2,7 +2,7 @@ import test_tabs { BrowserTab, css, wait }
 
 import ./rules/codes { loss_code, quick_win_code }
 import ./testing/gestures { throw }
-import ./testing/reading { best, leaf, storage_of, wait_for_portrait }
+import ./testing/reading { best, leaf, places, storage_of, untouched, wait_for_portrait }
 import ./testing/rounds { lose_first_tree, win_first_tree, win_first_tree_in }
 import ./testing/tabs { open_game, stand_for }
 
@@ -59,6 +59,16 @@ test "of two tabs that win in the same moment, the better is kept" {
   for tab in [one, other] { win_first_tree(tab) }
   for tab in [one, other] { wait_for_portrait(tab) }
   expect rounds_stored(one).map(it => it.0) == ["album/1/win/1"] and best(worse) == ["· best 1"]
+}
+
+test "records that can't be read are no obstacle" {
+  tab = open_game()
+  tab.store(:local, "records", `{"fewest":[[1,6]]}`)
+  tab.reload()
+  expect best(tab) == ["· best 6"]
+  tab.store(:local, "records", "nonsense")
+  tab.reload()
+  expect best(tab) == [] and places(tab) == untouched
 }
 
 test "a stored win that can't be read doesn't keep out a real one" {

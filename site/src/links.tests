@@ -2,7 +2,6 @@ import test_tabs { BrowserTab, becomes_true, css, open_tab, wait }
 
 import ./rules/codes { loss_code, quick_win_code }
 import ./rules/wins { known_win }
-import ./testing/gestures { lob_aside }
 import ./testing/pixels { expect_on_screen, phones }
 import ./testing/reading {
   best, cleared, is_playing, is_replaying, places, remark, saved_portrait, storage_of, throws,
@@ -86,16 +85,6 @@ test "a link that's cut short, unreadable or unfinished gives a fresh first tree
     expect is_fresh_on(tab, 1) and remark(tab) == "That replay can't be played."
     tab.close()
   }
-}
-
-test "a link that's pasted over my round plays, and Back returns to that round" {
-  tab = open_game()
-  lob_aside(tab)
-  tab.visit("/#replay={loss_code}")
-  wait(100ms)
-  expect is_replaying(tab)
-  tab.back()
-  expect not is_replaying(tab) and tab.address() == "/" and throws(tab) == "1 throw"
 }
 
 test "a link that's pasted over another one plays" {

@@ -6,8 +6,8 @@ import ./rules/codes { loss_code }
 import ./rules/players { throw_in_turn }
 import ./rules/round { Round }
 import ./testing/gestures { lob_aside, throw }
-import ./testing/pixels { color_in_yard, expect_on_screen }
-import ./testing/reading { best, has_album, is_muted, places, throws, tree_on_sign, untouched }
+import ./testing/pixels { color_in_yard, expect_on_screen, phones }
+import ./testing/reading { breeze_box, has_album, places, throws, tree_on_sign, untouched }
 import ./testing/tabs { open_game }
 
 with test_tabs
@@ -43,24 +43,6 @@ test "starting over in the middle of a throw puts everything back" {
     and tree_on_sign(tab) == "No. 2, The Old Oak"
 }
 
-test "records that can't be read are no obstacle" {
-  tab = open_game()
-  tab.store(:local, "records", `{"fewest":[[1,6]]}`)
-  tab.reload()
-  expect best(tab) == ["· best 6"]
-  tab.store(:local, "records", "nonsense")
-  tab.reload()
-  expect best(tab) == [] and places(tab) == untouched
-}
-
-test "muting is remembered" {
-  tab = open_game()
-  expect not is_muted(tab)
-  tab.click("Mute")
-  tab.reload()
-  expect is_muted(tab)
-}
-
 // A touch screen's buttons are a little taller.
 fn open_on_device(address: Str, is_touch: Bool = true) -> BrowserTab {
   tab = open_blank_tab()
@@ -91,6 +73,28 @@ test "the help's button is all on the screen of a short phone that's held sidewa
   tab = open_on_device("/?tree=2")
   tab.resize(width, height)
   expect_on_screen(tab, "[aria-label='How to play']", width, height)
+}
+
+test "the sign and the help fit a phone, held either way" {
+  set_time_limit(2m)
+  tab = open_game("/?tree=999")
+  tab.store(:local, "records", `{"fewest":[[999,16]]}`)
+  tab.press("b")
+  for (width, height) in phones {
+    tab.resize(width, height)
+    sign = tab.bounding_box(css("hgroup"))
+    expect tab.is_visible("still air") and not tab.overflows_horizontally(css("hgroup"))
+    expect not sign.overlaps(tab.bounding_box(css(".tools")))
+    expect not sign.overlaps(tab.bounding_box(css(".dock")))
+
+    tab.press("?")
+    wait(300ms)
+    for part in ["html", ".help"] { expect not tab.overflows_horizontally(css(part)) }
+    expect_on_screen(tab, "hgroup, .tools > *, .help", width, height)
+
+    for _ in 0..2 { tab.click(breeze_box) }
+    tab.click("Back to the tree")
+  }
 }
 
 fn windows() -> List<(Int, Int)> {

@@ -2,7 +2,7 @@
 import test_tabs { BrowserTab, becomes_true, css, open_blank_tab }
 
 import ./testing/gestures { lob_aside }
-import ./testing/reading { is_paused, is_replaying, throws }
+import ./testing/reading { is_muted, is_paused, is_replaying, throws }
 import ./testing/tabs { open_game }
 
 data Ear {}
@@ -21,6 +21,14 @@ test "a throw has sound, unless Mute is on" {
   if has_muted { tab.click("Mute") }
   lob_aside(tab)
   expect has_sounded() == not has_muted
+}
+
+test "muting is remembered" {
+  tab = open_game()
+  expect not is_muted(tab)
+  tab.click("Mute")
+  tab.reload()
+  expect is_muted(tab)
 }
 
 // The replay is silent up to here, though something has been thrown.

@@ -1,8 +1,8 @@
 import test_tabs { BrowserTab, css, wait }
 
 import ./testing/gestures { throw }
-import ./testing/pixels { color_in_yard, lunchbox_teal }
-import ./testing/reading { chosen, remark }
+import ./testing/pixels { expect_on_screen }
+import ./testing/reading { remark }
 import ./testing/tabs { open_game }
 
 with test_tabs
@@ -20,10 +20,15 @@ test "only what's stuck has a bar, and a hit shortens it" {
   expect 0.0 < grip(tab, "left_shoe") < 90.0
 }
 
-test "the chosen thing is the one that she holds up" {
+test "the whole tray is on the screen of a phone, held either way" {
   tab = open_game()
-  tab.click(css("#lunchbox"))
-  wait(200ms)
-  expect chosen(tab) == ["Lunchbox"]
-  expect color_in_yard(tab, xy(-330.0 + 19.0, -165.0 + 12.0)) == lunchbox_teal
+  for (width, height) in [(360, 640), (740, 340)] {
+    tab.resize(width, height)
+    wait(200ms)
+    expect not tab.overflows_horizontally(css("html"))
+    yard = tab.bounding_box(css("#yard"))
+    expect yard.width >= 340.0 and yard.height >= 340.0
+    expect_on_screen(tab, ".slot", width, height)
+    for slot in tab.bounding_boxes(css(".slot")) { expect not slot.overlaps(yard) }
+  }
 }

@@ -6,7 +6,8 @@ import ./rules/codes { loss_code, quick_win_code }
 import ./testing/gestures { lob_aside }
 import ./testing/pixels { yard_colors }
 import ./testing/reading {
-  has_album, is_on, is_playing, is_replaying, places, remark, right_shoe_thrown, wait_for_portrait,
+  has_album, is_on, is_playing, is_replaying, places, remark, right_shoe_thrown, throws,
+  wait_for_portrait,
 }
 import ./testing/rounds { after_quick_win, throw_on_second_tree, win_first_tree }
 import ./testing/tabs { open_game }
@@ -59,6 +60,7 @@ test "on the tab's first page, Back closes the album, and leaves a replay for my
 test "however the album was closed, one Back goes to the tree before" {
   set_time_limit(2m)
   tab = open_game()
+  tab.store(:local, "album/1/loss", loss_code)
   tab.click("Skip to the next tree")
   tab.click("Album")
   tab.click("Close the album")
@@ -67,8 +69,13 @@ test "however the album was closed, one Back goes to the tree before" {
   tab.click("Album")
   tab.back()
   expect is_playing(tab, 2, 0)
+  tab.click("Album")
+  tab.click("Watch loss on tree 1")
   tab.back()
-  expect is_playing(tab, 1, 0)
+  expect not is_replaying(tab) and tab.is_focused("Watch loss on tree 1")
+  tab.back()
+  tab.back()
+  expect is_playing(tab, 1, 0) and tab.address() == "/"
 
   tab.click("Skip to the next tree")
   tab.click("Album")
@@ -94,6 +101,16 @@ test "a reload in a replay gives a fresh round with nothing open, and Back then 
   expect is_playing(tab, 2, 0) and tab.address() == "/?tree=2"
   tab.back()
   expect is_playing(tab, 1, 0)
+}
+
+test "a link that's pasted over my round plays, and Back returns to that round" {
+  tab = open_game()
+  lob_aside(tab)
+  tab.visit("/#replay={loss_code}")
+  wait(100ms)
+  expect is_replaying(tab)
+  tab.back()
+  expect not is_replaying(tab) and tab.address() == "/" and throws(tab) == "1 throw"
 }
 
 test "Back from a link that was pasted over a replay returns to my round, with nothing open" {
