@@ -8,7 +8,7 @@ import ./testing/reading {
   portrait, remark, right_shoe_thrown, saved_portrait, storage_of, throws, tree_on_sign,
   wait_for_portrait,
 }
-import ./testing/rounds { lose_first_tree, win_first_tree_in }
+import ./testing/rounds { lose_first_tree, lose_sixth_tree, win_first_tree_in }
 import ./testing/tabs { open_game }
 
 with test_tabs
@@ -201,11 +201,7 @@ test "Show me comes once I've lost there, replays a win, and doesn't count as mi
   tab.click("Album")
   expect leaf(tab, 6) == "No. 6, The Old Oak, Play"
   tab.press("escape")
-  for lean in [38.0, 34.0, 30.0, 26.0] {
-    throw(tab, lean, 87.0)
-    wait(3s)
-  }
-
+  lose_sixth_tree(tab)
   wait_for_portrait(tab)
   before = storage_of(tab)
   from_album = each(false, true)

@@ -3,7 +3,7 @@ import test_tabs { css, open_blank_tab, wait }
 import ./rules/things { Thing }
 import ./testing/gestures { lob_aside, pull, tap_yard }
 import ./testing/pixels { color_in_yard, colors_of, is_kid_at, paper, rake_grip, rake_purple }
-import ./testing/reading { chosen, places, remark, throws, untouched }
+import ./testing/reading { chosen, has_album, is_playing, places, remark, throws, untouched }
 import ./testing/rounds { drop_aside }
 import ./testing/tabs { open_game }
 import ./words { title }
@@ -46,6 +46,17 @@ test "a drag that comes back to its start does nothing" {
   tab.pointer_up()
   wait(1s)
   expect places(tab) == untouched and is_kid_at(tab, -330.0)
+}
+
+test "the album calls off a drag" {
+  tab = open_game()
+  pull(tab, -60.0, 90.0)
+  tab.press_in("Album", "enter")
+  expect has_album(tab)
+  tab.press("escape")
+  tab.pointer_up()
+  wait(1s)
+  expect is_playing(tab, 1, 0) and places(tab) == untouched and is_kid_at(tab, -330.0)
 }
 
 test "a tap on the lawn sends her there, and a tap on the tree doesn't" {

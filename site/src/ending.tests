@@ -6,7 +6,7 @@ import ./testing/pixels { Color, color_in_yard, is_kid_at }
 import ./testing/reading {
   best, has_portrait, places, portrait, remark, throws, untouched, wait_for_portrait, wait_for_win,
 }
-import ./testing/rounds { lose_first_tree, win_first_tree }
+import ./testing/rounds { after_quick_win, lose_first_tree, win_first_tree }
 import ./testing/tabs { open_game }
 
 with test_tabs
@@ -89,4 +89,22 @@ test "starting over just after a win keeps the record, and shows no portrait" {
   wait(3s)
   expect not has_portrait(tab) and not tab.is_visible("See the portrait")
   expect best(tab) == ["· best 1"]
+}
+
+test "once I've closed my portrait, it doesn't reopen after the album or a replay" {
+  set_time_limit(3m)
+  tab = after_quick_win()
+  tab.press("escape")
+  for watches in [false, true] {
+    tab.click("Album")
+    if watches {
+      tab.click("Watch win on tree 1")
+      wait_for_portrait(tab)
+      tab.click("Close")
+    }
+
+    tab.click("Close the album")
+    wait(5s)
+    expect not has_portrait(tab) and tab.is_visible("See the portrait")
+  }
 }

@@ -1,12 +1,12 @@
 // Every key but Space, which is in space.tests.
-import test_tabs { wait }
+import test_tabs { css, wait }
 
 import ./rules/codes { loss_code }
-import ./testing/gestures { hold, hold_while, pull }
+import ./testing/gestures { hold, hold_while, press_times, pull }
 import ./testing/pixels { is_kid_at }
 import ./testing/reading {
-  chosen, has_album, is_muted, is_replaying, places, remark, right_shoe_thrown, says_still_air,
-  throws, wait_for_portrait,
+  chosen, has_album, has_dialog, has_help, is_muted, is_playing, is_replaying, places, remark,
+  right_shoe_thrown, says_still_air, throws, wait_for_portrait,
 }
 import ./testing/rounds { after_quick_win, throw_on_second_tree }
 import ./testing/tabs { open_game }
@@ -23,6 +23,24 @@ test "the arrows aim, even while they're held, and Space throws" {
   expect remark(tab) == "Aiming 4° left, at 68% power. Space throws." and chosen(tab) == ["Ball"]
   tab.press("space")
   expect places(tab) == "in the tree, in hand, in flight, in hand, in hand"
+}
+
+test "the keys keep their aim from tree to tree, within its limits, until a reload" {
+  set_time_limit(3m)
+  tab = open_game("/?tree=999")
+  for key in ["up", "left"] { tab.press(key) }
+  tab.click("Skip to the next tree")
+  tab.press("up")
+  expect is_playing(tab, 1, 0) and remark(tab) == "Aiming 18° right, at 74% power. Space throws."
+  press_times(tab, "left", 9)
+  expect remark(tab) == "Aiming straight up, at 74% power. Space throws."
+  for key in ["left", "down"] { press_times(tab, key, 50) }
+  expect remark(tab) == "Aiming 80° left, at 10% power. Space throws."
+  for key in ["right", "up"] { press_times(tab, key, 90) }
+  expect remark(tab) == "Aiming 80° right, at 100% power. Space throws."
+  tab.reload()
+  tab.press("space")
+  expect remark(tab) == "Aiming 20° right, at 70% power. Space throws."
 }
 
 test "Escape calls off a drag" {
@@ -62,6 +80,20 @@ test "keys don't reach the game through the help" {
 }
 
 // What a held key does.
+
+test "a held D walks her all the way to the house" {
+  tab = open_game()
+  hold_while(tab, "d", () => wait(100ms), repeats: 20)
+  expect is_kid_at(tab, 500.0)
+}
+
+test "a held ? opens one help" {
+  tab = open_game()
+  hold(tab, "?")
+  expect has_help(tab) and tab.count(css("dialog")) == 1
+  tab.press("escape")
+  expect not has_dialog(tab)
+}
 
 test "a held B switches once and leaves the aim" {
   tab = open_game()

@@ -1,15 +1,15 @@
 // What the browser's Back and Forward do.
 import random
-import test_tabs { BrowserTab, wait }
+import test_tabs { BrowserTab, becomes_true, wait }
 
-import ./rules/codes { loss_code, quick_win_code }
+import ./rules/codes { loss_code, quick_win_code, sixth_loss_code }
 import ./testing/gestures { lob_aside }
 import ./testing/pixels { yard_colors }
 import ./testing/reading {
-  has_album, is_on, is_playing, is_replaying, places, remark, right_shoe_thrown, throws,
-  wait_for_portrait,
+  has_album, has_portrait, is_on, is_playing, is_replaying, places, portrait, remark,
+  right_shoe_thrown, saved_portrait, throws, wait_for_portrait,
 }
-import ./testing/rounds { after_quick_win, throw_on_second_tree, win_first_tree }
+import ./testing/rounds { after_quick_win, lose_sixth_tree, throw_on_second_tree, win_first_tree }
 import ./testing/tabs { open_game }
 
 with test_tabs
@@ -85,6 +85,31 @@ test "however the album was closed, one Back goes to the tree before" {
   expect is_playing(tab, 2, 0)
 }
 
+test "Show me in a replay's portrait takes that replay's step, so one Back gives the album" {
+  set_time_limit(4m)
+  tab = open_game("/?tree=6")
+  lose_sixth_tree(tab)
+  wait_for_portrait(tab)
+  tab.press("escape")
+  tab.click("Album")
+  tab.click("Play tree 2")
+  lob_aside(tab)
+  tab.click("Album")
+  tab.click("Watch loss on tree 6")
+  wait_for_portrait(tab)
+  _ = saved_portrait(tab)
+  expect tab.downloads().map(file => file.name) == ["tree-6.png"]
+
+  tab.click("Show me")
+  expect tab.address() == "/?tree=2#album/watching"
+  wait_for_portrait(tab)
+  expect portrait(tab) == "Everything Recovered. Child with both shoes on. Tree no. 6, in 3 throws."
+  tab.back()
+  expect has_album(tab) and tab.is_focused("Watch loss on tree 6")
+  tab.back()
+  expect is_playing(tab, 2, 1)
+}
+
 fn watch_from_album_on_second_tree() -> BrowserTab {
   tab = open_game()
   tab.store(:local, "album/1/win/1", quick_win_code)
@@ -111,6 +136,20 @@ test "a link that's pasted over my round plays, and Back returns to that round" 
   expect is_replaying(tab)
   tab.back()
   expect not is_replaying(tab) and tab.address() == "/" and throws(tab) == "1 throw"
+}
+
+test "Watch in a link's portrait is still the link's replay, so one Back returns to my round" {
+  set_time_limit(2m)
+  tab = open_game("/?tree=2")
+  lob_aside(tab)
+  link = "/?tree=2#replay={sixth_loss_code}"
+  tab.visit(link)
+  wait_for_portrait(tab)
+  tab.click("Watch")
+  expect is_replaying(tab) and not has_portrait(tab) and is_on(tab, 6, 0)
+  expect becomes_true(3s, () => is_on(tab, 6, 1)) and tab.address() == link
+  tab.back()
+  expect is_playing(tab, 2, 1) and tab.address() == "/?tree=2"
 }
 
 test "Back from a link that was pasted over a replay returns to my round, with nothing open" {

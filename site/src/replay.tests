@@ -5,7 +5,7 @@ import ./testing/gestures { lob_aside, tap_yard }
 import ./testing/pixels { yard_colors }
 import ./testing/reading {
   chosen, has_portrait, is_paused, is_replaying, places, portrait, remark, saved_portrait, throws,
-  untouched, wait_for_portrait,
+  untouched, wait_for_portrait, wait_for_win,
 }
 import ./testing/rounds { after_quick_win, lose_first_tree }
 import ./testing/tabs { open_game, stand_for }
@@ -79,6 +79,21 @@ test "Pause and Space hold everything still, and Stop and Escape return to my po
   if by_keys { tab.press("escape") } else { tab.click("Stop") }
   wait(500ms)
   expect not is_replaying(tab) and tab.is_visible("Try again")
+}
+
+test "a pause at a replay's end holds back its portrait, whose wait then begins again" {
+  set_time_limit(2m)
+  tab = after_quick_win()
+  tab.click("Watch")
+  wait_for_win(tab)
+  tab.press("space")
+  wait(10s)
+  expect is_paused(tab) and not has_portrait(tab)
+  tab.press("space")
+  wait(2s)
+  expect not has_portrait(tab)
+  wait(1s)
+  expect has_portrait(tab) and is_replaying(tab)
 }
 
 test "a minute of standing is cut, and the portrait is still the same" {

@@ -1,6 +1,7 @@
 // When there's sound. Nothing here says what it sounds like.
 import test_tabs { BrowserTab, becomes_true, css, open_blank_tab }
 
+import ./rules/codes { sixth_loss_code }
 import ./testing/gestures { lob_aside }
 import ./testing/reading { is_muted, is_paused, is_replaying, throws }
 import ./testing/tabs { open_game }
@@ -37,7 +38,7 @@ fn open_link(has_muted: Bool) -> BrowserTab {
   tab.resize(400, 400)
   tab.set_frame_rate(10)
   tab.store(:local, "muted", "{has_muted}")
-  tab.visit("/#replay=AEDPQHNIAR2CNVYA2ACXIIWXADIAK5A624ANABLUDLLQAZSSWC7Q")
+  tab.visit("/#replay={sixth_loss_code}")
   expect becomes_true(3s, () => throws(tab) == "1 throw") and not has_sounded()
   tab
 }

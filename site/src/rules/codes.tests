@@ -3,6 +3,7 @@ import ./recording { quick_win, recording_of, still_win, the_loss }
 // Links that people hold depend on these.
 pub const quick_win_code = "AEAZCBBQGUAHID6YABDFWUJY"
 pub const loss_code = "AEA6KGRQOQWNAAGQAV2CZUAA2ACXIJWQADIAK5AX2AAJULCQ7A"
+pub const sixth_loss_code = "AEDPQHNIAR2CNVYA2ACXIIWXADIAK5A624ANABLUDLLQAZSSWC7Q"
 pub const still_win_code = "AEA4QCAAOPQAGNIAOQHNIACZP5BLO"
 
 test "the quick win and the loss have the codes that they have always had" {

@@ -35,6 +35,10 @@ pub fn lob_aside(tab: BrowserTab) {
   tab.pointer_up()
 }
 
+pub fn press_times(tab: BrowserTab, key: Str, times: Int) {
+  for _ in 0..times { tab.press(key) }
+}
+
 pub fn hold(tab: BrowserTab, key: Str, repeats: Int = 5) {
   hold_while(tab, key, () => {}, repeats: repeats)
 }

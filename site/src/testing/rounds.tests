@@ -1,5 +1,5 @@
-// Plays rounds on the page. The throws that win or lose were found by a search, so a change to the
-// physics will need new ones.
+// Plays rounds on the page. The throws that win or lose were found by a search, and only work at
+// the start of a round. A change to the physics will need new ones.
 import test_tabs { BrowserTab, css, wait }
 
 import ../rules/aim { Aim }
@@ -11,7 +11,6 @@ import ./gestures { lob_aside, throw }
 import ./reading { throws, wait_for_portrait, wait_for_win }
 import ./tabs { open_game }
 
-// This only works at the start of the round.
 pub fn win_first_tree(tab: BrowserTab) {
   tab.click(css("#lunchbox"))
   throw(tab, 15.0, 88.0)
@@ -38,10 +37,16 @@ pub fn win_first_tree_in(tab: BrowserTab, count: Int) {
   expect throws(tab) == count.with_noun("throw", "throws")
 }
 
-// This only works at the start of the round.
 pub fn lose_first_tree(tab: BrowserTab) {
   for lean in [44.0, 44.0, 38.0, 23.0] {
     throw(tab, lean, 80.0)
+    wait(3s)
+  }
+}
+
+pub fn lose_sixth_tree(tab: BrowserTab) {
+  for lean in [38.0, 34.0, 30.0, 26.0] {
+    throw(tab, lean, 87.0)
     wait(3s)
   }
 }
