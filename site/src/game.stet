@@ -8,7 +8,8 @@ import ./kept
 import ./replay
 import ./rules/events { Event }
 import ./rules/physics { step_seconds }
-import ./rules/recording { Move, Recorder, Recording }
+import ./rules/recording { Recorder, Recording }
+import ./rules/round { Move }
 import ./rules/species { TreeNumber, tree_named }
 import ./show { Show, curtain_call }
 import ./sounds

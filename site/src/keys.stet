@@ -5,22 +5,22 @@ import widgets/shortcuts { Command }
 import ./controls
 import ./game
 import ./replay
+import ./rules/round { Move }
 import ./rules/things { Thing }
 import ./words { title }
 
-pub type Move =
+// What a key is for.
+pub type Action =
+  | make(Move)
   | turn(degrees: Int)
   | strain(percent: Int)
-  | walk_left
-  | walk_right
-  | pick(Thing)
   | throw
   | relax
   | switch_breeze
   | pause
   | stop
 
-pub fn commands() -> List<Command<Move>> {
+pub fn commands() -> List<Command<Action>> {
   if replay.is_on {
     return [
       Command { id: :pause, label: "Pause", keys: "space" },
@@ -28,20 +28,21 @@ pub fn commands() -> List<Command<Move>> {
     ]
   }
 
-  var all: List<Command<Move>> = [
+  var all: List<Command<Action>> = [
     Command { id: :turn(-2), label: "Aim left", keys: "left" },
     Command { id: :turn(2), label: "Aim right", keys: "right" },
     Command { id: :strain(2), label: "Harder", keys: "up" },
     Command { id: :strain(-2), label: "Softer", keys: "down" },
     Command { id: :throw, label: "Throw", keys: "space" },
     Command { id: :relax, label: "Stop aiming", keys: "escape" },
-    Command { id: :walk_left, label: "Walk left", keys: "a" },
-    Command { id: :walk_right, label: "Walk right", keys: "d" },
+    Command { id: :make(:stride_left), label: "Walk left", keys: "a" },
+    Command { id: :make(:stride_right), label: "Walk right", keys: "d" },
     Command { id: :switch_breeze, label: "Breeze", keys: "b" },
   ]
 
   for index, thing in Thing.all {
-    all.push(Command { id: :pick(thing), label: title(thing), keys: shortcuts.Keys("{index + 1}") })
+    digit = shortcuts.Keys("{index + 1}")
+    all.push(Command { id: :make(:choose(thing)), label: title(thing), keys: digit })
   }
 
   all
@@ -74,17 +75,15 @@ pub fn press(event: KeyEvent) {
     event.prevent_default()
   }
 
-  move = @listener.press(event, commands()) else return
+  wanted = @listener.press(event, commands()) else return
 
   // Otherwise the next Space would press whichever button Tab reached last.
   Window.focus("yard")
   @clicked = none
-  match move {
+  match wanted {
+    :make(move) => game.make(move)
     :turn(degrees) => controls.nudge(lean: degrees)
     :strain(percent) => controls.nudge(power: percent)
-    :walk_left => game.make(:stride_left)
-    :walk_right => game.make(:stride_right)
-    :pick(thing) => game.make(:choose(thing))
     :throw => if not event.repeat { controls.throw_by_key() }
     :relax => controls.stop_aiming()
     :switch_breeze => if not event.repeat { game.switch_breeze() }

@@ -6,7 +6,8 @@ import crc
 import leb128
 
 import ./aim { Aim, Lean, Power }
-import ./recording { Cue, Move, Recording, longest_round }
+import ./recording { Cue, Recording, longest_round }
+import ./round { Move }
 import ./species { TreeNumber }
 import ./things { Thing }
 

@@ -4,7 +4,7 @@ import random { Rng }
 import ./aim { Aim, Lean, Power }
 import ./events { Event }
 import ./physics { steps_per_second }
-import ./round { Round }
+import ./round { Move, Round }
 import ./species { TreeNumber }
 import ./things { Thing }
 import ./vector { Vector }
@@ -61,6 +61,11 @@ pub fn throw_in_turn(number: TreeNumber, throws: [(Thing, Aim)]) -> Round {
   }
 
   round
+}
+
+// A drawn F64 is seldom in the yard, so a test draws the spot for a walk by itself.
+pub fn with_spot(move: Move, x: F64) -> Move {
+  if move is :walk_to(_) { :walk_to(x) } else { move }
 }
 
 pub fn alike(things: [Thing], aim: Aim) -> List<(Thing, Aim)> { things.map(thing => (thing, aim)) }

@@ -2,17 +2,14 @@
 // rule, so that its claim is proved for every round and for anything that a player might do.
 part of round
 
-// All that can happen to a round.
-pub type Input = step | throw(Aim) | choose(Thing) | walk_to(F64) | set_breeze(Bool)
+// Between them, the passing of time and the moves are all that can happen to a round.
+pub type Input = step | move(Move)
 
 fn Round.apply(edit self, input: Input) {
   var events = List<Event>()
   match input {
     :step => @step(edit events)
-    :throw(aim) => @throw(aim, edit events)
-    :choose(thing) => @choose(thing)
-    :walk_to(x) => @walk_to(x)
-    :set_breeze(is_on) => @set_breeze(is_on)
+    :move(move) => @make(move, edit events)
   }
 }
 

@@ -3,24 +3,11 @@
 import ./aim { Aim }
 import ./events { Event }
 import ./physics { out_of_numbers, steps_per_second }
-import ./round { Round }
+import ./round { Move, Round }
 import ./species { TreeNumber }
-import ./things { Thing }
 
 // A longer round than this has no recording.
 pub const longest_round = 20 * 60 * steps_per_second
-
-// How far a key sends her from where she is.
-const stride = 50.0
-
-// All that a player can do to a round.
-pub type Move =
-  | throw(Aim)
-  | choose(Thing)
-  | walk_to(F64)
-  | stride_left
-  | stride_right
-  | set_breeze(Bool)
 
 // A move, and how many steps had been taken when it was made.
 pub data Cue { step: Int, move: Move }
@@ -37,15 +24,7 @@ fn make_move(edit round: Round, move: Move) -> List<Event> {
   claim if old round.outcome() is not none { looks_like(round, old round) }
 
   var events = List<Event>()
-  match move {
-    :throw(aim) => round.throw(aim, edit events)
-    :choose(thing) => round.choose(thing)
-    :walk_to(x) => round.walk_to(x)
-    :stride_left => round.walk_to(round.kid.x - stride)
-    :stride_right => round.walk_to(round.kid.x + stride)
-    :set_breeze(is_on) => round.set_breeze(is_on)
-  }
-
+  round.make(move, edit events)
   events
 }
 

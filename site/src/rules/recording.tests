@@ -1,4 +1,5 @@
 import ./aim { Lean, Power }
+import ./players { with_spot }
 
 // Lets this many tenths of a second go by.
 pub fn idle(edit recorder: Recorder, tenths: Int) {
@@ -56,28 +57,18 @@ pub fn recording_of(recorder: Recorder) -> Recording {
   recorder.recording() else panic("the round should be over, and within the limit")
 }
 
-type Stand = Int where -7000 <= it <= 7000
+type Tenths = Int where -7000 <= it <= 7000
 type Pause = Int where 0 <= it <= 200
-type Deed = throw(Aim) | choose(Thing) | tap(Stand) | left | right | breeze(Bool)
 
 test "a playback has the same events as the round, and leaves it just the same" (
   tree: TreeNumber,
-  deeds: List<(Deed, Pause)>,
+  moves: List<(Move, Tenths, Pause)>,
 ) {
   set_time_limit(2m)
   var recorder = Recorder(tree), happened = List<Event>()
-  for (deed, pause) in deeds {
+  for (move, tenths, pause) in moves {
     if recorder.round.outcome() is not none { break }
-    move: Move = match deed {
-      :throw(aim) => :throw(aim)
-      :choose(thing) => :choose(thing)
-      :tap(tenths) => :walk_to(F64(tenths) / 10.0)
-      :left => :stride_left
-      :right => :stride_right
-      :breeze(is_on) => :set_breeze(is_on)
-    }
-
-    recorder.make(move, edit happened)
+    recorder.make(with_spot(move, F64(tenths) / 10.0), edit happened)
     for _ in 0..pause { recorder.step(edit happened) }
   }
 

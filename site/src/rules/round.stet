@@ -26,6 +26,9 @@ const steps_to_give_up = 4 * steps_per_second
 // A throw's shaking has died away once nothing has been in the air for this many steps.
 const steps_to_rest = 10 * steps_per_second
 
+// How far a key sends her from where she is.
+const stride = 50.0
+
 pub type Outcome = recovered | decorated
 
 pub type Round {
@@ -110,6 +113,27 @@ pub fn Round.outcome(self) -> Outcome? {
 }
 
 pub fn Round.can_throw(self) -> Bool { @outcome() is none and @item(@chosen).is_in_hand() }
+
+// All that a player can do to a round. Recordings, promises.stet and the drawn tests all use this,
+// so a new kind of move can't be left out of them.
+pub type Move =
+  | throw(Aim)
+  | choose(Thing)
+  | walk_to(F64)
+  | stride_left
+  | stride_right
+  | set_breeze(Bool)
+
+pub fn Round.make(edit self, move: Move, edit events: List<Event>) {
+  match move {
+    :throw(aim) => @throw(aim, edit events)
+    :choose(thing) => @choose(thing)
+    :walk_to(x) => @walk_to(x)
+    :stride_left => @walk_to(@kid.x - stride)
+    :stride_right => @walk_to(@kid.x + stride)
+    :set_breeze(is_on) => @set_breeze(is_on)
+  }
+}
 
 // Throws the chosen thing, if she has it.
 pub fn Round.throw(edit self, aim: Aim, edit events: List<Event>) {

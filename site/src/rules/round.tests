@@ -2,7 +2,9 @@ import random
 
 import ./aim { Lean }
 import ./measures { is_hovering }
-import ./players { crowded_loss, run_for, take_turn, throw_and_watch, throw_in_turn, watch }
+import ./players {
+  crowded_loss, run_for, take_turn, throw_and_watch, throw_in_turn, watch, with_spot,
+}
 import ./species { last_tree }
 
 // From where she starts, this goes away from the tree, and lands by the left house.
@@ -110,7 +112,12 @@ test "a full tree gets four seconds, whatever she does meanwhile, and then it's 
   }
 
   // The step that filled the tree was the first of the 960.
-  fidgets: List<Input> = [:walk_to(0.0), :choose(:ball), :throw(lob_aside), :step]
+  fidgets: List<Input> = [
+    :move(:walk_to(0.0)),
+    :move(:choose(:ball)),
+    :move(:throw(lob_aside)),
+    :step,
+  ]
   expect stays_full(edit round, List.filled(958, fidgets).flat_map(inputs => inputs))
   expect round.outcome() is none
   round.step(edit events)
@@ -141,22 +148,15 @@ test "a fair player wins some rounds and loses some, and nothing hovers on the w
 }
 
 type Stand = Int where -600 <= it <= 600
-type Move = throw(Aim) | choose(Thing) | walk(Stand) | breeze(Bool)
 
 test "however hurriedly it's played, nothing hovers, sinks, leaves the yard or gets out of reach" (
   number: TreeNumber,
-  moves: [(Move, u8); 11],
+  moves: [(Move, Stand, u8); 17],
 ) {
   set_time_limit(3m)
   var round = Round(number), events = List<Event>()
-  for (move, pause) in moves {
-    match move {
-      :throw(aim) => round.throw(aim, edit events)
-      :choose(thing) => round.choose(thing)
-      :walk(x) => round.walk_to(F64(x))
-      :breeze(is_on) => round.set_breeze(is_on)
-    }
-
+  for (move, stand, pause) in moves {
+    round.make(with_spot(move, F64(stand)), edit events)
     for _ in 0..Int(pause) {
       round.step(edit events)
       for item in round.items {
