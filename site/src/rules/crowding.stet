@@ -2,7 +2,7 @@
 // makes room, and where it can't, one of them falls.
 import ./body { Body }
 import ./events { Event }
-import ./item { Item }
+import ./item { Item, is_anything_in_air }
 import ./physics { Spring, gravity, step_seconds }
 import ./support { give }
 import ./tree { Tree }
@@ -120,7 +120,7 @@ pub fn drop_one_if_crowded(edit items: [Item], tree: Tree, edit events: List<Eve
       or (item.follows(before) and item.is_in_flight() and is_crowded_out(items, index))
   }
 
-  claim is_spread_out(items) or items.any(item => item.is_in_flight())
+  claim is_spread_out(items) or is_anything_in_air(items)
   claim if is_spread_out(old items) { identical(items, old items) }
 
   for later in 0..items.size {

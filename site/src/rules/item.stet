@@ -16,6 +16,13 @@ pub fn Item.is_in_flight(self) -> Bool { @place is :in_flight(_) }
 pub fn Item.is_in_tree(self) -> Bool { @place is :in_tree(_) }
 pub fn Item.is_on_ground(self) -> Bool { @place is :on_ground }
 
+pub fn is_anything_in_air(items: [Item]) -> Bool {
+  // Other claims use this, so it has one of its own.
+  claim result == any item in items { item.place is :in_flight(_) }
+
+  items.any(item => item.is_in_flight())
+}
+
 pub fn Item.perch(self) -> Perch? {
   if @place is :in_tree(hold) { hold.perch } else { none }
 }

@@ -3,6 +3,7 @@ import random { Rng }
 
 import ./aim { Aim, Lean, Power }
 import ./events { Event }
+import ./item { is_anything_in_air }
 import ./physics { steps_per_second }
 import ./round { Move, Round }
 import ./species { TreeNumber }
@@ -24,8 +25,8 @@ const longest_watch = 30 * steps_per_second
 // `most_steps`, so that a flight which never ends can't hang it.
 pub fn watch(edit round: Round, most_steps: Int = longest_watch) -> List<Event> {
   var events = List<Event>(), steps = 0
-  while round.items.any(item => item.is_in_flight()) {
-    while round.items.any(item => item.is_in_flight()) {
+  while is_anything_in_air(round.items) {
+    while is_anything_in_air(round.items) {
       if steps >= most_steps { fail EndlessFlight { tree: round.number } }
       round.step(edit events)
       steps += 1

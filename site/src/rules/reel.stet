@@ -1,6 +1,7 @@
 // A recording that's ready to show. It has been played through once, out of sight, to see that it's
 // a whole round and to find the waits to cut. That takes seconds for the longest.
 import ./events { Event }
+import ./item { is_anything_in_air }
 import ./physics { out_of_numbers, steps_per_second }
 import ./recording { Playback, Recording, longest_round, round_after }
 import ./round { Round }
@@ -49,9 +50,7 @@ pub fn rehearse(take recording: Recording) -> Reel? {
 }
 
 fn is_waiting(round: Round) -> Bool {
-  round.outcome() is none
-    and not round.kid.is_running()
-    and not round.items.any(item => item.is_in_flight())
+  round.outcome() is none and not round.kid.is_running() and not is_anything_in_air(round.items)
 }
 
 // Moves a playback of this reel on by one step of what's shown.

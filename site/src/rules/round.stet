@@ -6,7 +6,7 @@ import ./crowding {
 }
 import ./events { Event }
 import ./flight { Flight }
-import ./item { Item }
+import ./item { Item, is_anything_in_air }
 import ./kid { Kid }
 import ./opening { hang_first_shoe }
 import ./physics { one_more, out_of_numbers, step_seconds, steps_per_second }
@@ -229,7 +229,7 @@ pub fn Round.step(edit self, edit events: List<Event>) {
   // has been in the air for ten seconds.
   claim if old @was_ever_still
       and (old @throws == 0 or old @calm_steps >= 10 * steps_per_second)
-      and not old @items.any(item => item.is_in_flight()) {
+      and not is_anything_in_air(old @items) {
     every index, item in @items { item.has_grip_of((old @items)[index]) }
   }
 
@@ -252,7 +252,7 @@ pub fn Round.step(edit self, edit events: List<Event>) {
 
   // While nothing is in the air, a thing on a still branch keeps all of its grip. It falls only if
   // it has lost its support, or has no room.
-  claim if old @outcome() is none and not old @items.any(item => item.is_in_flight()) {
+  claim if old @outcome() is none and not is_anything_in_air(old @items) {
     every index, item in @items {
       item.is_undisturbed((old @items)[index], @tree)
         or (item.is_in_flight() and is_crowded_out(@items, index))
@@ -284,7 +284,7 @@ pub fn Round.step(edit self, edit events: List<Event>) {
   }
 
   // Every step that ends with nothing in the air counts toward the tree's settling.
-  claim if old @outcome() is none and not @items.any(item => item.is_in_flight()) {
+  claim if old @outcome() is none and not is_anything_in_air(@items) {
     @calm_steps == old @calm_steps + 1
   }
 
@@ -309,7 +309,7 @@ pub fn Round.step(edit self, edit events: List<Event>) {
   move_all(edit @items, edit @tree, wind, is_only_wind, edit events)
   @calm_steps = one_more(@calm_steps)
   if @calm_steps >= steps_to_settle { drop_one_if_crowded(edit @items, @tree, edit events) }
-  if @items.any(item => item.is_in_flight()) { @calm_steps = 0 }
+  if is_anything_in_air(@items) { @calm_steps = 0 }
   is_hopeless = @items.all(item => item.is_in_tree())
   @hopeless_steps = if is_hopeless { @hopeless_steps + 1 } else { 0 }
   if @outcome() is not none { @kid.velocity = 0.0 }
@@ -342,11 +342,11 @@ fn move_all(
 
   claim every item in items { item.has_grip_if_up() }
   claim if has_one_to_a_fork(old items) { has_one_to_a_fork(items) }
-  claim if every item in old items { item.has_grip_if_up() and not item.is_in_flight() } {
+  claim if not is_anything_in_air(old items) and every item in old items { item.has_grip_if_up() } {
     every index, item in items { item.is_undisturbed((old items)[index], tree) }
   }
 
-  claim if is_only_wind and every item in old items { not item.is_in_flight() } {
+  claim if is_only_wind and not is_anything_in_air(old items) {
     every index, item in items { item.has_grip_of((old items)[index]) }
   }
 
@@ -364,7 +364,7 @@ fn move_all(
 
 fn knock_together(edit items: [Item], edit events: List<Event>) {
   claim every index, item in items { item.stays_as((old items)[index]) }
-  claim if every item in old items { not item.is_in_flight() } {
+  claim if not is_anything_in_air(old items) {
     every index, item in items { identical(item.place, (old items)[index].place) }
   }
 

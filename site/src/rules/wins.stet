@@ -2,6 +2,7 @@
 // thing, where she stands, a lean and a power. wins.tests has the search that found them.
 import ./aim { Aim, Lean, Power }
 import ./events { Event }
+import ./item { is_anything_in_air }
 import ./physics { steps_per_second }
 import ./recording { Recorder, Recording }
 import ./round { Round }
@@ -51,13 +52,11 @@ fn play(turn: Turn, edit recorder: Recorder) {
   recorder.make(:choose(turn.thing), edit events)
   recorder.make(:throw(turn.aim), edit events)
   for _ in 0..most_falls {
-    if is_calm(recorder.round) { return }
-    wait_until(edit recorder, is_calm)
+    if not is_anything_in_air(recorder.round.items) { return }
+    wait_until(edit recorder, now => not is_anything_in_air(now.items))
     for _ in 0..steps_per_second { recorder.step(edit events) }
   }
 }
-
-fn is_calm(round: Round) -> Bool { not round.items.any(item => item.is_in_flight()) }
 
 fn wait_until(edit recorder: Recorder, is_done: fn(Round) -> Bool) {
   var events = List<Event>()

@@ -16,7 +16,7 @@ fn is_win(number: TreeNumber, line: Str) -> Bool {
   var recorder = Recorder(number)
   for turn in turns_on(number, line) else return false {
     play(turn, edit recorder)
-    expect is_calm(recorder.round)
+    expect not is_anything_in_air(recorder.round.items)
     expect not recorder.round.items.any(item => is_hovering(item, recorder.round.tree))
   }
 
