@@ -58,20 +58,27 @@ pub spec fn Hold.is_still_in(self, tree: Tree) -> Bool {
 
 pub fn Hold.take_knock(edit self, force: F64) { @wear(force / force_to_loosen) }
 
+// Wears it by as much as its branch shook in the last step.
+pub fn Hold.take_shaking(edit self, tree: Tree) {
+  require tree.has(@perch.limb())
+
+  claim if (old self).is_still_in(tree) { identical(@grip, old @grip) }
+
+  shaking = tree.motion(@spot()).length() - harmless_speed
+  if @steps > settling_steps and shaking > 0.0 { @wear(shaking * step_seconds / shaking_to_loosen) }
+}
+
 fn Hold.wear(edit self, amount: F64) { @grip -= amount / @stubbornness }
 
-// Moves a body that's held on by one step. If `is_only_wind`, its branch's motion loosens nothing.
-pub fn Hold.carry(edit self, edit body: Body, edit tree: Tree, is_only_wind: Bool = false) {
+// Moves a body that's held on by one step.
+pub fn Hold.carry(edit self, edit body: Body, edit tree: Tree) {
   require tree.has(@perch.limb())
 
   claim never panics except [out_of_numbers]
-  claim if is_only_wind or (old self).is_still_in(tree) { identical(@grip, old @grip) }
+  claim identical(@grip, old @grip)
 
   spot = @spot()
   @steps = one_more(@steps)
-  shaking = if is_only_wind { 0.0 } else { tree.motion(spot).length() - harmless_speed }
-  if @steps > settling_steps and shaking > 0.0 { @wear(shaking * step_seconds / shaking_to_loosen) }
-
   body.fall()
   if @perch is :hook(_) and body.strap_end() is some(end) {
     tie_to(edit body, end, edit tree, spot, tree.position(spot))

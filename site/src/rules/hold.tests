@@ -7,6 +7,7 @@ import ./things { Thing }
 fn carry_for(seconds: Int, edit hold: Hold, edit body: Body, edit tree: Tree) {
   for _ in 0..seconds * steps_per_second {
     hold.carry(edit body, edit tree)
+    hold.take_shaking(tree)
     tree.sway(0.0)
   }
 }
@@ -41,6 +42,7 @@ fn comes_to_rest(take tree: Tree, limb: Int, thing: Thing) -> Bool {
     if not supports(tree, hold.perch, body) { return true }
     before = tree.tip(limb)
     hold.carry(edit body, edit tree)
+    hold.take_shaking(tree)
     tree.sway(0.0)
     speed = tree.tip(limb).distance_to(before) / step_seconds
     if hold.grip < 0.5 or (step >= 10 * steps_per_second and speed > 10.0) { return false }

@@ -79,13 +79,7 @@ pub spec fn Item.stays_as(self, before: Item) -> Bool {
 }
 
 // Moves it on by one step. `taken` has the perches that are in use.
-pub fn Item.move(
-  edit self,
-  edit tree: Tree,
-  taken: [Perch],
-  edit events: List<Event>,
-  is_only_wind: Bool = false,
-) {
+pub fn Item.move(edit self, edit tree: Tree, taken: [Perch], edit events: List<Event>) {
   proved require @is_perched_in(tree)
 
   claim never panics except [out_of_numbers]
@@ -96,7 +90,7 @@ pub fn Item.move(
 
   match edit @place {
     :in_hand => {}
-    :in_tree(hold) => hold.carry(edit @body, edit tree, is_only_wind: is_only_wind)
+    :in_tree(hold) => hold.carry(edit @body, edit tree)
     :on_ground => slide(edit @body, edit events)
     :in_flight(flight) => {
       flight.fly(edit @body, edit tree, edit events)

@@ -25,7 +25,6 @@ pub fn hang_first_shoe(number: TreeNumber, edit tree: Tree) -> Item {
   for _ in 0..3 * steps_per_second {
     tree.sway(0.0)
     hold.carry(edit body, edit tree)
-    hold.grip = 1.0
   }
 
   Item { place: :in_tree(hold), body }

@@ -218,12 +218,12 @@ pub fn Round.step(edit self, edit events: List<Event>) {
   // but how old the round is.
   claim if old @outcome() is none { move_all.calls.size == 1 }
   claim never uses Tree.sway except [move_all]
-  claim before move_all(_, _, wind, _, _) {
+  claim before move_all(_, _, wind, _) {
     identical(wind, if old @has_breeze { breeze(F64(old @steps + 1) * step_seconds) } else { 0.0 })
   }
 
   // Shaking wears things loose as usual in a round whose breeze was left on.
-  claim before move_all(_, _, _, is_only_wind, _) { old @was_ever_still or not is_only_wind }
+  claim if old @outcome() is none and not old @was_ever_still { shake_loose.calls.size == 1 }
 
   // However the breeze is switched, nothing loses any grip before the first throw, or once nothing
   // has been in the air for ten seconds.
@@ -303,10 +303,12 @@ pub fn Round.step(edit self, edit events: List<Event>) {
   @choose_from_hand()
 
   wind = if @has_breeze { breeze(@seconds()) } else { 0.0 }
-  is_only_wind = @is_rocked_by_wind_alone()
+  can_shake_loose = @can_shake_loose()
   if @calm_steps >= steps_to_settle { steady_touching(edit @items) }
   prove has_one_to_a_fork(@items)
-  move_all(edit @items, edit @tree, wind, is_only_wind, edit events)
+  move_all(edit @items, edit @tree, wind, edit events)
+  if can_shake_loose { shake_loose(edit @items, @tree) }
+  drop_unheld(edit @items, @tree, edit events)
   @calm_steps = one_more(@calm_steps)
   if @calm_steps >= steps_to_settle { drop_one_if_crowded(edit @items, @tree, edit events) }
   if is_anything_in_air(@items) { @calm_steps = 0 }
@@ -317,37 +319,26 @@ pub fn Round.step(edit self, edit events: List<Event>) {
 
 fn breeze(seconds: F64) -> F64 { 100.0 * (seconds * 0.9).sin() + 30.0 * (seconds * 2.3).sin() }
 
-// The breeze never loosens anything. A steady one is too gentle to, but one that's switched in time
-// with the tree's swaying could rock the shoe down without a throw.
-fn Round.is_rocked_by_wind_alone(self) -> Bool {
-  @was_ever_still and (@throws == 0 or @calm_steps >= steps_to_rest)
+// A breeze that's switched in time with the tree's swaying could rock the shoe down without a
+// throw. So once a round has had still air, shaking counts only from a throw until the tree has had
+// time to rest. Within that time, a switch can still loosen things.
+fn Round.can_shake_loose(self) -> Bool {
+  not @was_ever_still or (@throws != 0 and @calm_steps < steps_to_rest)
 }
 
-fn move_all(
-  edit items: [Item],
-  edit tree: Tree,
-  wind: F64,
-  is_only_wind: Bool,
-  edit events: List<Event>,
-) {
+fn move_all(edit items: [Item], edit tree: Tree, wind: F64, edit events: List<Event>) {
   proved require every item in items { item.is_perched_in(tree) }
 
   claim never panics except [out_of_numbers]
   claim Tree.sway.calls.size == 1
   claim before Tree.sway(_, blown) { identical(blown, wind) }
   claim every index, item in items { item.follows((old items)[index]) }
-  claim every item in items {
-    item.is_supported_if_up(tree) and item.is_down_if_on_ground()
-  }
-
-  claim every item in items { item.has_grip_if_up() }
+  claim every item in items { item.is_perched_in(tree) and item.is_down_if_on_ground() }
   claim if has_one_to_a_fork(old items) { has_one_to_a_fork(items) }
-  claim if not is_anything_in_air(old items) and every item in old items { item.has_grip_if_up() } {
-    every index, item in items { item.is_undisturbed((old items)[index], tree) }
-  }
-
-  claim if is_only_wind and not is_anything_in_air(old items) {
-    every index, item in items { item.has_grip_of((old items)[index]) }
+  claim if not is_anything_in_air(old items) {
+    every index, item in items {
+      item.stays_as((old items)[index]) and item.has_grip_of((old items)[index])
+    }
   }
 
   tree.sway(wind)
@@ -355,10 +346,18 @@ fn move_all(
   for index in 0..items.size {
     // This is asked afresh for each thing, since two can reach one fork in the same step.
     taken = items.filter_map(item => item.perch())
-    items[index].move(edit tree, taken, edit events, is_only_wind: is_only_wind)
+    items[index].move(edit tree, taken, edit events)
   }
+}
 
-  // This comes last, so that it sees the tree as it will be drawn.
+fn shake_loose(edit items: [Item], tree: Tree) {
+  for edit item in items {
+    if edit item.place is :in_tree(hold) { hold.take_shaking(tree) }
+  }
+}
+
+// This comes after all that moves, so that it sees the tree as it will be drawn.
+fn drop_unheld(edit items: [Item], tree: Tree, edit events: List<Event>) {
   for edit item in items { item.drop_unless_held(tree, edit events) }
 }
 
