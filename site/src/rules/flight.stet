@@ -62,6 +62,7 @@ pub fn falling_from(hold: Hold, tree: Tree) -> Flight {
 // Moves a flying body on by one step.
 pub fn Flight.fly(edit self, edit body: Body, edit tree: Tree, edit events: List<Event>) {
   claim never panics
+  claim body.thing == old body.thing
 
   @clearing_steps = max(@clearing_steps - 1, 0)
   body.fall()
@@ -125,6 +126,7 @@ pub fn Flight.knock(edit self, edit body: Body, edit other: Body) -> F64? {
 pub fn Flight.caught_by(self, tree: Tree, taken: [Perch], body: Body) -> (Hold, Body)? {
   claim never panics
   claim if result is some((hold, _)) { tree.has(hold.perch.limb()) }
+  claim if result is some((_, held)) { held.thing == body.thing }
   claim if result is some((hold, _)) and hold.perch is :fork(_) { not taken.has(hold.perch) }
 
   if @clearing_steps > 0 { return none }
