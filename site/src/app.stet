@@ -16,7 +16,7 @@ import ./yard { Yard }
 // Nothing is stored but Mute, Breeze and a round of mine that has just ended, so watching stores
 // nothing.
 claim never uses Storage.set except [kept.keep, sounds.toggle, game.switch_breeze]
-claim never uses kept.keep except [game.finish]
+claim never uses kept.keep except [game.keep_round]
 
 with links.Copier = links.BrowserCopier {}
 with sounds.Speaker = sounds.BrowserSpeaker {}
@@ -42,16 +42,16 @@ view Page() {
         if @replayed_aim is some(aim) {
           // A hit may follow within half a second, so this stays until the next throw.
           <p class="aim">{aim_phrase(aim)}</p>
-        } else if game.has_seen_portrait and not replay.is_on {
-          <button class="link" on.click={game.show_portrait(true)}>"See the portrait"</button>
+        } else if ending.my_portrait.has_opened and not replay.is_on {
+          <button class="link" on.click={ending.my_portrait.open()}>"See the portrait"</button>
         }
       </div>
       <Tray/>
     </footer>
-    if game.is_showing_portrait and not game.is_paused and game.outcome is some(outcome) {
+    if ending.my_portrait.is_open and not game.is_covered and game.outcome is some(outcome) {
       <Ending outcome={outcome}/>
     }
-    if replay.is_showing_portrait and replay.outcome is some(outcome) {
+    if ending.replay_portrait.is_open and replay.outcome is some(outcome) {
       <ReplayEnding outcome={outcome}/>
     }
     if album.is_open and not replay.is_on { <Album/> }

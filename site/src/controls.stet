@@ -57,7 +57,7 @@ pub fn stop_aiming() {
 }
 
 pub fn press(event: PointerEvent) {
-  if game.is_paused { return }
+  if game.is_covered { return }
   if event.button != 0 or (@drag is some(drag) and drag.pointer != event.id) { return }
   at = xy(event.x, event.y)
   full_length = (min(event.width, event.height) * 0.3).clamp(110.0, 200.0)
@@ -97,8 +97,8 @@ task abandon_on_blur {
   }
 }
 
-task abandon_on_pause {
-  run while game.is_paused
+task abandon_when_covered {
+  run while game.is_covered
 
   @drag = none
 }

@@ -1,4 +1,4 @@
-// The dialog that shows how a round ended.
+// The dialog that shows how a round ended, and when it opens.
 import browser
 import icons { Icon }
 import widgets/dialog
@@ -15,6 +15,34 @@ import ./rules/species { tree_after }
 import ./stage
 import ./words { portrait_label, portrait_title }
 
+// The ending plays out in the yard for this long before the portrait covers it.
+const curtain_call = 2500ms
+
+pub live my_portrait = curtain(game.outcome, is_held: game.is_covered)
+pub live replay_portrait = curtain(replay.outcome, is_held: replay.is_paused)
+
+// Opens a round's portrait by itself, once. The wait for that begins again after it's been held.
+pub helper curtain(outcome: Outcome?, is_held: Bool = false) {
+  pub var is_open = false
+  pub var has_opened = false
+
+  pub fn open() { (@is_open, @has_opened) = (true, true) }
+  pub fn close() { @is_open = false }
+
+  task open_when_due {
+    run while outcome is not none and not @has_opened and not is_held
+
+    await sleep(curtain_call)
+    open()
+  }
+
+  task reset_for_next_round {
+    run while outcome is none
+
+    (@is_open, @has_opened) = (false, false)
+  }
+}
+
 pub view Ending(outcome: Outcome) {
   live has_won = outcome == :recovered
 
@@ -23,7 +51,7 @@ pub view Ending(outcome: Outcome) {
     recording={game.recording}
     was_refused={game.was_refused}
     on.watch={if game.recording is some(recording) { replay.watch(:played(recording)) }}
-    on.close={game.show_portrait(false)}
+    on.close={@my_portrait.close()}
   >
     <button class.primary={not @has_won} autofocus={not @has_won} on.click={game.restart()}>
       "Try again"

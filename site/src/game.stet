@@ -1,4 +1,5 @@
-// The round that's being played, and the passing of time.
+// My round. Unlike a replay, it takes my moves, follows the breeze's switch, and is kept as it
+// ends.
 import router
 import storage
 
@@ -7,12 +8,10 @@ import ./commentary
 import ./kept
 import ./replay
 import ./rules/events { Event }
-import ./rules/physics { step_seconds }
 import ./rules/recording { Recorder, Recording }
 import ./rules/round { Move }
 import ./rules/species { TreeNumber, tree_named }
-import ./show { Show, curtain_call }
-import ./sounds
+import ./show { Pace, Show }
 
 // The address says which tree is being played, so a link, a reload and Back all work.
 live wanted_tree = tree_named(router.query("tree"))
@@ -24,29 +23,23 @@ pub live has_breeze = @breeze.value
 
 pub var mine = new_round(@wanted_tree)
 pub var show = Show { remark: commentary.opening }
+var pace = Pace()
 
-// While it's paused, no time passes in the round and it takes no moves.
-pub live is_paused = album.is_open or replay.is_on
+// While the album or a replay lies over it, no time passes in the round and it takes no moves.
+pub live is_covered = album.is_open or replay.is_on
 
 pub live outcome = @mine.round.outcome()
-pub var is_showing_portrait = false
-pub var has_seen_portrait = false
 
 // The round once it's over, unless it was too long.
 pub var recording: Recording? = none
 pub var was_refused = false
 
-// Time that has passed, but is too short for a step.
-var spare_seconds = 0.0
-
 pub fn advance(elapsed: F64) {
-  if @is_paused { return }
-  @spare_seconds += elapsed
-  while @spare_seconds >= step_seconds {
+  if @is_covered { return }
+  for _ in 0..@pace.steps_due(elapsed) {
     var events = List<Event>()
     @mine.step(edit events)
     for event in events { @show.react_to(event, @mine.round) }
-    @spare_seconds -= step_seconds
   }
 
   @show.advance(elapsed, @mine.round)
@@ -58,7 +51,7 @@ pub fn advise(advice: Str) {
 }
 
 pub fn make(move: Move) {
-  if @is_paused { return }
+  if @is_covered { return }
   if move is :throw(_) and not @mine.round.can_throw() { advise(commentary.empty_handed) }
 
   var events = List<Event>()
@@ -68,7 +61,7 @@ pub fn make(move: Move) {
 
 pub fn switch_breeze() { @breeze.set(not @has_breeze) }
 
-// My round follows the switch even while it's paused, and even if it was switched in another tab.
+// My round follows the switch even while it's covered, and even if it was switched in another tab.
 task follow_switch {
   restart on @has_breeze
 
@@ -77,20 +70,11 @@ task follow_switch {
   advise(commentary.change_of_air(@has_breeze))
 }
 
-task finish {
+task keep_round {
   run while @outcome is not none
 
-  @show.end_with(@outcome else return)
   @recording = @mine.recording()
   @was_refused = not kept.keep(@mine)
-}
-
-task open_portrait {
-  run while @outcome is not none and not @has_seen_portrait and not @is_paused
-
-  await sleep(curtain_call)
-  @has_seen_portrait = true
-  @is_showing_portrait = true
 }
 
 task follow_address {
@@ -98,8 +82,6 @@ task follow_address {
 
   if @wanted_tree != @tree { restart() }
 }
-
-pub fn show_portrait(is_showing: Bool) { @is_showing_portrait = is_showing }
 
 pub fn restart() { start_on(@wanted_tree) }
 
@@ -111,8 +93,8 @@ fn new_round(number: TreeNumber) -> Recorder {
 
 pub fn start_on(number: TreeNumber) {
   @mine = new_round(number)
-  @show = Show { remark: commentary.opening, seconds: @show.seconds }
   @recording = none
-  @is_showing_portrait = false
-  @has_seen_portrait = false
+
+  // The clouds carry on from where they were.
+  @show = Show { remark: commentary.opening, seconds: @show.seconds }
 }

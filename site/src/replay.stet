@@ -1,23 +1,24 @@
-// The replay that's being watched, if there is one. Nothing here can reach my round or the album.
+// The replay that's being watched, if there is one. Unlike my round, it takes its moves from a
+// reel, and has a narrator who gives each aim. Nothing here can reach my round or the album.
 import worker
 
 import ./commentary { replay_remark_on }
 import ./rules/events { Event }
-import ./rules/physics { step_seconds }
 import ./rules/recording { Playback, Recording }
 import ./rules/reel { Reel, rehearse }
 import ./rules/species { TreeNumber }
 import ./rules/wins { known_win }
-import ./show { Show, curtain_call }
+import ./show { Pace, Show }
 
 pub var playback: Playback? = none
 pub var show = Show { remark: "" }
+var pace = Pace()
+
+// Whether its Pause button is down.
 pub var is_paused = false
-pub var is_showing_portrait = false
 
 // The playback stands at its start until this is ready.
 var reel: Reel? = none
-var spare_seconds = 0.0
 
 pub live is_on = @playback is not none
 pub live is_unplayable = @is_on and not watch.running and @reel is none
@@ -58,7 +59,6 @@ fn begin(tree: TreeNumber, remark: Str) {
   @playback = Playback(tree)
   @show = Show { remark }
   @is_paused = false
-  @is_showing_portrait = false
   Window.focus("yard")
 }
 
@@ -68,14 +68,12 @@ pub fn stop() {
   watch.stop()
   @playback = none
   @reel = none
-  @is_showing_portrait = false
 }
 
 pub fn advance(elapsed: F64) {
   if @is_paused { return }
   if @reel is some(reel) and edit @playback is some(playback) {
-    @spare_seconds += elapsed
-    while @spare_seconds >= step_seconds {
+    for _ in 0..@pace.steps_due(elapsed) {
       var events = List<Event>()
       (has_begun, had_breeze) = (playback.round.steps > 0, playback.round.has_breeze)
       reel.show_next(edit playback, edit events)
@@ -89,23 +87,8 @@ pub fn advance(elapsed: F64) {
         @show.react_to(event, playback.round)
         if replay_remark_on(event, playback) is some(words) { @show.remark = words }
       }
-
-      @spare_seconds -= step_seconds
     }
 
     @show.advance(elapsed, playback.round)
   }
-}
-
-task finish {
-  run while @outcome is not none
-
-  @show.end_with(@outcome else return)
-}
-
-task open_portrait {
-  run while @outcome is not none and not @is_paused
-
-  await sleep(curtain_call)
-  @is_showing_portrait = true
 }

@@ -2,14 +2,12 @@
 import browser
 
 import ./controls
-import ./game
 import ./paint/aiming { paint_aim, paint_drag }
 import ./paint/camera { Camera }
 import ./paint/pen { Pen }
 import ./paint/scene { paint_scene }
 import ./replay
 import ./rules/vector { Vector, xy }
-import ./show { Show }
 import ./stage
 
 // A hidden tab gets no frames, so a longer gap than this counts as this long.
@@ -54,13 +52,9 @@ fn paint(pen: Pen, canvas: HTMLCanvasElement) {
 
   camera = Camera(size, stage.round.kid.x)
   pen.at(Vector {}, scale: sharpness, () => {
-    if replay.is_on { return paint_show(pen, camera, replay.show) }
-    paint_show(pen, camera, game.show)
-    if controls.shown_aim is some(aim) { paint_aim(pen, camera, stage.round.kid.hand(), aim) }
+    show = stage.show
+    paint_scene(pen, camera, stage.round, show.effects, show.seconds, dusk: show.dusk)
+    if stage.aim is some(aim) { paint_aim(pen, camera, stage.round.kid.hand(), aim) }
     if controls.drag is some(drag) and drag.is_long() { paint_drag(pen, drag.from, drag.to) }
   })
-}
-
-fn paint_show(pen: Pen, camera: Camera, show: Show) {
-  paint_scene(pen, camera, stage.round, show.effects, show.seconds, dusk: show.dusk)
 }
