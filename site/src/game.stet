@@ -77,7 +77,7 @@ task keep_round {
   @was_refused = not kept.keep(@mine)
 }
 
-task follow_address {
+task follow_wanted_tree {
   restart on @wanted_tree
 
   if @wanted_tree != @tree { restart() }

@@ -4,7 +4,6 @@ import router
 
 import ./commentary
 import ./game
-import ./layers
 import ./replay
 import ./rules/codes { code_of, read_code }
 import ./rules/recording { Recording }
@@ -30,18 +29,16 @@ pub BrowserCopier is Copier {
 }
 
 // The code in an address's fragment, if it's a link. One may be cut short even of its marker.
-fn code_in(fragment: Str) -> Str? {
+pub fn code_in(fragment: Str) -> Str? {
   if fragment != "" and marker.starts_with(fragment) { "" } else { fragment.strip_prefix(marker) }
 }
 
 expect code_in("replay=AB") == "AB" and code_in("replay=") == "" and code_in("repl") == ""
 expect code_in("") is none and code_in("yard") is none
 
-task follow_address {
-  restart on router.url
-
-  layers.close_unnamed()
-  code = code_in(router.fragment()) else return await layers.correct_address()
+// Plays a link's replay, and then leaves a fresh round on its tree. layers.stet calls this when the
+// address is a link, and stops it if the address changes first.
+pub fn play(code: Str) {
   recording = read_code(code) else return refuse()
 
   // A link's replay ends with its address, even if Back leads to one that names another replay.
