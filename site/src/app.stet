@@ -22,19 +22,18 @@ with links.Copier = links.BrowserCopier {}
 with sounds.Speaker = sounds.BrowserSpeaker {}
 
 view Page() {
-  var is_helping = false
   live replayed_aim = replay.playback?.aim
 
   <main
     class="light"
     on.mount={
-      keys.ignore_held_keys()
+      keys.intercept_dropped_keys()
       sounds.wake_at_first_gesture()
     }
-    on.keydown={if event.key == "?" { @is_helping = true } else { keys.press(event) }}
+    on.keydown={keys.press(event)}
     on.mousedown={keys.note_click(event)}
   >
-    <Masthead on.help={@is_helping = true}/>
+    <Masthead/>
     <Yard/>
     <footer class="dock">
       <div class="narration">
@@ -55,6 +54,6 @@ view Page() {
       <ReplayEnding outcome={outcome}/>
     }
     if album.is_open and not replay.is_on { <Album/> }
-    if @is_helping { <Help on.close={@is_helping = false}/> }
+    if help.is_open { <Help/> }
   </main>
 }

@@ -4,8 +4,13 @@ import widgets/shortcuts
 import ./game
 import ./keys
 
-pub view Help(on.close) {
-  <dialog.Dialog class="help" aria-labelledby="help-title" on.close={on.close()}>
+pub var is_open = false
+
+pub fn open() { @is_open = true }
+fn close() { @is_open = false }
+
+pub view Help() {
+  <dialog.Dialog class="help" aria-labelledby="help-title" on.close={close()}>
     <h2 id="help-title" tabindex="-1" autofocus>"How to play"</h2>
     <p>"Get everything back out of the tree, in as few throws as you can."</p>
     <ul>
@@ -47,6 +52,6 @@ pub view Help(on.close) {
         ", under a portrait, gives an address that plays it for anyone."
       </li>
     </ul>
-    <footer><button class="primary" on.click={on.close()}>"Back to the tree"</button></footer>
+    <footer><button class="primary" on.click={close()}>"Back to the tree"</button></footer>
   </dialog.Dialog>
 }

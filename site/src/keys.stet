@@ -1,15 +1,40 @@
-// The keyboard. One list gives both the keys and the help for them.
+// The keyboard. `role_of` says who gets each key, pressed or held, and `commands` says what the
+// game does with those that it gets. An open dialog keeps its keys, so `press` doesn't hear them.
 import browser
 import widgets/shortcuts { Command }
 
 import ./controls
 import ./game
+import ./help
 import ./replay
 import ./rules/round { Move }
 import ./rules/things { Thing }
 import ./words { title }
 
-// What a key is for.
+type Role =
+  // It's looked up in `commands`, again at each repeat.
+  | command
+  // It's still the game's, but has already done its one thing.
+  | spent_command
+  // It's left to the browser, for the button or checkbox that has the focus.
+  | presses_control
+  | opens_help
+  // Nothing hears it.
+  | dropped
+
+// One press of Space, Escape or B does one thing, however long it's held, and Stet sees to that for
+// Enter. The screen can change while a key is down, so a repeat of Escape would act on whatever it
+// had uncovered, and one of Space on a button that the focus had come to.
+table role_of(key: Str, is_repeat: Bool, is_on_reached_control: Bool) -> Role {
+  "Escape"          | true  | _    => :dropped
+  " "               | true  | true => :dropped
+  " "               | false | true => :presses_control
+  " " or "b" or "B" | true  | _    => :spent_command
+  "?"               | _     | _    => :opens_help
+  _                 | _     | _    => :command
+}
+
+// What a command does.
 pub type Action =
   | make(Move)
   | turn(degrees: Int)
@@ -20,6 +45,7 @@ pub type Action =
   | pause
   | stop
 
+// The help lists these too.
 pub fn commands() -> List<Command<Action>> {
   if replay.is_on {
     return [
@@ -59,50 +85,53 @@ pub fn note_click(event: PointerEvent) {
   if target.closest("dialog") is none { @clicked = target.closest("button") }
 }
 
-fn is_on_reached_button() -> Bool {
+// Whether the focus is on something that Space can press, and didn't come there by a click.
+fn is_on_reached_control() -> Bool {
   focused = document.active_element else return false
-  focused.matches("button") and not focused.is_same_node(@clicked)
+  focused.matches("button, [type=checkbox]") and not focused.is_same_node(@clicked)
 }
 
-pub fn press(event: KeyEvent) {
-  if shortcuts.keys_of(event) is some("tab" | "shift+tab") { @clicked = none }
-
-  // Space presses a button that the keys have reached, and anywhere else it's the game's.
-  if event.key == " " {
-    if is_on_reached_button() { return }
-
-    // Shift+Space is no command, but the browser would still press a clicked button for it.
-    event.prevent_default()
-  }
-
-  wanted = @listener.press(event, commands()) else return
-
-  // Otherwise the next Space would press whichever button Tab reached last.
-  Window.focus("yard")
-  @clicked = none
-  match wanted {
-    :make(move) => game.make(move)
-    :turn(degrees) => controls.nudge(lean: degrees)
-    :strain(percent) => controls.nudge(power: percent)
-    :throw => if not event.repeat { controls.throw_by_key() }
-    :relax => controls.stop_aiming()
-    :switch_breeze => if not event.repeat { game.switch_breeze() }
-    :pause => if not event.repeat { replay.toggle_pause() }
-    :stop => replay.stop()
-  }
-}
-
-// The screen can change while a key is held, and a repeat would then act on what's there now:
-// Escape on whatever it has uncovered, and Space on a button that the focus has come to, as it does
-// when the portrait opens. This listens ahead of the dialogs, which keep their keys.
-pub fn ignore_held_keys() {
+// This listens ahead of the dialogs and the browser, so that they don't hear a dropped key either.
+pub fn intercept_dropped_keys() {
   document.on_keydown(event => {
-    if not event.repeat { return }
-    is_pressable = document.active_element?.matches("button, [type=checkbox]") == true
-    if event.key == " " and is_pressable { event.prevent_default() }
-    if event.key == "Escape" {
+    if role_of(event.key, event.repeat, is_on_reached_control()) == :dropped {
       event.prevent_default()
       event.stop_propagation()
     }
   }, capture: true)
+}
+
+pub fn press(event: KeyEvent) {
+  if shortcuts.keys_of(event) is some("tab" | "shift+tab") { @clicked = none }
+  match role_of(event.key, event.repeat, is_on_reached_control()) {
+    :command => if take_key(event) is some(wanted) { perform(wanted) }
+    :spent_command => _ = take_key(event)
+    :opens_help => help.open()
+    :presses_control | :dropped => {}
+  }
+}
+
+// If the key is a command, this keeps it from the browser and gives the focus to the yard.
+fn take_key(event: KeyEvent) -> Action? {
+  // Shift+Space is no command, but the browser would still press a clicked button for it.
+  if event.key == " " { event.prevent_default() }
+  wanted = try @listener.press(event, commands())
+
+  // Otherwise the next Space would press whichever button Tab reached last.
+  Window.focus("yard")
+  @clicked = none
+  wanted
+}
+
+fn perform(wanted: Action) {
+  match wanted {
+    :make(move) => game.make(move)
+    :turn(degrees) => controls.nudge(lean: degrees)
+    :strain(percent) => controls.nudge(power: percent)
+    :throw => controls.throw_by_key()
+    :relax => controls.stop_aiming()
+    :switch_breeze => game.switch_breeze()
+    :pause => replay.toggle_pause()
+    :stop => replay.stop()
+  }
 }

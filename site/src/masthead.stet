@@ -4,6 +4,7 @@ import page { Rect }
 
 import ./album
 import ./game
+import ./help
 import ./paint/camera { Camera }
 import ./replay
 import ./rules/species { TreeNumber, species_of, tree_after }
@@ -11,7 +12,7 @@ import ./rules/vector { xy }
 import ./sounds
 import ./stage
 
-pub view Masthead(on.help) {
+pub view Masthead() {
   live number = stage.round.number
   var is_sign_in_the_way = false
   var are_tools_in_the_way = false
@@ -55,7 +56,7 @@ pub view Masthead(on.help) {
         class="icon open-help"
         aria-label="How to play"
         title="How to play"
-        on.click={on.help()}
+        on.click={help.open()}
       >
         <Icon name={icons.circle_question_mark}/>
       </button>
