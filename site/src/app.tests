@@ -1,7 +1,7 @@
 import test_tabs { becomes_true, wait }
 
 import ./testing/gestures { press_times }
-import ./testing/reading { portrait, remark, wait_for_portrait }
+import ./testing/reading { portrait, remark, says_still_air, wait_for_portrait }
 import ./testing/tabs { open_game }
 
 with test_tabs
@@ -12,10 +12,9 @@ test "the README's first round is won in one throw, and the narrator tells it in
   tab.press("b")
   tab.click("Start over")
   wait(3s)
-  for (key, times) in [("5", 1), ("left", 3), ("up", 7), ("space", 1)] {
-    press_times(tab, key, times)
-  }
-
+  for (key, times) in [("5", 1), ("left", 3), ("up", 7)] { press_times(tab, key, times) }
+  expect says_still_air(tab) and remark(tab) == "Aiming 14° right, at 84% power. Space throws."
+  tab.press("space")
   for words in [
     "Up goes the lunchbox.",
     "A hit! The left shoe is working loose.",
