@@ -81,7 +81,7 @@ fn completes_the_pair(thing: Thing, round: Round) -> Bool {
     and round.item(:right_shoe).is_in_tree()
 }
 
-pub table perch_phrase(thing: Thing, perch: Perch) -> Str {
+table perch_phrase(thing: Thing, perch: Perch) -> Str {
   _         | :fork(_) => "wedged in a fork"
   :rake     | _        => "hanging by its tines"
   :lunchbox | _        => "hanging by its handle"

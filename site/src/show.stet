@@ -9,7 +9,7 @@ import ./sounds
 
 const dusk_seconds = 1.6
 
-// `spare_seconds` is time that has passed, but is too short for a step.
+// Turns the time between frames into whole steps. `spare_seconds` is what's left over.
 pub type Pace { spare_seconds: F64 = 0.0 }
 
 pub fn Pace.new() -> Pace { Pace {} }

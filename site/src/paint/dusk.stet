@@ -12,7 +12,7 @@ import ./scenery { paint_window, windows_of }
 const bulb_colors: List<Text> = ["#ffe27a", "#ff8f8f", "#8fe3ff", "#b6ff9c"]
 
 // Darkens all that has been drawn so far.
-pub fn paint_gloom(pen: Pen, camera: Camera, color: Str) {
+fn paint_gloom(pen: Pen, camera: Camera, color: Str) {
   pen.context.global_composite_operation = :multiply
   pen.box(color, camera.top_left(), camera.bottom_right() - camera.top_left())
   pen.context.global_composite_operation = :source_over

@@ -76,7 +76,7 @@ pub fn windows_of(side: F64) -> List<Vector> {
   corners
 }
 
-pub const window_size = xy(76.0, 112.0)
+const window_size = xy(76.0, 112.0)
 
 fn paint_house(pen: Pen, side: F64, wall: Str, roof: Str) {
   near = side * yard_half_width

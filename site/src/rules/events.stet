@@ -2,7 +2,8 @@ import ./support { Perch }
 import ./things { Thing }
 import ./vector { Vector }
 
-// What happened during a step, for the page to show, play and remark on. `force` is an impulse.
+// What happened in a move or a step, for the page to show, play and remark on. `force` is an
+// impulse.
 pub type Event =
   | thrown(thing: Thing)
   | struck_branch(at: Vector, force: F64)

@@ -12,7 +12,7 @@ const rubbing = Spring { stiffness: 0.0, damping: 4.0 }
 // does so without being rubbed is 15.7 wide.
 const widest_rubbed_fork = 17.0
 
-// A branch that moves more slowly than this, as it does in the breeze, loosens nothing.
+// A branch that moves more slowly than this, as it does in a steady breeze, loosens nothing.
 const harmless_speed = 30.0
 
 // Shaking uses up a whole grip once the branch has traveled this far beyond that speed.

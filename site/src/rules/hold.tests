@@ -69,7 +69,8 @@ test "shaking the branch that a twig grows from works a strap toward the twig's 
   var (hold, body) = hung(tree, :left_shoe)
   carry_for(6, edit hold, edit body, edit tree)
   before = hold.spot()
-  parent = tree.limbs[before.limb].parent else panic("a twig grows from something")
+  parent = tree.limbs.find_where(limb => limb.children.has(before.limb))
+    else panic("a twig grows from something")
   tree.push(Spot { limb: parent, along: 1.0 }, xy(0.0, -600.0))
   carry_for(3, edit hold, edit body, edit tree)
   expect hold.spot().along > before.along + 0.05

@@ -13,7 +13,7 @@ pub fn make(edit recorder: Recorder, move: Move) {
 }
 
 // The lunchbox's throw that wins the first tree, if it's made at the right point in the breeze.
-pub fn throw_to_win(edit recorder: Recorder) {
+fn throw_to_win(edit recorder: Recorder) {
   make(edit recorder, :choose(:lunchbox))
   make(edit recorder, :throw(Aim { lean: 15, power: 88 }))
   idle(edit recorder, 150)

@@ -12,7 +12,7 @@ const lead_out = steps_per_second * 5 / 4
 // It's taken up again between one and two of these before its end.
 const lead_in = steps_per_second / 2
 
-// The breeze blows on through a wait, so a cut can't just leave its steps out. `cuts` has the step
+// The tree sways on through a wait, so a cut can't just leave its steps out. `cuts` has the step
 // at which each begins, and the playback as it really stood at the other end.
 pub type Reel {
   pub readonly recording: Recording,

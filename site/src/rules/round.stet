@@ -42,7 +42,7 @@ pub type Round {
   pub readonly has_breeze: Bool = true,
   was_ever_still: Bool = false,
 
-  // How long it is since anything was in the air.
+  // How long it is since anything was in the air, and for how long everything has been in the tree.
   calm_steps: Int = 0,
   hopeless_steps: Int = 0,
 }
@@ -191,7 +191,8 @@ pub fn Round.walk_to(edit self, x: F64) {
 pub fn Round.set_breeze(edit self, is_on: Bool) {
   claim never panics
 
-  // It changes the air and nothing else: no count, no clock, no errand and nothing's place.
+  // It changes only the air and the memory of it: no count, no clock, no errand and nothing's
+  // place.
   claim identical(self, Round { ..old self, has_breeze: is_on, was_ever_still: @was_ever_still })
   claim @was_ever_still == (old @was_ever_still or not is_on)
 

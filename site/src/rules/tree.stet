@@ -23,7 +23,6 @@ data Joint { position: Vector, velocity: Vector = Vector {}, lightness: F64 }
 
 // A limb runs from the joint `base` to the joint `tip`. `behind` is where its parent starts.
 pub data Limb {
-  parent: Int?,
   children: List<Int> = [],
   behind: Int,
   base: Int,
@@ -97,7 +96,6 @@ fn Tree.add(edit self, shoot: Shoot, stiffness: F64) {
 
   line = shoot.end - shoot.start
   @limbs.push(Limb {
-    parent: shoot.parent,
     behind,
     base,
     tip: @joints.size,
